@@ -1,0 +1,16 @@
+# Notes
+
+## Open questions
+SPEC.md is a brief, so these are decisions that the owner may want to change.
+- **May a note be played beyond the tolerance rather than be dropped?** Here it may not. The tolerance holds for every note that's played, and a student who prefers a sour note to a missing one raises it.
+- **May an essential note be bent a little, to save an ordinary note?** Here it may not. Essential voices take the channels that they need to be in tune, and the others fit around them.
+- **May volume be compromised too?** The brief only speaks of sacrificing tuning and notes, so it isn't.
+- **What's the playback system like?** It's taken to be like MIDI: 128 keys, a 14-bit bend, 128 volume levels, and a key that can be struck again while its last note fades. All sixteen channels are taken to play one pitched sound, so there are no instruments and no drum channel.
+
+## Rules that must always hold
+1. Every note that's exported starts once and ends once, at the ticks that I wrote. No other note takes its key while it's held.
+2. No note is ever further from the pitch that I wrote than the tolerance, from its start to the end of its fading tail.
+3. My note's swell is its own: no other note changes its volume, even while it fades.
+4. My essential voices get the same channels and keys, and lose the same notes, as if the other voices weren't there. No other note pulls them out of tune.
+5. No note is dropped if a channel has room for it, and no note goes out of tune to share a channel if one is free when it's placed.
+6. Every note that was dropped or detuned is reported, with its bars.
