@@ -1,0 +1,120 @@
+// A quantity that changes over a note's life, such as its pitch or its volume.
+
+// The largest tick that a score may name. It's the most that fits in 32 bits, and keeps the
+// arithmetic of a ramp exact.
+pub const max_score_tick = 4_294_967_295
+
+// A tail may fade for as long again after the last tick of a score.
+pub type Tick = Int where 0 <= it <= 2 * max_score_tick
+
+// In units that are fine enough for rounding to one of them to be inaudible.
+pub type Value = Int where 0 <= it <= 1_000_000_000
+
+pub data Point { tick: Tick, value: Value }
+
+// The numbers from low to high, including both.
+pub data Band { low: Int, high: Int }
+
+pub fn Band.has(self, number: Int) -> Bool { @low <= number <= @high }
+
+// A straight piece of a curve.
+pub data Ramp { from: Point, to: Point } where from.tick < to.tick
+
+pub fn Ramp.at(self, tick: Tick) -> Value {
+  require @from.tick <= tick <= @to.tick
+
+  rise = @to.value - @from.value
+  @from.value + (rise * (tick - @from.tick)).floor_div(@to.tick - @from.tick)
+}
+
+// Straight lines between points. It's in force from its first point until just before its last.
+pub type Curve { pub readonly points: List<Point> }
+  where points.size >= 2, every i in 1..points.size { points[i - 1].tick < points[i].tick }
+
+// Makes a curve through the points, which stays level from `from` to the first of them, and from
+// the last of them to `until`.
+pub fn Curve.new(from: Tick, until: Tick, take points: List<Point>) -> Curve {
+  require from < until, points.size > 0
+
+  first = points[0]
+  last = points[points.size - 1]
+  if first.tick > from { points.insert(0, Point { tick: from, value: first.value }) }
+  if last.tick < until { points.push(Point { tick: until, value: last.value }) }
+  Curve { points }
+}
+
+pub fn Curve.from(self) -> Tick { @points[0].tick }
+
+pub fn Curve.until(self) -> Tick { @points[@points.size - 1].tick }
+
+pub fn Curve.ramp_at(self, tick: Tick) -> Ramp {
+  require @from() <= tick < @until()
+
+  next = @points.partition_point(point => point.tick <= tick)
+  Ramp { from: @points[next - 1], to: @points[next] }
+}
+
+pub fn Curve.at(self, tick: Tick) -> Value {
+  require @from() <= tick < @until()
+
+  @ramp_at(tick).at(tick)
+}
+
+// The lowest and highest values that it's written to reach.
+pub fn Curve.extent(self) -> Band {
+  var low: Int = @points[0].value, high: Int = @points[0].value
+  for point in @points {
+    low = min(low, point.value)
+    high = max(high, point.value)
+  }
+
+  Band { low, high }
+}
+
+// Returns the first tick in `from..until` at which the curve is outside the band, or else `until`.
+pub fn Curve.leaves(self, band: Band, from: Tick, until: Tick) -> Tick {
+  require @from() <= from <= until <= @until()
+
+  var tick = from
+  while tick < until {
+    ramp = @ramp_at(tick)
+    stop = min(ramp.to.tick, until)
+    left_at = ramp.leaves(band, tick, stop)
+    if left_at < stop { return left_at }
+    tick = stop
+  }
+
+  until
+}
+
+// A ramp never turns back, so it's inside the band between any two ticks at which it is.
+fn Ramp.leaves(self, band: Band, from: Tick, until: Tick) -> Tick {
+  require @from.tick <= from < until <= @to.tick
+
+  if not band.has(@at(from)) { return from }
+  if band.has(@at(until - 1)) { return until }
+  from + (until - from).partition_point(offset => band.has(@at(from + offset)))
+}
+
+// Returns bounds on how far this curve is above the other while both are in force. They're within
+// a unit of the true ones, and take time by the number of points and not of ticks.
+pub fn Curve.lead_over(self, other: Curve) -> Band {
+  require @from() < other.until(), other.from() < @until()
+
+  until = min(@until(), other.until())
+  var tick = max(@from(), other.from())
+  var low = @at(tick) - other.at(tick), high = low
+  while tick < until {
+    mine = @ramp_at(tick)
+    theirs = other.ramp_at(tick)
+    stop = min(mine.to.tick, theirs.to.tick)
+    first = mine.at(tick) - theirs.at(tick)
+    last = mine.at(stop - 1) - theirs.at(stop - 1)
+    low = min(low, min(first, last))
+    high = max(high, max(first, last))
+    tick = stop
+  }
+
+  // Between two ticks, the rounding of each ramp can take the difference one unit further.
+  Band { low: low - 1, high: high + 1 }
+}
