@@ -1,0 +1,88 @@
+import ./pitch { cent, semitone }
+
+fn read(list: Str) -> Score {
+  var reader = Reader()
+  reader.add_list("list", list)
+  reader.finish()
+}
+
+// The message for a line that follows a declaration of the voice v.
+fn complaint_about(line: Str) -> Text {
+  _ = read("voice v\n{line}") catch mistake { return mistake.message }
+  "none"
+}
+
+const every_feature = """
+  resolution 100  # ticks in a quarter note
+  meter 3/4
+  meter 7/8 bar 3
+
+  voice horn essential tail 30
+  voice pad
+  note pad 50 10 60.5
+  note horn 20 100 C#4+10 velocity 99 slide 50:C#4+10 100:D4 swell 10:20 60:120
+  """
+
+test "a note has its voice's marks, and its curves run on through its tail" {
+  [horn, pad] = read(every_feature).notes else panic("there are two notes")
+  expect (horn.start, horn.end, horn.silent_at(), horn.velocity) == (20, 120, 150, 99)
+  expect horn.is_essential and horn.source == "list:8"
+  expect [20, 70, 95, 149].map(tick => (horn.pitch.at(tick) - 61 * semitone) / cent)
+    == [10, 10, 55, 100]
+  expect [20, 55, 149].map(tick => horn.volume.at(tick) / level) == [20, 70, 120]
+
+  expect (pad.silent_at(), pad.velocity, pad.volume.at(50)) == (110, 80, 127 * level)
+  expect not pad.is_essential
+}
+
+test "meters set the bars, which are otherwise 4/4 with 480 ticks to a quarter" {
+  bars = read(every_feature).bars
+  expect [299, 300, 600, 949, 950].map(tick => bars.at(tick)) == [1, 2, 3, 3, 4]
+  expect [1919, 1920].map(tick => read("").bars.at(tick)) == [1, 2]
+}
+
+test "lists may repeat each other's declarations, and come from Windows" {
+  var reader = Reader()
+  reader.add_list("a", every_feature)
+  reader.add_list("b", "\u{feff}" + every_feature.replace("\n", "\r\n"))
+  expect reader.finish().notes.map(note => note.source) == ["a:8", "b:8", "a:7", "b:7"]
+}
+
+test "declarations that disagree are refused" {
+  expect complaint_about("voice v essential") == `the voice "v" was already declared differently`
+  expect complaint_about("resolution 96")
+    == "the resolution is already 480, and can only be set at the top"
+  expect complaint_about("meter 3/4\nmeter 4/4") == "bar 1 already has a meter of another length"
+}
+
+test "a mistake says what was expected" {
+  for (line, message) in [
+    ("rest v", `expected resolution, meter, voice or note, but found "rest"`),
+    ("meter 3", `expected a meter such as 3/4, but found "3"`),
+    ("meter 3/0", `expected a beat's unit from 1 to 4294967295, but found "0"`),
+    ("meter 1/7", "a bar of 1/7 isn't a whole number of ticks"),
+    ("meter 4294967295/1", "a bar of 4294967295/1 is longer than 4294967295 ticks"),
+    ("voice w esential", `unexpected "esential"`),
+    ("voice \u{1b}", "a voice's name can't contain control characters"),
+    ("note w 0 1 C4", `the voice "w" hasn't been declared`),
+    ("note v 0 1", "expected a pitch, but the line ended"),
+    ("note v 5 0 C4", `expected a length from 1 to 4294967290, but found "0"`),
+    ("note v -1 1 C4", `expected a start from 0 to 4294967294, but found "-1"`),
+    ("note v 0 1 C4 velocity 0", `expected a velocity from 1 to 127, but found "0"`),
+    ("note v 0 9 C4 slide D4", `expected OFFSET:PITCH, but found "D4"`),
+    ("note v 0 9 C4 slide 0:D4", `"0:D4" has to come later than offset 0`),
+    ("note v 0 9 C4 slide 10:D4", `expected an offset from 0 to 9, but found "10"`),
+    ("note v 0 9 C4 swell 5:1 4:2", `"4:2" has to come later than offset 5`),
+    ("note v 0 9 C4 swell 5:128", `expected a level from 0 to 127, but found "128"`),
+  ] {
+    expect complaint_about(line) == message
+  }
+}
+
+test "a damaged list is read or refused, without a panic" (position: u16, new_byte: u8?) {
+  var list = copy every_feature.bytes, reader = Reader()
+  index = Int(position) % list.size
+  if new_byte is some(byte) { list[index] = byte } else { list.truncate(index) }
+  reader.add_list("list", list) catch _ {}
+  _ = reader.finish()
+}

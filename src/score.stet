@@ -1,0 +1,32 @@
+// A score, as the student wrote it.
+import ./bars { Bars, Count }
+import ./curve { Curve, Tick }
+
+// Volumes are counted in thousandths of the synthesizer's levels, so that a swell has a value
+// between two of them.
+pub const level = 1000
+pub const highest_level = 127
+
+pub type Velocity = Int where 1 <= it <= 127
+
+// Both curves cover all the time that the note sounds: from its start, past its end, until its tail
+// has faded.
+pub data Note {
+  voice: Text,
+  is_essential: Bool,
+  start: Tick,
+  end: Tick,
+  velocity: Velocity,
+  pitch: Curve,
+  volume: Curve,
+  written_pitch: Text,
+  source: Text,  // FILE:LINE
+}
+  where start == pitch.from() and start == volume.from(),
+    start < end <= pitch.until(),
+    pitch.until() == volume.until()
+
+pub fn Note.silent_at(self) -> Tick { @pitch.until() }
+
+// The notes are in order of their starts. The resolution is the ticks in a quarter note.
+pub data Score { resolution: Count, bars: Bars, notes: List<Note> }
