@@ -60,6 +60,12 @@ pub fn Curve.at(self, tick: Tick) -> Value {
   @ramp_at(tick).at(tick)
 }
 
+// Its only value, if it never moves.
+pub fn Curve.steady_value(self) -> Value? {
+  value = @points[0].value
+  if @points.all(point => point.value == value) { value } else { none }
+}
+
 // The lowest and highest values that it's written to reach.
 pub fn Curve.extent(self) -> Band {
   var low: Int = @points[0].value, high: Int = @points[0].value

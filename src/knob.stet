@@ -1,0 +1,63 @@
+// A control that acts on a whole channel, such as its bend or its volume, and the rule for which
+// notes can live with one setting of it.
+import ./curve { Band, Curve, Tick, Value }
+
+pub type Setting = Int where -8192 <= it <= 8191
+
+// What a note wants from a knob, in the units of its curve.
+pub type Amount = Int where -1_000_000_000 <= it <= 1_000_000_000
+
+// Each setting gives that many steps. A note may be as far as the tolerance from what it wants.
+pub data Knob { step: Value, lowest: Setting, highest: Setting, tolerance: Value }
+  where step >= 1, lowest <= highest, step <= 2 * tolerance
+
+// What one note wants over time: its curve, less the part that its key supplies.
+pub data Demand { curve: read Curve, base: Value, is_essential: Bool }
+
+pub fn Demand.at(self, tick: Tick) -> Amount {
+  require @curve.from() <= tick < @curve.until()
+
+  @curve.at(tick) - @base
+}
+
+// A bend has no setting for the very top of its range, so the step above the highest counts too.
+pub fn Knob.can_reach(self, wanted: Amount) -> Bool {
+  @lowest * @step <= wanted <= @highest * @step + min(@step, @tolerance)
+}
+
+pub fn Knob.suits(self, setting: Setting, wanted: Amount) -> Bool {
+  (setting * @step - wanted).abs() <= @tolerance
+}
+
+// The setting that's fairest to two notes, and so to any between them.
+pub fn Knob.between(self, first: Amount, second: Amount) -> Setting {
+  nearest = (first + second + @step).floor_div(2 * @step)
+  nearest.clamp(@lowest, @highest)
+}
+
+// If two notes that sound together can share the knob, returns about how far apart they get.
+// Equals meet in the middle, but an essential note doesn't move for an ordinary one.
+pub fn Knob.strain(self, a: Demand, b: Demand) -> Int? {
+  require a.curve.from() < b.curve.until(), b.curve.from() < a.curve.until()
+
+  if a.curve.steady_value() is some(a_value) and b.curve.steady_value() is some(b_value) {
+    a_wants: Amount = a_value - a.base
+    b_wants: Amount = b_value - b.base
+    setting = @between(
+      if yields(a, b) { b_wants } else { a_wants },
+      if yields(b, a) { a_wants } else { b_wants },
+    )
+    if not (@suits(setting, a_wants) and @suits(setting, b_wants)) { return none }
+    return (a_wants - b_wants).abs()
+  }
+
+  // A moving note passes between the settings, so leave room for the worst rounding.
+  lead = a.curve.lead_over(b.curve)
+  shift = b.base - a.base
+  gap = max(lead.high + shift, -(lead.low + shift))
+  slack = 2 * @tolerance - @step
+  if gap > (if a.is_essential == b.is_essential { slack } else { slack / 2 }) { return none }
+  gap
+}
+
+fn yields(demand: Demand, other: Demand) -> Bool { other.is_essential and not demand.is_essential }

@@ -1,0 +1,73 @@
+// The playback system, and which notes can share one of its channels.
+import ./curve { Value }
+import ./knob { Demand, Knob }
+import ./pitch { Key, highest_key, semitone }
+import ./score { Note, highest_level, level }
+
+pub const max_channels = 16
+
+// Counted from 0 here, and from 1 in what's printed.
+pub type Channel = Int where 0 <= it < max_channels
+pub type ChannelCount = Int where 1 <= it <= max_channels
+
+// In semitones each way. MIDI sends it in seven bits.
+pub type BendRange = Int where 1 <= it <= 127
+
+const bend_steps_each_way = 8192
+
+pub fn bend_step(range: BendRange) -> Value { range * (semitone / bend_steps_each_way) }
+
+// The tolerance has to be at least a step of the bend, or even a note by itself might miss it.
+pub data Synth { channel_count: ChannelCount, bend_range: BendRange, tolerance: Value }
+  where tolerance >= bend_step(bend_range)
+
+// Where a note is played.
+pub data Seat { channel: Channel, key: Key }
+
+pub fn Synth.bend(self) -> Knob {
+  Knob {
+    step: bend_step(@bend_range),
+    lowest: -bend_steps_each_way,
+    highest: bend_steps_each_way - 1,
+    tolerance: @tolerance,
+  }
+}
+
+// A swell's level may be rounded up or down, and no more.
+pub const volume = Knob { step: level, lowest: 0, highest: highest_level, tolerance: level - 1 }
+
+pub fn bend_demand(note: Note, key: Key) -> Demand {
+  Demand { curve: note.pitch, base: key * semitone, is_essential: note.is_essential }
+}
+
+pub fn volume_demand(note: Note) -> Demand {
+  Demand { curve: note.volume, base: 0, is_essential: note.is_essential }
+}
+
+// The keys from which the bend reaches all of a note's slide, the nearest to its first pitch first.
+pub fn Synth.keys_for(self, note: Note) -> List<Key> {
+  extent = note.pitch.extent()
+  reach = @bend_range * semitone
+  lowest = max((extent.high - reach).ceil_div(semitone), 0)
+  highest = min((extent.low + reach).floor_div(semitone), highest_key)
+  var keys = List<Key>()
+  for key in lowest..=highest { keys.push(key) }
+
+  first_pitch = note.pitch.at(note.start)
+  keys.sort_by_int(key => (first_pitch - key * semitone).abs())
+  keys
+}
+
+// If two notes can be played on one channel with these keys, returns about how far apart their
+// bends get. That's 0 if the bend is too coarse to tell them apart.
+pub fn Synth.strain(self, a: Note, a_key: Key, b: Note, b_key: Key) -> Int? {
+  if a.silent_at() <= b.start or b.silent_at() <= a.start { return 0 }
+
+  // One key can't be held twice, since the first end would stop both notes.
+  if a_key == b_key and a.start < b.end and b.start < a.end { return none }
+
+  bend = @bend()
+  gap = try bend.strain(bend_demand(a, a_key), bend_demand(b, b_key))
+  _ = try volume.strain(volume_demand(a), volume_demand(b))
+  if gap <= bend.step / 2 { 0 } else { gap }
+}

@@ -1,0 +1,50 @@
+import ./helpers { note_of, synth_of }
+
+// Whether any pair of keys lets the two notes share a channel.
+fn can_share(first: Str, second: Str, tolerance_cents: Int = 5) -> Bool {
+  synth = synth_of(tolerance_cents: tolerance_cents)
+  a = note_of(first)
+  b = note_of(second)
+  a_key = synth.keys_for(a)[0]
+  synth.keys_for(b).any(b_key => {
+    expect synth.strain(a, a_key, b, b_key) == synth.strain(b, b_key, a, a_key)
+    synth.strain(a, a_key, b, b_key) is not none
+  })
+}
+
+test "a note prefers its nearest key, and a slide needs one that reaches all of it" {
+  synth = synth_of()
+  expect synth.keys_for(note_of("pad 0 9 C4+50")) == [60, 61, 59, 62]
+  expect synth.keys_for(note_of("pad 0 9 C-1")) == [0, 1, 2]
+  expect synth.keys_for(note_of("pad 0 9 G9")) == [127, 126, 125]
+  expect synth.keys_for(note_of("pad 0 9 C4 slide 9:E4")) == [62]
+  expect synth.keys_for(note_of("pad 0 9 C4 slide 5:E4+1 9:C4")).is_empty()
+}
+
+test "equals meet in the middle, on whichever keys bring them closest" {
+  expect can_share("pad 0 9 C4", "pad 0 9 E4+9.9")
+  expect not can_share("pad 0 9 C4", "pad 0 9 E4+10.1")
+  expect can_share("pad 0 9 C4+49", "pad 0 9 E4-49")
+  expect can_share("pad 0 9 C4", "pad 0 9 E4+50", tolerance_cents: 25)
+}
+
+test "an ordinary note has to come all the way to an essential one" {
+  expect can_share("lead 0 9 C4", "pad 0 9 E4+5")
+  expect not can_share("lead 0 9 C4", "pad 0 9 E4+5.01")
+  expect not can_share("lead 0 9 C4", "pad 0 9 E4 slide 5:E4+6")
+  expect can_share("lead 0 9 C4", "lead 0 9 E4+9.9")
+}
+
+test "a tail keeps its channel's bend and volume, but not its key" {
+  expect not can_share("ring 0 10 C4", each("pad 19 5 E4+50", "pad 19 5 E4 swell 0:126"))
+  expect can_share("ring 0 10 C4", "pad 20 5 E4+50 swell 0:126")
+  expect can_share("ring 0 10 C4", "pad 10 5 C4")
+  expect not can_share("ring 0 10 C4", "pad 9 5 C4")
+}
+
+test "slides and swells share only while they move together" {
+  expect can_share("pad 0 100 C4 slide 100:D4", "pad 50 50 F4 slide 50:F#4")
+  expect not can_share("pad 0 100 C4 slide 100:D4", "pad 0 100 E4 slide 50:F4+20 100:F#4")
+  expect can_share("pad 0 100 C4 swell 0:0 100:100", "pad 50 50 E4 swell 0:50 50:100")
+  expect not can_share("pad 0 100 C4 swell 0:0 100:100", "pad 0 100 E4 swell 0:0 100:102")
+}
