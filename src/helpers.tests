@@ -26,3 +26,59 @@ pub fn note_of(line: Str) -> Note { score_of([line]).notes[0] }
 pub fn synth_of(channel_count: ChannelCount = 16, tolerance_cents: Int = 5) -> Synth {
   Synth { channel_count, bend_range: 2, tolerance: tolerance_cents * cent }
 }
+
+// Generated scores are short and crowded, and their tunings lie on both sides of a tolerance of 5.
+type Brief = Int where 1 <= it <= 24
+type Degree = Int where 60 <= it <= 63
+pub type FewChannels = Int where 1 <= it <= 3
+type VoiceName = pad | lead | ring | bell
+
+table Tuning | cents: Str {
+  plain      | "00"
+  close      | "02"
+  at_limit   | "05"
+  halfway    | "09"
+  too_far    | "11"
+  under_half | "49"
+  over_half  | "52"
+}
+
+type Slide = still | to(Degree, Tuning) | there_and_back(Degree, Tuning) | too_wide
+type Swell = full | soft | growing | fading
+
+pub type Sketch {
+  voice: VoiceName,
+  start: Brief,
+  length: Brief,
+  degree: Degree,
+  tuning: Tuning,
+  slide: Slide?,
+  swell: Swell?,
+}
+
+pub fn Sketch.is_essential(self) -> Bool { @voice is :lead | :bell }
+
+pub fn Sketch.line(self) -> Text {
+  length = 2 * @length
+  pitch = "{@degree}.{@tuning.cents}"
+  slide = match @slide else :still {
+    :still => ""
+    :to(degree, tuning) => " slide {length}:{degree}.{tuning.cents}"
+    :there_and_back(degree, tuning) => " slide {@length}:{degree}.{tuning.cents} {length}:{pitch}"
+    :too_wide => " slide {length}:72"
+  }
+
+  swell = match @swell else :full {
+    :full => ""
+    :soft => " swell 0:126"
+    :growing => " swell 0:100 {length}:127"
+    :fading => " swell {@length}:127 {length}:0"
+  }
+
+  "{@voice.name} {2 * @start} {length} {pitch}{slide}{swell}"
+}
+
+pub fn sketched(sketches: [Sketch]) -> Score {
+  lines = sketches.map(sketch => sketch.line())
+  score_of(lines.map(line => line[..]))
+}

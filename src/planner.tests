@@ -1,0 +1,80 @@
+import ./helpers { FewChannels, Sketch, score_of, sketched, synth_of }
+import ./synth { ChannelCount }
+
+// Each note's CHANNEL:KEY, with channels counted from 0, or a dash if it's dropped.
+fn seating(channel_count: ChannelCount, notes: [Str]) -> Text {
+  plan(synth_of(channel_count), score_of(notes).notes)
+    .map(seat => if seat is some(taken) { "{taken.channel}:{taken.key}" } else { "-" })
+    .join(" ")
+}
+
+test "notes that are in tune together share, even with channels to spare" {
+  expect seating(16, ["pad 0 9 C4+50", "pad 0 9 E4", "pad 0 9 G4-50", "pad 0 9 E4"])
+    == "0:60 1:64 0:66 2:64"
+}
+
+test "notes compromise only once the channels have run out, with the nearest" {
+  notes = ["pad 0 9 C4", "pad 0 9 E4+7", "pad 0 9 G4+4"]
+  expect seating(3, notes) == "0:60 1:64 2:67"
+  expect seating(2, notes) == "0:60 1:64 1:67"
+}
+
+test "a channel isn't free until its tail has faded" {
+  expect seating(1, ["ring 0 10 C4", "pad 19 5 D4+30", "pad 20 5 D4+30"]) == "0:60 - 0:62"
+}
+
+test "an essential note is served before an ordinary one that started earlier" {
+  expect seating(1, ["pad 0 100 C4", "lead 99 10 D4+30"]) == "- 0:62"
+}
+
+test "a slide that's wider than the bend is dropped" {
+  expect seating(16, ["lead 0 9 C4 slide 9:C5"]) == "-"
+}
+
+test "essential notes get the seats that they'd get alone" (
+  sketches: List<Sketch>,
+  channel_count: FewChannels,
+) {
+  synth = synth_of(channel_count)
+  notes = sketched(sketches).notes
+  var essential_seats = List<Seat?>()
+  for index, seat in plan(synth, notes) {
+    if notes[index].is_essential { essential_seats.push(seat) }
+  }
+
+  alone = sketched(sketches.filter(sketch => sketch.is_essential())).notes
+  expect essential_seats == plan(synth, alone)
+}
+
+test "seated notes can all share, and no seat is left for a dropped one" (
+  sketches: List<Sketch>,
+  channel_count: FewChannels,
+) {
+  synth = synth_of(channel_count)
+  notes = sketched(sketches).notes
+  seats = plan(synth, notes)
+  for index in 0..notes.size {
+    if seats[index] is some(seat) {
+      expect fits(synth, notes, seats, index, seat)
+      continue
+    }
+
+    for channel in 0..channel_count {
+      for key in synth.keys_for(notes[index]) {
+        expect not fits(synth, notes, seats, index, Seat { channel, key })
+      }
+    }
+  }
+}
+
+// An essential note only has to fit among the other essential notes.
+fn fits(synth: Synth, notes: [Note], seats: [Seat?], index: Size, seat: Seat) -> Bool {
+  for other, note in notes {
+    taken = seats[other] else continue
+    if other == index or taken.channel != seat.channel { continue }
+    if notes[index].is_essential and not note.is_essential { continue }
+    if synth.strain(notes[index], seat.key, note, taken.key) is none { return false }
+  }
+
+  true
+}
