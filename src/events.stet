@@ -1,0 +1,29 @@
+// Playback events, and their text.
+import ./curve { Tick }
+import ./knob { Setting }
+import ./pitch { Key }
+import ./score { Velocity }
+import ./synth { Channel }
+
+pub type Action = off(Key) | bend(Setting) | volume(Setting) | on(Key, Velocity)
+
+pub data Event { tick: Tick, channel: Channel, action: Action }
+
+// Within a tick, keys are let go first so that they can be struck again, and are struck last so
+// that they start with the right bend and volume.
+pub table place_in_tick(action: Action) -> u8 {
+  :off(_)                => 0
+  :bend(_) or :volume(_) => 1
+  :on(_, _)              => 2
+}
+
+pub fn Event.line(self) -> Text {
+  action = match @action {
+    :off(key) => "off {key}"
+    :bend(setting) => "bend {setting}"
+    :volume(setting) => "volume {setting}"
+    :on(key, velocity) => "on {key} {velocity}"
+  }
+
+  "{@tick} {@channel + 1} {action}\n"
+}

@@ -1,0 +1,48 @@
+import ./helpers { score_of, synth_of }
+
+fn played(notes: [Str]) -> Text {
+  perform(synth_of(1), score_of(notes).notes).events.map(event => event.line()).join("")
+}
+
+test "at one tick, a key is let go, the knobs turn, and then it's struck again" {
+  expect played(["pad 10 10 C4-25 swell 0:64", "pad 0 10 C4+50 velocity 99"]) == """
+    0 1 bend 2048
+    0 1 volume 127
+    0 1 on 60 99
+    10 1 off 60
+    10 1 bend -1024
+    10 1 volume 64
+    10 1 on 60 80
+    20 1 off 60
+
+    """
+}
+
+test "a slide across the whole bend stays on one key, and arrives for its tail" {
+  expect played(["ring 0 2 C4 slide 2:E4"]) == """
+    0 1 bend -8192
+    0 1 volume 127
+    0 1 on 62 80
+    1 1 bend 0
+    2 1 off 62
+    2 1 bend 8191
+
+    """
+}
+
+test "a swell passes through each level" {
+  expect played(["pad 0 40 C4 swell 0:10 30:13"]) == """
+    0 1 bend 0
+    0 1 volume 10
+    0 1 on 60 80
+    6 1 volume 11
+    18 1 volume 12
+    30 1 volume 13
+    40 1 off 60
+
+    """
+}
+
+test "a dropped note leaves no event" {
+  expect played(["pad 0 10 C4", "pad 5 10 D4+30"]) == played(["pad 0 10 C4"])
+}
