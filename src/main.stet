@@ -1,12 +1,14 @@
 // microscore [OPTIONS] [FILE...]
 //
-// Reads note lists, and writes playback events to standard output.
+// Reads note lists, writes playback events to standard output, and says on standard error where
+// tuning or notes were sacrificed.
 import cli
 import io
 import system
 import ./pitch { cent, cents_text }
 import ./playback { perform }
 import ./reader { Mistake, Reader }
+import ./report
 import ./score { Score }
 import ./synth { BendRange, ChannelCount, Synth, bend_step }
 
@@ -75,6 +77,10 @@ fn main() -> u8 {
     for event in playback.events { add(event.line()) }
   }) catch e {
     return report_error(3, "the events are incomplete: {e}")
+  }
+
+  for line in report.lines(score, report.sacrifices(synth, score, playback)) {
+    io.print_error(line)
   }
 
   0

@@ -26,7 +26,11 @@ test "several lists make one score" with scenarios {
 
     """
   with_tool(() => {
-    expect run_command("flute cello") == CommandResult { stdout: events }
+    expect run_command("flute cello") == CommandResult {
+      stdout: events,
+      stderr: "Exported 2 of 2 notes.\nNothing was sacrificed.\n",
+    }
+
     expect run_command("flute -", input: "voice cello\nnote cello 0 960 C3 velocity 60").stdout
       == events
   })
@@ -40,9 +44,25 @@ test "the options describe the synthesizer" with scenarios {
   })
 }
 
+test "a sacrifice is reported, and isn't a failure" with scenarios {
+  with_tool(() => {
+    run = run_command("--channels 1 flute cello")
+    expect run.exit_code == 0
+    expect run.stderr == """
+      bar 1: cello C3 (cello:2) was dropped: no channel had room
+      Exported 1 of 2 notes.
+      Notes were dropped in bar 1.
+
+      """
+  })
+}
+
 test "an empty score has no events" with scenarios {
   with_tool(() => {
-    expect run_command("", input: "") == CommandResult { stdout: "resolution 480\nbend-range 2\n" }
+    expect run_command("", input: "") == CommandResult {
+      stdout: "resolution 480\nbend-range 2\n",
+      stderr: "Exported 0 of 0 notes.\nNothing was sacrificed.\n",
+    }
   })
 }
 

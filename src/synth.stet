@@ -58,6 +58,14 @@ pub fn Synth.keys_for(self, note: Note) -> List<Key> {
   keys
 }
 
+// The narrowest bend that reaches all of a note's slide, from the key nearest its middle.
+pub fn least_bend_range(note: Note) -> BendRange {
+  extent = note.pitch.extent()
+  key = (extent.low + extent.high + semitone) / (2 * semitone)
+  reach = max(extent.high - key * semitone, key * semitone - extent.low)
+  max(reach.ceil_div(semitone), 1)
+}
+
 // If two notes can be played on one channel with these keys, returns about how far apart their
 // bends get. That's 0 if the bend is too coarse to tell them apart.
 pub fn Synth.strain(self, a: Note, a_key: Key, b: Note, b_key: Key) -> Int? {

@@ -21,6 +21,16 @@ test "a note prefers its nearest key, and a slide needs one that reaches all of 
   expect synth.keys_for(note_of("pad 0 9 C4 slide 5:E4+1 9:C4")).is_empty()
 }
 
+type Tenths = Int where 0 <= it <= 1270
+
+test "the least bend range is the first that has a key" (from: Tenths, to: Tenths) {
+  note = note_of("pad 0 9 {from / 10}.{from % 10} slide 9:{to / 10}.{to % 10}")
+  for bend_range in 1..=127 {
+    has_key = not Synth { ..synth_of(), bend_range }.keys_for(note).is_empty()
+    expect has_key == (bend_range >= least_bend_range(note))
+  }
+}
+
 test "equals meet in the middle, on whichever keys bring them closest" {
   expect can_share("pad 0 9 C4", "pad 0 9 E4+9.9")
   expect not can_share("pad 0 9 C4", "pad 0 9 E4+10.1")

@@ -1,0 +1,114 @@
+// Tells the student where tuning or notes were sacrificed.
+import ./bars { BarRange, Bars, merged }
+import ./holds { Hold }
+import ./knob { Demand, Knob }
+import ./pitch { cents_text }
+import ./playback { Playback }
+import ./score { Note, Score }
+import ./synth { BendRange, Synth, bend_demand, least_bend_range }
+
+pub type Loss =
+  | no_room
+  | slide_too_wide(needs: BendRange)
+  | detuned(worst_error: Int)  // in pitch units, and positive if it's sharp
+
+// `note` is a position in the score's notes.
+pub data Sacrifice { note: Size, bars: BarRange, loss: Loss }
+
+// Returns what was sacrificed, in order of bars.
+pub fn sacrifices(synth: Synth, score: Score, playback: Playback) -> List<Sacrifice> {
+  var found = List<Sacrifice>()
+  for index, note in score.notes {
+    if playback.seats[index] is some(seat) {
+      holds = playback.bends[seat.channel]
+      for run in detunings(synth.bend(), bend_demand(note, seat.key), holds, score.bars) {
+        found.push(Sacrifice { note: index, bars: run.bars, loss: :detuned(run.worst_error) })
+      }
+    } else {
+      bars = score.bars.covering(note.start, note.end)
+      found.push(Sacrifice { note: index, bars, loss: why_dropped(synth, note) })
+    }
+  }
+
+  found.sort_by_int(sacrifice => sacrifice.bars.first)
+  found
+}
+
+fn why_dropped(synth: Synth, note: Note) -> Loss {
+  needs = least_bend_range(note)
+  if needs > synth.bend_range { :slide_too_wide(needs) } else { :no_room }
+}
+
+// Neighboring bars in which one note is out of tune.
+data Detuning { bars: BarRange, worst_error: Int }
+
+// A note is detuned while its channel is set more than a step of the bend from what it wants. That
+// leaves out the rounding and a slide's strides, which it would have on a channel of its own too.
+fn detunings(bend: Knob, demand: Demand, holds: [Hold], bars: Bars) -> List<Detuning> {
+  var runs = List<Detuning>()
+  first = holds.partition_point(hold => hold.from < demand.curve.from())
+  for hold in holds[first..] {
+    if hold.from >= demand.curve.until() { break }
+
+    played = hold.setting * bend.step
+    first_error = played - demand.at(hold.from)
+    if first_error.abs() <= bend.step { continue }
+
+    worst_error = worse(first_error, played - demand.at(hold.until - 1))
+    range = bars.covering(hold.from, hold.until)
+    if edit runs.last() is some(run) and range.first <= run.bars.last + 1 {
+      run.bars.last = range.last
+      run.worst_error = worse(run.worst_error, worst_error)
+    } else {
+      runs.push(Detuning { bars: range, worst_error })
+    }
+  }
+
+  runs
+}
+
+fn worse(a: Int, b: Int) -> Int {
+  if b.abs() > a.abs() { b } else { a }
+}
+
+// A line for each sacrifice, and then a summary.
+pub fn lines(score: Score, found: [Sacrifice]) -> List<Text> {
+  var report = List<Text>(), detuned = List<BarRange>(), dropped = List<BarRange>()
+  for sacrifice in found {
+    report.push(sacrifice.line(score.notes[sacrifice.note]))
+    if sacrifice.loss is :detuned(_) {
+      detuned.push(sacrifice.bars)
+    } else {
+      dropped.push(sacrifice.bars)
+    }
+  }
+
+  report.push(
+    "Exported {score.notes.size - dropped.size} of {score.notes.size.with_noun("note", "notes")}."
+  )
+  if found.is_empty() { report.push("Nothing was sacrificed.") }
+  if not detuned.is_empty() {
+    report.push("Tuning was sacrificed in {bars_text(detuned)}.")
+  }
+
+  if not dropped.is_empty() { report.push("Notes were dropped in {bars_text(dropped)}.") }
+  report
+}
+
+fn Sacrifice.line(self, note: Note) -> Text {
+  outcome = match @loss {
+    :no_room => "was dropped: no channel had room"
+    :slide_too_wide(needs) => "was dropped: its slide needs --bend-range {needs}"
+    :detuned(error) =>
+      "is up to {cents_text(error.abs())} cents {if error > 0 { "sharp" } else { "flat" }}"
+  }
+
+  voice = if note.is_essential { "essential {note.voice}" } else { note.voice }
+  "{bars_text([@bars])}: {voice} {note.written_pitch} ({note.source}) {outcome}"
+}
+
+fn bars_text(ranges: [BarRange]) -> Text {
+  joined = merged(ranges)
+  noun = if joined is [only] and only.first == only.last { "bar" } else { "bars" }
+  "{noun} {joined.map(range => range.text()).join(", ")}"
+}

@@ -1,0 +1,48 @@
+import ./helpers { score_of, synth_of }
+import ./playback { perform }
+
+// The report for one channel, and bars of 1920 ticks.
+fn reported(notes: [Str]) -> Text {
+  synth = synth_of(1)
+  score = score_of(notes)
+  lines(score, sacrifices(synth, score, perform(synth, score.notes))).join("\n")
+}
+
+test "a long note is reported only for the bars in which it gave way" {
+  expect reported([
+    "pad 0 19200 C4",
+    "pad 1920 1920 E4+4",
+    "pad 3840 100 E4-8",
+    "pad 9600 1920 G4+2",
+  ]) == """
+    bars 2-3: pad C4 (notes:1) is up to 4.00 cents flat
+    bar 2: pad E4+4 (notes:2) is up to 2.00 cents flat
+    bar 3: pad E4-8 (notes:3) is up to 4.00 cents sharp
+    bar 6: pad C4 (notes:1) is up to 1.00 cents sharp
+    bar 6: pad G4+2 (notes:4) is up to 1.00 cents flat
+    Exported 4 of 4 notes.
+    Tuning was sacrificed in bars 2-3, 6.
+    """
+}
+
+test "a detuned tail is reported in the bar where it fades" {
+  expect reported(["ring 0 1920 C4", "lead 1920 100 D4+3"]) == """
+    bar 2: ring C4 (notes:1) is up to 3.00 cents sharp
+    Exported 2 of 2 notes.
+    Tuning was sacrificed in bar 2.
+    """
+}
+
+test "a dropped note is reported with its reason, for the bars in which it was held" {
+  expect reported(["lead 0 9600 C4", "bell 1920 3840 D4+30", "pad 9600 9 C4 slide 9:C5+1"]) == """
+    bars 2-3: essential bell D4+30 (notes:2) was dropped: no channel had room
+    bar 6: pad C4 (notes:3) was dropped: its slide needs --bend-range 7
+    Exported 1 of 3 notes.
+    Notes were dropped in bars 2-3, 6.
+    """
+}
+
+test "slides that move together sacrifice nothing" {
+  expect reported(["pad 0 1000 C4 slide 1000:E4", "pad 250 750 G4 slide 750:A#4"])
+    == "Exported 2 of 2 notes.\nNothing was sacrificed."
+}
