@@ -27,18 +27,72 @@ type Planner { synth: Synth, notes: [Note], seats: List<Seat?>, timeline: Timeli
 // A seated note that sounds at the same time as another.
 data Neighbor { index: Size, key: Key }
 
+// A seat, and the notes that would have to leave it.
+data Vacancy { seat: Seat, blockers: List<Size> }
+
 fn Planner.serve(edit self, is_essential: Bool) {
+  var dropped = List<Size>()
   for index in 0..@notes.size {
-    if @notes[index].is_essential == is_essential { _ = @try_seat(index) }
+    if @notes[index].is_essential != is_essential { continue }
+    if not (@try_seat(index) or @try_making_room(index)) { dropped.push(index) }
   }
+
+  // Making room for a later note may have left some for an earlier one.
+  for index in dropped { _ = @try_seat(index) }
 }
 
 // Seats a note without moving any other, if there's room.
 fn Planner.try_seat(edit self, index: Size) -> Bool {
   seat = @best_seat(@notes[index]) else return false
-  @seats[index] = seat
-  @timeline.add(index, @notes[index].silent_at())
+  @seat(index, seat)
   true
+}
+
+// Seats a note by moving those in its way to other seats. If any of them would be left without one,
+// nothing changes.
+fn Planner.try_making_room(edit self, index: Size) -> Bool {
+  for vacancy in @vacancies(@notes[index]) {
+    if @try_vacancy(index, vacancy) { return true }
+  }
+
+  false
+}
+
+fn Planner.try_vacancy(edit self, index: Size, vacancy: Vacancy) -> Bool {
+  old_seats = vacancy.blockers.map(blocker => @seat_of(blocker))
+  for blocker in vacancy.blockers { @unseat(blocker) }
+  @seat(index, vacancy.seat)
+  if vacancy.blockers.all(blocker => @try_seat(blocker)) { return true }
+
+  @unseat(index)
+  for at, blocker in vacancy.blockers { @seat(blocker, old_seats[at]) }
+  false
+}
+
+// For each channel, the key with the fewest notes in its way. The easiest channels come first.
+fn Planner.vacancies(self, note: Note) -> List<Vacancy> {
+  keys = @synth.keys_for(note)
+  var found = List<Vacancy>()
+  for channel, neighbors in @neighbors_by_channel(note) {
+    choices = keys.filter_map(key => @vacancy(note, Seat { channel, key }, neighbors))
+    if choices.min_by(choice => choice.blockers.size) is some(easiest) { found.push(easiest) }
+  }
+
+  found.sort_by_int(vacancy => vacancy.blockers.size)
+  found
+}
+
+// Returns none if an essential note would have to move for an ordinary one.
+fn Planner.vacancy(self, note: Note, seat: Seat, neighbors: [Neighbor]) -> Vacancy? {
+  var blockers = List<Size>()
+  for neighbor in neighbors {
+    other = @notes[neighbor.index]
+    if @synth.strain(note, seat.key, other, neighbor.key) is not none { continue }
+    if other.is_essential and not note.is_essential { return none }
+    blockers.push(neighbor.index)
+  }
+
+  Vacancy { seat, blockers }
 }
 
 // The best seat is the one with the least strain. Among those, a channel that's already in use
@@ -73,9 +127,23 @@ fn Planner.strain_among(self, note: Note, key: Key, neighbors: [Neighbor]) -> In
 fn Planner.neighbors_by_channel(self, note: Note) -> List<List<Neighbor>> {
   var by_channel = List.filled(@synth.channel_count, List<Neighbor>())
   for index in @timeline.sounding(note.start, note.silent_at()) {
-    seat = @seats[index] else panic("the timeline only holds seated notes")
+    seat = @seat_of(index)
     by_channel[seat.channel].push(Neighbor { index, key: seat.key })
   }
 
   by_channel
+}
+
+fn Planner.seat_of(self, index: Size) -> Seat {
+  @seats[index] else panic("the timeline only holds seated notes")
+}
+
+fn Planner.seat(edit self, index: Size, seat: Seat) {
+  @seats[index] = seat
+  @timeline.add(index, @notes[index].silent_at())
+}
+
+fn Planner.unseat(edit self, index: Size) {
+  @seats[index] = none
+  @timeline.remove(index)
 }

@@ -19,6 +19,29 @@ test "notes compromise only once the channels have run out, with the nearest" {
   expect seating(2, notes) == "0:60 1:64 1:67"
 }
 
+test "notes that had channels to themselves close ranks, rather than have another dropped" {
+  expect seating(2, ["pad 0 9 C4", "pad 0 9 E4+2", "pad 5 9 G4+50"]) == "1:60 1:64 0:67"
+  expect seating(2, ["lead 0 9 C4", "lead 0 9 E4+2", "lead 5 9 G4+50"]) == "1:60 1:64 0:67"
+}
+
+test "essential notes don't close ranks for an ordinary one" {
+  expect seating(2, ["lead 0 9 C4", "lead 0 9 E4+2", "pad 5 9 G4+50"]) == "0:60 1:64 -"
+}
+
+test "a note changes its key to let a slide join it" {
+  expect seating(1, ["pad 0 9 C4", "pad 8 20 G4 slide 5:G4 20:B4"]) == "0:62 0:69"
+}
+
+test "if the notes in the way can't all move, none does" {
+  notes = ["pad 0 9 C4", "pad 0 9 E4", "pad 0 9 E4+2", "pad 5 9 G4+50"]
+  expect seating(2, notes) == "0:60 0:64 1:64 -"
+}
+
+test "a cluster of every cent fits in sixteen channels" {
+  notes = List.filled_by(100, cents => "pad 0 9 {12 + cents}.{(cents * 37 % 100).zero_pad(2)}")
+  expect not seating(16, notes.map(note => note[..])).has('-')
+}
+
 test "a channel isn't free until its tail has faded" {
   expect seating(1, ["ring 0 10 C4", "pad 19 5 D4+30", "pad 20 5 D4+30"]) == "0:60 - 0:62"
 }
