@@ -1,4 +1,5 @@
 // Turns a score into what the synthesizer plays.
+import ./audit { is_faithful }
 import ./events { Action, Event, place_in_tick }
 import ./holds { Hold, follow }
 import ./knob { Demand, Setting }
@@ -16,6 +17,8 @@ pub data Playback { seats: List<Seat?>, bends: List<List<Hold>>, events: List<Ev
 
 // The notes are in order of their starts.
 pub fn perform(synth: Synth, notes: [Note]) -> Playback {
+  claim is_faithful(synth, notes, result.seats, result.events)
+
   seats = plan(synth, notes)
   var events = key_events(notes, seats), bends = List<List<Hold>>()
   for channel in 0..synth.channel_count {
@@ -35,6 +38,7 @@ pub fn perform(synth: Synth, notes: [Note]) -> Playback {
   }
 
   events.sort_by_int(event => 3 * event.tick + place_in_tick(event.action))
+  if not is_faithful(synth, notes, seats, events) { panic("the events don't match the score") }
   Playback { seats, bends, events }
 }
 
