@@ -58,7 +58,7 @@ pub type Sketch {
 
 pub fn Sketch.is_essential(self) -> Bool { @voice is :lead | :bell }
 
-pub fn Sketch.line(self) -> Text {
+pub fn Sketch.line(self, velocity: Int = 80) -> Text {
   length = 2 * @length
   pitch = "{@degree}.{@tuning.cents}"
   slide = match @slide else :still {
@@ -75,7 +75,49 @@ pub fn Sketch.line(self) -> Text {
     :fading => " swell {@length}:127 {length}:0"
   }
 
-  "{@voice.name} {2 * @start} {length} {pitch}{slide}{swell}"
+  "{@voice.name} {2 * @start} {length} {pitch} velocity {velocity}{slide}{swell}"
+}
+
+// What a sketch means, worked out in floats and without the program's curves.
+
+pub fn Sketch.start_tick(self) -> Int { 2 * @start }
+
+pub fn Sketch.end_tick(self) -> Int { 2 * (@start + @length) }
+
+pub fn Sketch.sounds_at(self, tick: Int) -> Bool {
+  @start_tick() <= tick < @end_tick() + if @voice is :ring | :bell { 10 } else { 0 }
+}
+
+pub fn Sketch.is_steady(self) -> Bool { (@slide else :still) is :still }
+
+pub fn Sketch.cents_at(self, tick: Int) -> F64 {
+  first = cents_of(@degree, @tuning)
+  done = @part_done(tick)
+  match @slide else :still {
+    :still => first
+    :to(degree, tuning) => first + (cents_of(degree, tuning) - first) * done
+    :there_and_back(degree, tuning) =>
+      first + (cents_of(degree, tuning) - first) * (1.0 - (2.0 * done - 1.0).abs())
+    :too_wide => first + (7200.0 - first) * done
+  }
+}
+
+pub fn Sketch.level_at(self, tick: Int) -> F64 {
+  done = @part_done(tick)
+  match @swell else :full {
+    :full => 127.0
+    :soft => 126.0
+    :growing => 100.0 + 27.0 * done
+    :fading => min(127.0, 254.0 * (1.0 - done))
+  }
+}
+
+fn Sketch.part_done(self, tick: Int) -> F64 {
+  min(F64(tick - @start_tick()) / F64(2 * @length), 1.0)
+}
+
+fn cents_of(degree: Degree, tuning: Tuning) -> F64 {
+  "{degree}{tuning.cents}".to_float() else panic("those are digits")
 }
 
 pub fn sketched(sketches: [Sketch]) -> Score {

@@ -1,5 +1,6 @@
 // Tells the student where tuning or notes were sacrificed.
 import ./bars { BarRange, Bars, merged }
+import ./curve { Band }
 import ./holds { Hold }
 import ./knob { Demand, Knob }
 import ./pitch { cents_text }
@@ -54,8 +55,17 @@ fn detunings(bend: Knob, demand: Demand, holds: [Hold], bars: Bars) -> List<Detu
     first_error = played - demand.at(hold.from)
     if first_error.abs() <= bend.step { continue }
 
-    worst_error = worse(first_error, played - demand.at(hold.until - 1))
-    range = bars.covering(hold.from, hold.until)
+    // A slide may carry the note back into tune before the hold is over.
+    heard = demand.base + played
+    still_off = if first_error > 0 {
+      Band { low: Int.min_value(), high: heard - bend.step - 1 }
+    } else {
+      Band { low: heard + bend.step + 1, high: Int.max_value() }
+    }
+
+    until = demand.curve.leaves(still_off, hold.from, hold.until)
+    worst_error = worse(first_error, played - demand.at(until - 1))
+    range = bars.covering(hold.from, until)
     if edit runs.last() is some(run) and range.first <= run.bars.last + 1 {
       run.bars.last = range.last
       run.worst_error = worse(run.worst_error, worst_error)

@@ -33,6 +33,11 @@ test "a detuned tail is reported in the bar where it fades" {
     """
 }
 
+test "a note that slides into tune isn't reported for the next bar" {
+  expect reported(["lead 0 3840 C4", "pad 0 3840 E4-0.5 slide 3840:E4+0.5"])
+    .starts_with("bar 1: pad E4-0.5 (notes:2) is up to 0.50 cents sharp\n")
+}
+
 test "a dropped note is reported with its reason, for the bars in which it was held" {
   expect reported(["lead 0 9600 C4", "bell 1920 3840 D4+30", "pad 9600 9 C4 slide 9:C5+1"]) == """
     bars 2-3: essential bell D4+30 (notes:2) was dropped: no channel had room
