@@ -93,9 +93,8 @@ pub fn lines(score: Score, found: [Sacrifice]) -> List<Text> {
     }
   }
 
-  report.push(
-    "Exported {score.notes.size - dropped.size} of {score.notes.size.with_noun("note", "notes")}."
-  )
+  exported = score.notes.size - dropped.size
+  report.push("Exported {exported.with_commas()} of {score.notes.size.with_noun("note", "notes")}.")
   if found.is_empty() { report.push("Nothing was sacrificed.") }
   if not detuned.is_empty() {
     report.push("Tuning was sacrificed in {bars_text(detuned)}.")

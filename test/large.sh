@@ -1,0 +1,43 @@
+#!/bin/sh
+# Runs the built program, $PROGRAM, on a long and crowded score, and on the largest numbers.
+set -eu
+
+# 24 voices of 4,000 notes, in ten tunings, with some slides and swells. Three are essential.
+awk 'BEGIN {
+  srand(1)
+  split("0 0 0 2 4 -14 -12 50 -31 16", cents, " ")
+  for (voice = 0; voice < 24; voice++) {
+    print "voice v" voice (voice % 8 == 0 ? " essential" : "")
+    tick = 0
+    for (note = 0; note < 4000; note++) {
+      ticks = 120 * (1 + int(rand() * 8))
+      pitch = 36 + int(rand() * 54) + cents[1 + int(rand() * 10)] / 100
+      slide = rand() < 0.1 ? " slide " ticks ":" (pitch + 1) : ""
+      swell = rand() < 0.1 ? " swell 0:40 " ticks ":127" : ""
+      print "note v" voice, tick, ticks, pitch slide swell
+      tick += ticks
+    }
+  }
+}' > orchestra
+"$PROGRAM" orchestra > events 2> report
+
+starts=$(grep -c ' on ' events)
+ends=$(grep -c ' off ' events)
+dropped=$(grep -c ' was dropped' report)
+[ "$starts" = "$ends" ] || { echo "$starts starts, but $ends ends"; exit 1; }
+[ $((starts + dropped)) = 96000 ] || { echo "$starts played and $dropped dropped"; exit 1; }
+if grep essential report; then echo "an essential note was sacrificed"; exit 1; fi
+
+# Five of those voices, none essential, never sound more than fifteen notes and tails at once.
+grep -E '^(voice|note) v[1-5]( |$)' orchestra > quintet
+"$PROGRAM" quintet > events 2> report
+printf 'Exported 20,000 of 20,000 notes.\nNothing was sacrificed.\n' | diff - report
+
+# The longest note, with the longest tail, slides and swells as far as it can.
+cat > longest <<'END'
+voice v tail 4294967295
+note v 0 4294967295 C-1 slide 4294967295:G9 swell 0:0 4294967295:127
+END
+"$PROGRAM" --bend-range 64 longest > events 2> report
+grep -qx '4294967295 1 off 63' events
+grep -qx 'Nothing was sacrificed.' report
