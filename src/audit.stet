@@ -88,10 +88,20 @@ fn replay(synth: Synth, events: [Event]) -> List<History>? {
 // Whether the knob has been set by the time that the curve begins, and from then on `base` plus the
 // knob is within the tolerance of it. The turns are in order.
 fn stays_close(curve: Curve, base: Value, turns: [Turn], tolerance: Value) -> Bool {
+  claim if result { turns.size > 0 }
+  claim if result and are_in_order(turns) {
+    turns[0].tick <= curve.from()
+      and every at in 0..turns.size { is_close_during(curve, base, turns, tolerance, at) }
+  }
+
   first = turns.partition_point(turn => turn.tick <= curve.from()) - 1
   if first < 0 { return false }
 
   for index in first..turns.size {
+    invariant if are_in_order(turns) {
+      every at in 0..index { is_close_during(curve, base, turns, tolerance, at) }
+    }
+
     from = max(turns[index].tick, curve.from())
     if from >= curve.until() { break }
 
@@ -107,4 +117,21 @@ fn stays_close(curve: Curve, base: Value, turns: [Turn], tolerance: Value) -> Bo
   }
 
   true
+}
+
+spec fn are_in_order(turns: [Turn]) -> Bool {
+  every late in 0..turns.size {
+    every early in 0..late { turns[early].tick <= turns[late].tick }
+  }
+}
+
+// At every tick of the curve from one turn until the next.
+spec fn is_close_during(curve: Curve, base: Int, turns: [Turn], tolerance: Int, at: Int) -> Bool {
+  every tick in curve.from()..curve.until() {
+    if 0 <= at < turns.size
+        and turns[at].tick <= tick
+        and (at + 1 == turns.size or tick < turns[at + 1].tick) {
+      (base + turns[at].amount - curve.at(tick)).abs() <= tolerance
+    }
+  }
 }

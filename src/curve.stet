@@ -1,4 +1,5 @@
 // A quantity that changes over a note's life, such as its pitch or its volume.
+part proofs/curve
 
 // The largest tick that a score may name. It's the most that fits in 32 bits, and keeps the
 // arithmetic of a ramp exact.
@@ -20,8 +21,18 @@ pub fn Band.has(self, number: Int) -> Bool { @low <= number <= @high }
 // A straight piece of a curve.
 pub data Ramp { from: Point, to: Point } where from.tick < to.tick
 
+spec fn Ramp.length(self) -> Int { @to.tick - @from.tick }
+
+// The exact height at a tick, times the ramp's length.
+spec fn Ramp.scaled_height(self, tick: Int) -> Int {
+  @from.value * (@to.tick - tick) + @to.value * (tick - @from.tick)
+}
+
 pub fn Ramp.at(self, tick: Tick) -> Value {
   require @from.tick <= tick <= @to.tick
+
+  // It's the straight line's exact height, rounded down.
+  claim 0 <= @scaled_height(tick) - result * @length() < @length()
 
   rise = @to.value - @from.value
   @from.value + (rise * (tick - @from.tick)).floor_div(@to.tick - @from.tick)
@@ -49,6 +60,8 @@ pub fn Curve.until(self) -> Tick { @points[@points.size - 1].tick }
 
 pub fn Curve.ramp_at(self, tick: Tick) -> Ramp {
   require @from() <= tick < @until()
+  claim result.from.tick <= tick < result.to.tick
+  claim any i in 1..@points.size { result.from == @points[i - 1] and result.to == @points[i] }
 
   next = @points.partition_point(point => point.tick <= tick)
   Ramp { from: @points[next - 1], to: @points[next] }
@@ -62,16 +75,29 @@ pub fn Curve.at(self, tick: Tick) -> Value {
 
 // Its only value, if it never moves.
 pub fn Curve.steady_value(self) -> Value? {
+  claim if result is some(steady) {
+    every tick in @from()..@until() { @at(tick) == steady }
+  }
+
   value = @points[0].value
   if @points.all(point => point.value == value) { value } else { none }
 }
 
 // The lowest and highest values that it's written to reach.
 pub fn Curve.extent(self) -> Band {
+  claim every tick in @from()..@until() { result.has(@at(tick)) }
+
   var low: Int = @points[0].value, high: Int = @points[0].value
-  for point in @points {
+  for at, point in @points {
+    invariant every done in 0..at { low <= @points[done].value <= high }
+
     low = min(low, point.value)
     high = max(high, point.value)
+  }
+
+  prove every tick in @from()..@until() { low <= @at(tick) <= high } by {
+    follows_ramp(self, tick)
+    never_turns_back(@ramp_at(tick), @ramp_at(tick).from.tick, tick)
   }
 
   Band { low, high }
@@ -80,10 +106,16 @@ pub fn Curve.extent(self) -> Band {
 // Returns the first tick in `from..until` at which the curve is outside the band, or else `until`.
 pub fn Curve.leaves(self, band: Band, from: Tick, until: Tick) -> Tick {
   require @from() <= from <= until <= @until()
+  claim from <= result <= until
+  claim every inside in from..result { band.has(@at(inside)) }
+  claim result == until or not band.has(@at(result))
 
   var tick = from
   while tick < until {
+    invariant from <= tick <= until, every inside in from..tick { band.has(@at(inside)) }
+
     ramp = @ramp_at(tick)
+    proof follows_ramp(self, tick)
     stop = min(ramp.to.tick, until)
     left_at = ramp.leaves(band, tick, stop)
     if left_at < stop { return left_at }
@@ -96,6 +128,13 @@ pub fn Curve.leaves(self, band: Band, from: Tick, until: Tick) -> Tick {
 // A ramp never turns back, so it's inside the band between any two ticks at which it is.
 fn Ramp.leaves(self, band: Band, from: Tick, until: Tick) -> Tick {
   require @from.tick <= from < until <= @to.tick
+  claim from <= result <= until
+  claim every inside in from..result { band.has(@at(inside)) } by {
+    never_turns_back(self, from, inside)
+    never_turns_back(self, inside, result - 1)
+  }
+
+  claim result == until or not band.has(@at(result))
 
   if not band.has(@at(from)) { return from }
   if band.has(@at(until - 1)) { return until }
@@ -106,11 +145,19 @@ fn Ramp.leaves(self, band: Band, from: Tick, until: Tick) -> Tick {
 // a unit of the true ones, and take time by the number of points and not of ticks.
 pub fn Curve.lead_over(self, other: Curve) -> Band {
   require @from() < other.until(), other.from() < @until()
+  claim every both in max(@from(), other.from())..min(@until(), other.until()) {
+    result.has(@at(both) - other.at(both))
+  }
 
   until = min(@until(), other.until())
   var tick = max(@from(), other.from())
   var low = @at(tick) - other.at(tick), high = low
   while tick < until {
+    invariant max(@from(), other.from()) <= tick <= until
+    invariant every done in max(@from(), other.from())..tick {
+      low - 1 <= @at(done) - other.at(done) <= high + 1
+    }
+
     mine = @ramp_at(tick)
     theirs = other.ramp_at(tick)
     stop = min(mine.to.tick, theirs.to.tick)
@@ -118,6 +165,15 @@ pub fn Curve.lead_over(self, other: Curve) -> Band {
     last = mine.at(stop - 1) - theirs.at(stop - 1)
     low = min(low, min(first, last))
     high = max(high, max(first, last))
+    proof follows_ramp(self, tick)
+    proof follows_ramp(other, tick)
+    prove every between in tick..stop {
+      low - 1 <= mine.at(between) - theirs.at(between) <= high + 1
+    } by {
+      lead_is_bounded(mine, theirs, tick, between, stop - 1)
+      lead_is_bounded(theirs, mine, tick, between, stop - 1)
+    }
+
     tick = stop
   }
 
