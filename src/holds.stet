@@ -38,16 +38,58 @@ pub fn follow(knob: Knob, stride: Value, demands: [Demand]) -> List<Hold> {
 
 // While an essential note sounds, the ordinary ones have no say.
 fn fairest_setting(knob: Knob, sounding: [Demand], tick: Tick) -> Setting {
-  leader = sounding.first_where(demand => demand.is_essential) else sounding[0]
-  var lowest: Amount = leader.at(tick), highest = lowest
-  for demand in sounding {
-    if demand.is_essential != leader.is_essential { continue }
-    wanted = demand.at(tick)
-    lowest = min(lowest, wanted)
-    highest = max(highest, wanted)
+  require not sounding.is_empty()
+
+  // This is why the planner need only compare notes two by two.
+  claim if can_all_share(knob, sounding, tick) {
+    every demand in sounding { knob.suits(result, demand.at(tick)) }
   }
 
-  knob.between(lowest, highest)
+  // If the essential notes all want one thing, they get it.
+  claim every lead in sounding {
+    if lead.is_essential
+        and (every other in sounding {
+          not other.is_essential or other.at(tick) == lead.at(tick)
+        }) {
+      result == knob.between(lead.at(tick), lead.at(tick))
+    }
+  }
+
+  has_essential = sounding.any(demand => demand.is_essential)
+  voters = sounding.filter(demand => demand.is_essential == has_essential)
+  lowest = voters.min_by(demand => demand.at(tick)) else panic("some note has a say")
+  highest = voters.max_by(demand => demand.at(tick)) else panic("some note has a say")
+  prove every demand in sounding {
+    if can_all_share(knob, sounding, tick) {
+      knob.suits(knob.between(lowest.at(tick), highest.at(tick)), demand.at(tick))
+    }
+  } by {
+    prove knob.reconciles(lowest, highest, tick)
+    prove knob.reconciles(lowest, demand, tick) and knob.reconciles(highest, demand, tick)
+    prove if demand.is_essential == has_essential {
+      lowest.at(tick) <= demand.at(tick) <= highest.at(tick)
+    }
+
+    middle_suits(knob, lowest.at(tick), highest.at(tick), demand.at(tick))
+  }
+
+  knob.between(lowest.at(tick), highest.at(tick))
+}
+
+spec fn can_all_share(knob: Knob, sounding: [Demand], tick: Tick) -> Bool {
+  every a in sounding {
+    a.sounds_at(tick) and every b in sounding { knob.reconciles(a, b, tick) }
+  }
+}
+
+proof fn middle_suits(knob: Knob, low: Amount, high: Amount, wanted: Amount) {
+  require low <= high
+  claim if knob.suits(knob.between(low, low), wanted)
+      and knob.suits(knob.between(high, high), wanted) {
+    knob.suits(knob.between(low, high), wanted)
+  }
+
+  prove knob.between(low, low) <= knob.between(low, high) <= knob.between(high, high)
 }
 
 // The tick at which a note needs the setting looked at again, or `until` if that's sooner.

@@ -14,6 +14,8 @@ pub data Knob { step: Value, lowest: Setting, highest: Setting, tolerance: Value
 // What one note wants over time: its curve, less the part that its key supplies.
 pub data Demand { curve: read Curve, base: Value, is_essential: Bool }
 
+pub spec fn Demand.sounds_at(self, tick: Int) -> Bool { @curve.from() <= tick < @curve.until() }
+
 pub fn Demand.at(self, tick: Tick) -> Amount {
   require @curve.from() <= tick < @curve.until()
 
@@ -21,8 +23,10 @@ pub fn Demand.at(self, tick: Tick) -> Amount {
 }
 
 // A bend has no setting for the very top of its range, so the step above the highest counts too.
-pub fn Knob.can_reach(self, wanted: Amount) -> Bool {
-  @lowest * @step <= wanted <= @highest * @step + min(@step, @tolerance)
+pub spec fn Knob.can_reach(self, demand: Demand) -> Bool {
+  every tick in demand.curve.from()..demand.curve.until() {
+    @lowest * @step <= demand.at(tick) <= @highest * @step + min(@step, @tolerance)
+  }
 }
 
 pub fn Knob.suits(self, setting: Setting, wanted: Amount) -> Bool {
@@ -35,10 +39,28 @@ pub fn Knob.between(self, first: Amount, second: Amount) -> Setting {
   nearest.clamp(@lowest, @highest)
 }
 
+// At this tick, the setting that these two notes would get by themselves suits them both.
+pub spec fn Knob.reconciles(self, a: Demand, b: Demand, tick: Tick) -> Bool {
+  if not (a.sounds_at(tick) and b.sounds_at(tick)) { return true }
+
+  setting = if a.is_essential == b.is_essential {
+    @between(a.at(tick), b.at(tick))
+  } else if a.is_essential {
+    @between(a.at(tick), a.at(tick))
+  } else {
+    @between(b.at(tick), b.at(tick))
+  }
+
+  @suits(setting, a.at(tick)) and @suits(setting, b.at(tick))
+}
+
 // If two notes that sound together can share the knob, returns about how far apart they get.
 // Equals meet in the middle, but an essential note doesn't move for an ordinary one.
 pub fn Knob.strain(self, a: Demand, b: Demand) -> Int? {
   require a.curve.from() < b.curve.until(), b.curve.from() < a.curve.until()
+  claim if result is not none and @can_reach(a) and @can_reach(b) {
+    every tick: Tick { @reconciles(a, b, tick) }
+  }
 
   if a.curve.steady_value() is some(a_value) and b.curve.steady_value() is some(b_value) {
     a_wants: Amount = a_value - a.base

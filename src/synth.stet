@@ -1,5 +1,5 @@
 // The playback system, and which notes can share one of its channels.
-import ./curve { Value }
+import ./curve { Tick, Value }
 import ./knob { Demand, Knob }
 import ./pitch { Key, highest_key, semitone }
 import ./score { Note, highest_level, level }
@@ -46,6 +46,8 @@ pub fn volume_demand(note: Note) -> Demand {
 
 // The keys from which the bend reaches all of a note's slide, the nearest to its first pitch first.
 pub fn Synth.keys_for(self, note: Note) -> List<Key> {
+  claim every key in result { @bend().can_reach(bend_demand(note, key)) }
+
   extent = note.pitch.extent()
   reach = @bend_range * semitone
   lowest = max((extent.high - reach).ceil_div(semitone), 0)
@@ -69,6 +71,21 @@ pub fn least_bend_range(note: Note) -> BendRange {
 // If two notes can be played on one channel with these keys, returns about how far apart their
 // bends get. That's 0 if the bend is too coarse to tell them apart.
 pub fn Synth.strain(self, a: Note, a_key: Key, b: Note, b_key: Key) -> Int? {
+  claim if result is not none and a_key == b_key { a.end <= b.start or b.end <= a.start }
+  claim if result is not none
+      and @bend().can_reach(bend_demand(a, a_key))
+      and @bend().can_reach(bend_demand(b, b_key)) {
+    every tick: Tick {
+      @bend().reconciles(bend_demand(a, a_key), bend_demand(b, b_key), tick)
+    }
+  }
+
+  claim if result is not none
+      and volume.can_reach(volume_demand(a))
+      and volume.can_reach(volume_demand(b)) {
+    every tick: Tick { volume.reconciles(volume_demand(a), volume_demand(b), tick) }
+  }
+
   if a.silent_at() <= b.start or b.silent_at() <= a.start { return 0 }
 
   // One key can't be held twice, since the first end would stop both notes.
