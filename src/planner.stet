@@ -23,6 +23,22 @@ pub fn plan(synth: Synth, notes: [Note]) -> List<Seat?> {
 }
 
 type Planner { synth: Synth, notes: [Note], seats: List<Seat?>, timeline: Timeline }
+  claim @seats.size == @notes.size
+
+// Whether every essential note has the seat, or the lack of one, that it had before.
+spec fn keeps_essentials(notes: [Note], before: [Seat?], after: [Seat?]) -> Bool {
+  before.size == notes.size
+    and after.size == notes.size
+    and every at in 0..notes.size { not notes[at].is_essential or after[at] == before[at] }
+}
+
+spec fn is_ordinary(notes: [Note], index: Int) -> Bool {
+  0 <= index < notes.size and not notes[index].is_essential
+}
+
+spec fn spares_essentials(notes: [Note], vacancy: Vacancy) -> Bool {
+  every blocker in vacancy.blockers { is_ordinary(notes, blocker) }
+}
 
 // A seated note that sounds at the same time as another.
 data Neighbor { index: Size, key: Key }
@@ -31,18 +47,32 @@ data Neighbor { index: Size, key: Key }
 data Vacancy { seat: Seat, blockers: List<Size> }
 
 fn Planner.serve(edit self, is_essential: Bool) {
+  // Serving the ordinary notes never moves or drops an essential one.
+  claim if not is_essential { keeps_essentials(@notes, old @seats, @seats) }
+
   var dropped = List<Size>()
   for index in 0..@notes.size {
+    invariant if not is_essential {
+      keeps_essentials(@notes, old @seats, @seats)
+        and every left in dropped { is_ordinary(@notes, left) }
+    }
+
     if @notes[index].is_essential != is_essential { continue }
     if not (@try_seat(index) or @try_making_room(index)) { dropped.push(index) }
   }
 
   // Making room for a later note may have left some for an earlier one.
-  for index in dropped { _ = @try_seat(index) }
+  for index in dropped {
+    invariant if not is_essential { keeps_essentials(@notes, old @seats, @seats) }
+
+    _ = @try_seat(index)
+  }
 }
 
 // Seats a note without moving any other, if there's room.
 fn Planner.try_seat(edit self, index: Size) -> Bool {
+  claim if is_ordinary(@notes, index) { keeps_essentials(@notes, old @seats, @seats) }
+
   seat = @best_seat(@notes[index]) else return false
   @seat(index, seat)
   true
@@ -51,6 +81,8 @@ fn Planner.try_seat(edit self, index: Size) -> Bool {
 // Seats a note by moving those in its way to other seats. If any of them would be left without one,
 // nothing changes.
 fn Planner.try_making_room(edit self, index: Size) -> Bool {
+  claim if is_ordinary(@notes, index) { keeps_essentials(@notes, old @seats, @seats) }
+
   for vacancy in @vacancies(@notes[index]) {
     if @try_vacancy(index, vacancy) { return true }
   }
@@ -59,6 +91,10 @@ fn Planner.try_making_room(edit self, index: Size) -> Bool {
 }
 
 fn Planner.try_vacancy(edit self, index: Size, vacancy: Vacancy) -> Bool {
+  claim if is_ordinary(@notes, index) and spares_essentials(@notes, vacancy) {
+    keeps_essentials(@notes, old @seats, @seats)
+  }
+
   old_seats = vacancy.blockers.map(blocker => @seat_of(blocker))
   for blocker in vacancy.blockers { @unseat(blocker) }
   @seat(index, vacancy.seat)
@@ -71,6 +107,10 @@ fn Planner.try_vacancy(edit self, index: Size, vacancy: Vacancy) -> Bool {
 
 // For each channel, the key with the fewest notes in its way. The easiest channels come first.
 fn Planner.vacancies(self, note: Note) -> List<Vacancy> {
+  claim if not note.is_essential {
+    every vacancy in result { spares_essentials(@notes, vacancy) }
+  }
+
   keys = @synth.keys_for(note)
   var found = List<Vacancy>()
   for channel, neighbors in @neighbors_by_channel(note) {
@@ -84,6 +124,8 @@ fn Planner.vacancies(self, note: Note) -> List<Vacancy> {
 
 // Returns none if an essential note would have to move for an ordinary one.
 fn Planner.vacancy(self, note: Note, seat: Seat, neighbors: [Neighbor]) -> Vacancy? {
+  claim if result is some(vacancy) and not note.is_essential { spares_essentials(@notes, vacancy) }
+
   var blockers = List<Size>()
   for neighbor in neighbors {
     other = @notes[neighbor.index]
