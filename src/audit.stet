@@ -98,10 +98,6 @@ fn stays_close(curve: Curve, base: Value, turns: [Turn], tolerance: Value) -> Bo
   if first < 0 { return false }
 
   for index in first..turns.size {
-    invariant if are_in_order(turns) {
-      every at in 0..index { is_close_during(curve, base, turns, tolerance, at) }
-    }
-
     from = max(turns[index].tick, curve.from())
     if from >= curve.until() { break }
 

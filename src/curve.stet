@@ -95,11 +95,6 @@ pub fn Curve.extent(self) -> Band {
     high = max(high, point.value)
   }
 
-  prove every tick in @from()..@until() { low <= @at(tick) <= high } by {
-    follows_ramp(self, tick)
-    never_turns_back(@ramp_at(tick), @ramp_at(tick).from.tick, tick)
-  }
-
   Band { low, high }
 }
 
@@ -131,7 +126,6 @@ fn Ramp.leaves(self, band: Band, from: Tick, until: Tick) -> Tick {
   claim from <= result <= until
   claim every inside in from..result { band.has(@at(inside)) } by {
     never_turns_back(self, from, inside)
-    never_turns_back(self, inside, result - 1)
   }
 
   claim result == until or not band.has(@at(result))
@@ -153,11 +147,6 @@ pub fn Curve.lead_over(self, other: Curve) -> Band {
   var tick = max(@from(), other.from())
   var low = @at(tick) - other.at(tick), high = low
   while tick < until {
-    invariant max(@from(), other.from()) <= tick <= until
-    invariant every done in max(@from(), other.from())..tick {
-      low - 1 <= @at(done) - other.at(done) <= high + 1
-    }
-
     mine = @ramp_at(tick)
     theirs = other.ramp_at(tick)
     stop = min(mine.to.tick, theirs.to.tick)

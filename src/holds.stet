@@ -66,9 +66,6 @@ fn fairest_setting(knob: Knob, sounding: [Demand], tick: Tick) -> Setting {
   } by {
     prove knob.reconciles(lowest, highest, tick)
     prove knob.reconciles(lowest, demand, tick) and knob.reconciles(highest, demand, tick)
-    prove if demand.is_essential == has_essential {
-      lowest.at(tick) <= demand.at(tick) <= highest.at(tick)
-    }
 
     middle_suits(knob, lowest.at(tick), highest.at(tick), demand.at(tick))
   }

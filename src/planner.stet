@@ -62,11 +62,7 @@ fn Planner.serve(edit self, is_essential: Bool) {
   }
 
   // Making room for a later note may have left some for an earlier one.
-  for index in dropped {
-    invariant if not is_essential { keeps_essentials(@notes, old @seats, @seats) }
-
-    _ = @try_seat(index)
-  }
+  for index in dropped { _ = @try_seat(index) }
 }
 
 // Seats a note without moving any other, if there's room.

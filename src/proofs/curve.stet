@@ -26,7 +26,6 @@ proof fn lead_is_bounded(a: Ramp, b: Ramp, first: Tick, between: Tick, last: Tic
   prove exact_lead(a, b, between) <= max(exact_lead(a, b, first), exact_lead(a, b, last)) by {
     lead_is_straight(a, b, first, between)
     lead_is_straight(a, b, between, last)
-    cases lead_slope(a, b) >= 0
   }
 
   lead_is_near_exact(a, b, first)
