@@ -3,7 +3,7 @@
 ## Open questions
 SPEC.md is a brief, so these are decisions that the owner may want to change.
 - **May a note be played beyond the tolerance rather than be dropped?** Here it may not. The tolerance holds for every note that's played, and a student who prefers a sour note to a missing one raises it.
-- **May an essential note be bent a little, to save an ordinary note?** Here it may not. Essential voices take the channels that they need to be in tune, and the others fit around them.
+- **May an essential note be bent a little, to save an ordinary note?** Here it may not. Essential voices take the channels that they need to be in tune, and the others fit around them. That has a price: in a crowded test score, marking 3 of 24 voices essential raised the dropped notes from 0.7% to 2.1%.
 - **May volume be compromised too?** The brief only speaks of sacrificing tuning and notes, so it isn't.
 - **What's the playback system like?** It's taken to be like MIDI: 128 keys, a 14-bit bend, 128 volume levels, and a key that can be struck again while its last note fades. All sixteen channels are taken to play one pitched sound, so there are no instruments and no drum channel.
 
@@ -12,5 +12,16 @@ SPEC.md is a brief, so these are decisions that the owner may want to change.
 2. No note is ever further from the pitch that I wrote than the tolerance, from its start to the end of its fading tail.
 3. My note's swell is its own: no other note changes its volume, even while it fades.
 4. My essential voices get the same channels and keys, and lose the same notes, as if the other voices weren't there. No other note pulls them out of tune.
-5. No note is dropped if a channel has room for it, and no note goes out of tune to share a channel if one is free when it's placed.
+5. No note is dropped if a channel has room for it beside the notes that are there, and no note goes out of tune to share a channel if one is free when it's placed.
 6. Every note that was dropped or detuned is reported, with its bars.
+
+## Other rules
+- A slide's bend is sent again each time that it has moved a cent, or sooner if the tolerance needs it. Those steps and the bend's own rounding aren't reported as sacrifices. Any other detuning is, even in a tail.
+- A dropped note is reported for the bars in which it would have been held, and not for its tail.
+- Moving notes share only with a margin for rounding, of about one step of the bend, so two slides that are exactly at the tolerance's limit don't.
+- A note by itself takes the key nearest its first pitch that reaches its whole slide, and the lower of two that are equally near.
+- Of ordinary notes that start together, or essential ones, the one written first is placed first.
+- A channel's bend and volume are always sent before its first note, and aren't reset at the end.
+- A voice, a meter or the resolution may be declared again, as each part's file might, but only if it agrees.
+- A bar has to be a whole number of ticks. No note may end after tick 4,294,967,295, and no tail may be longer than that.
+- Reading stops at the first mistake, and no events are written.

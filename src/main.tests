@@ -1,5 +1,5 @@
 // These tests run the real main on a simulated machine.
-import server/scenarios { CommandResult, run_command, start_command }
+import server/scenarios { CommandResult, run_command, start_command, write_file }
 
 // Runs a test's commands on a machine that starts with these files.
 fn with_tool(scene: fn()) {
@@ -41,6 +41,24 @@ test "the options describe the synthesizer" with scenarios {
     expect run_command("--bend-range 8 flute").stdout.contains("bend-range 8\n480 1 bend 512\n")
     expect not run_command("--channels 1 flute cello").stdout.contains(" on 48 ")
     expect run_command("--channels 1 --tolerance 50 flute cello").stdout.contains("0 1 on 48")
+  })
+}
+
+const trio: [u8] = embed "../examples/trio.notes"
+
+test "the README's trio" with scenarios {
+  with_tool(() => {
+    write_file("trio", trio)
+    expect run_command("trio").stderr == "Exported 7 of 7 notes.\nNothing was sacrificed.\n"
+    expect run_command("--channels 2 trio").stderr == """
+      bar 1: cello C3 (trio:8) is up to 1.00 cents sharp
+      bar 1: viola G3+2 (trio:9) is up to 1.00 cents flat
+      bar 2: viola Bb3-31 (trio:13) was dropped: no channel had room
+      Exported 6 of 7 notes.
+      Tuning was sacrificed in bar 1.
+      Notes were dropped in bar 2.
+
+      """
   })
 }
 
