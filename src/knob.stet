@@ -23,18 +23,29 @@ pub fn Demand.at(self, tick: Tick) -> Amount {
 }
 
 // A bend has no setting for the very top of its range, so the step above the highest counts too.
+pub spec fn Knob.has_in_range(self, wanted: Int) -> Bool {
+  @lowest * @step <= wanted <= @highest * @step + min(@step, @tolerance)
+}
+
 pub spec fn Knob.can_reach(self, demand: Demand) -> Bool {
-  every tick in demand.curve.from()..demand.curve.until() {
-    @lowest * @step <= demand.at(tick) <= @highest * @step + min(@step, @tolerance)
-  }
+  every tick in demand.curve.from()..demand.curve.until() { @has_in_range(demand.at(tick)) }
 }
 
 pub fn Knob.suits(self, setting: Setting, wanted: Amount) -> Bool {
+  claim result == (wanted - @tolerance <= setting * @step <= wanted + @tolerance)
+
   (setting * @step - wanted).abs() <= @tolerance
 }
 
 // The setting that's fairest to two notes, and so to any between them.
 pub fn Knob.between(self, first: Amount, second: Amount) -> Setting {
+  claim @lowest <= result <= @highest
+
+  // No setting is nearer to their middle.
+  claim every other in @lowest..=@highest {
+    (2 * result * @step - first - second).abs() <= (2 * other * @step - first - second).abs()
+  }
+
   nearest = (first + second + @step).floor_div(2 * @step)
   nearest.clamp(@lowest, @highest)
 }
@@ -79,7 +90,27 @@ pub fn Knob.strain(self, a: Demand, b: Demand) -> Int? {
   gap = max(lead.high + shift, -(lead.low + shift))
   slack = 2 * @tolerance - @step
   if gap > (if a.is_essential == b.is_essential { slack } else { slack / 2 }) { return none }
+  prove every tick in max(a.curve.from(), b.curve.from())..min(a.curve.until(), b.curve.until()) {
+    if @can_reach(a) and @can_reach(b) { @reconciles(a, b, tick) }
+  } by {
+    prove (a.at(tick) - b.at(tick)).abs() <= gap
+    rounding_fits(self, a.at(tick), b.at(tick))
+    rounding_fits(self, b.at(tick), a.at(tick))
+  }
+
   gap
+}
+
+// The slack is enough for two notes to meet in the middle, and half of it for one to stay put.
+proof fn rounding_fits(knob: Knob, a: Amount, b: Amount) {
+  require knob.has_in_range(a), knob.has_in_range(b)
+  claim if (a - b).abs() <= 2 * knob.tolerance - knob.step {
+    knob.suits(knob.between(a, b), a) and knob.suits(knob.between(a, b), b)
+  }
+
+  claim if (a - b).abs() <= (2 * knob.tolerance - knob.step) / 2 {
+    knob.suits(knob.between(a, a), a) and knob.suits(knob.between(a, a), b)
+  }
 }
 
 fn yields(demand: Demand, other: Demand) -> Bool { other.is_essential and not demand.is_essential }
