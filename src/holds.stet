@@ -64,9 +64,6 @@ fn fairest_setting(knob: Knob, sounding: [Demand], tick: Tick) -> Setting {
       knob.suits(knob.between(lowest.at(tick), highest.at(tick)), demand.at(tick))
     }
   } by {
-    prove knob.reconciles(lowest, highest, tick)
-    prove knob.reconciles(lowest, demand, tick) and knob.reconciles(highest, demand, tick)
-
     middle_suits(knob, lowest.at(tick), highest.at(tick), demand.at(tick))
   }
 

@@ -93,7 +93,6 @@ pub fn Knob.strain(self, a: Demand, b: Demand) -> Int? {
   prove every tick in max(a.curve.from(), b.curve.from())..min(a.curve.until(), b.curve.until()) {
     if @can_reach(a) and @can_reach(b) { @reconciles(a, b, tick) }
   } by {
-    prove (a.at(tick) - b.at(tick)).abs() <= gap
     rounding_fits(self, a.at(tick), b.at(tick))
     rounding_fits(self, b.at(tick), a.at(tick))
   }
