@@ -25,3 +25,4 @@ SPEC.md is a brief, so these are decisions that the owner may want to change.
 - A voice, a meter or the resolution may be declared again, as each part's file might, but only if it agrees.
 - A bar has to be a whole number of ticks. No note may end after tick 4,294,967,295, and no tail may be longer than that.
 - Reading stops at the first mistake, and no events are written.
+- Control characters in a file's name are shown as escapes in the report.

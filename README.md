@@ -26,7 +26,7 @@ With two channels, the trio has to compromise:
     Tuning was sacrificed in bar 1.
     Notes were dropped in bar 2.
 
-It exits with 0 if it wrote the events, even with sacrifices, 1 for a mistake in a note list, 2 for a wrong option or a file that can't be read, and 3 if output was lost.
+It exits with 0 if it wrote the events and the report, even with sacrifices, 1 for a mistake in a note list, 2 for a wrong option or a file that can't be read, and 3 if the events or the report couldn't all be written. If the events go to a pipe that closes early, as with `| head`, it ends quietly with 141.
 
 ## Note lists
 

@@ -3,6 +3,7 @@
 // Reads note lists, writes playback events to standard output, and says on standard error where
 // tuning or notes were sacrificed.
 import cli
+import error
 import io
 import system
 import ./pitch { cent, cents_text }
@@ -61,6 +62,15 @@ fn report_error(exit_code: u8, message: Str) -> u8 {
   io.report(exit_code, "microscore: {system.unquoted_line(message)}")
 }
 
+// The report is the only sign that a note was dropped, so unlike io.print_error this fails if a
+// line is lost. A file's name may hold control characters, which are escaped.
+fn print_report(lines: [Text]) {
+  for line in lines {
+    shown = error.printable(line, max_bytes: Int.max_value())
+    if Stderr.write("{shown}\n") is :failed(reason) { fail reason }
+  }
+}
+
 fn main() -> u8 {
   options = cli.read<Options>("microscore") catch e { return cli.report(e) }
   synth = synth_for(options) catch e { return cli.report(e) }
@@ -79,8 +89,8 @@ fn main() -> u8 {
     return report_error(3, "the events are incomplete: {e}")
   }
 
-  for line in report.lines(score, report.sacrifices(synth, score, playback)) {
-    io.print_error(line)
+  print_report(report.lines(score, report.sacrifices(synth, score, playback))) catch e {
+    return report_error(3, "the report is incomplete: {e}")
   }
 
   0

@@ -75,6 +75,13 @@ test "a sacrifice is reported, and isn't a failure" with scenarios {
   })
 }
 
+test "a file's name can't put control characters in the report" with scenarios {
+  with_tool(() => {
+    write_file("a\u{1b}b", "voice v\nnote v 0 9 C4 slide 9:C6")
+    expect run_command("a\u{1b}b").stderr.starts_with(`bar 1: v C4 (a\u{1b}b:2) was dropped`)
+  })
+}
+
 test "an empty score has no events" with scenarios {
   with_tool(() => {
     expect run_command("", input: "") == CommandResult {

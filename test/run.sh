@@ -32,6 +32,15 @@ diff expected out
 expect_exit 0 "$PROGRAM" < in
 diff expected out
 
+# Losing the events or the report is a failure, whether or not the report names a dropped note.
+printf 'voice flute\nnote flute 0 480 C4 slide 480:C6\n' > dropped
+expect_exit 3 sh -c '"$PROGRAM" in > /dev/full'
+expect_text err 'the events are incomplete'
+expect_exit 3 sh -c '"$PROGRAM" dropped 2> /dev/full'
+expect_exit 3 sh -c '"$PROGRAM" dropped 2>&-'
+expect_exit 3 sh -c '"$PROGRAM" in 2> /dev/full'
+diff expected out
+
 echo 'note flute 0 480 H4' >> in
 expect_exit 1 "$PROGRAM" in
 expect_text err 'in:3: expected a pitch'
