@@ -1,11 +1,12 @@
 // Scores and synthesizers for the tests.
+import ./manuscript { Manuscript, Mark, Meter, Written }
 import ./pitch { cent }
 import ./reader { Reader }
 import ./score { Note, Score }
 import ./synth { ChannelCount, Synth }
 
 // The voices that the tests' notes use. Only `ring` and `bell` have tails.
-pub const voices = """
+const voices = """
   voice lead essential tail 0
   voice bell essential tail 10
   voice pad tail 0
@@ -33,14 +34,14 @@ type Degree = Int where 60 <= it <= 63
 pub type FewChannels = Int where 1 <= it <= 3
 type VoiceName = pad | lead | ring | bell
 
-table Tuning | cents: Str {
-  plain      | "00"
-  close      | "02"
-  at_limit   | "05"
-  halfway    | "09"
-  too_far    | "11"
-  under_half | "49"
-  over_half  | "52"
+table Tuning | cents: Int {
+  plain      | 0
+  close      | 2
+  at_limit   | 5
+  halfway    | 9
+  too_far    | 11
+  under_half | 49
+  over_half  | 52
 }
 
 type Slide = still | to(Degree, Tuning) | there_and_back(Degree, Tuning) | too_wide
@@ -56,71 +57,58 @@ pub type Sketch {
   swell: Swell?,
 }
 
-pub fn Sketch.is_essential(self) -> Bool { @voice is :lead | :bell }
-
-pub fn Sketch.line(self, velocity: Int = 80) -> Text {
+fn Sketch.written(self) -> Written {
   length = 2 * @length
-  pitch = "{@degree}.{@tuning.cents}"
-  slide = match @slide else :still {
-    :still => ""
-    :to(degree, tuning) => " slide {length}:{degree}.{tuning.cents}"
-    :there_and_back(degree, tuning) => " slide {@length}:{degree}.{tuning.cents} {length}:{pitch}"
-    :too_wide => " slide {length}:72"
+  pitch = hundredths(@degree, @tuning)
+  slide: List<(Int, Int)> = match @slide else :still {
+    :still => []
+    :to(degree, tuning) => [(length, hundredths(degree, tuning))]
+    :there_and_back(degree, tuning) => [(@length, hundredths(degree, tuning)), (length, pitch)]
+    :too_wide => [(length, 72 * 10_000)]
   }
 
-  swell = match @swell else :full {
-    :full => ""
-    :soft => " swell 0:126"
-    :growing => " swell 0:100 {length}:127"
-    :fading => " swell {@length}:127 {length}:0"
+  swell: List<(Int, Int)> = match @swell else :full {
+    :full => []
+    :soft => [(0, 126)]
+    :growing => [(0, 100), (length, 127)]
+    :fading => [(@length, 127), (length, 0)]
   }
 
-  "{@voice.name} {2 * @start} {length} {pitch} velocity {velocity}{slide}{swell}"
-}
-
-// What a sketch means, worked out in floats and without the program's curves.
-
-pub fn Sketch.start_tick(self) -> Int { 2 * @start }
-
-pub fn Sketch.end_tick(self) -> Int { 2 * (@start + @length) }
-
-pub fn Sketch.sounds_at(self, tick: Int) -> Bool {
-  @start_tick() <= tick < @end_tick() + if @voice is :ring | :bell { 10 } else { 0 }
-}
-
-pub fn Sketch.is_steady(self) -> Bool { (@slide else :still) is :still }
-
-pub fn Sketch.cents_at(self, tick: Int) -> F64 {
-  first = cents_of(@degree, @tuning)
-  done = @part_done(tick)
-  match @slide else :still {
-    :still => first
-    :to(degree, tuning) => first + (cents_of(degree, tuning) - first) * done
-    :there_and_back(degree, tuning) =>
-      first + (cents_of(degree, tuning) - first) * (1.0 - (2.0 * done - 1.0).abs())
-    :too_wide => first + (7200.0 - first) * done
+  Written {
+    is_essential: @voice is :lead | :bell,
+    tail: if @voice is :ring | :bell { 10 } else { 0 },
+    start: 2 * @start,
+    length,
+    pitches: marks([(0, pitch)]) + marks(slide),
+    levels: marks(swell),
   }
 }
 
-pub fn Sketch.level_at(self, tick: Int) -> F64 {
-  done = @part_done(tick)
-  match @swell else :full {
-    :full => 127.0
-    :soft => 126.0
-    :growing => 100.0 + 27.0 * done
-    :fading => min(127.0, 254.0 * (1.0 - done))
+fn hundredths(degree: Degree, tuning: Tuning) -> Int { 100 * (100 * degree + tuning.cents) }
+
+fn marks(pairs: [(Int, Int)]) -> List<Mark> {
+  pairs.map(((offset, value)) => Mark { offset, value })
+}
+
+pub table Setup | bend_range: u8 | tolerance_hundredths: u16 {
+  usual         | 2              | 500
+  narrow        | 1              | 150
+  wide          | 12             | 2500
+  strict        | 2              | 3
+}
+
+// Its bars are 15 ticks long.
+pub fn sketched(
+  sketches: [Sketch],
+  channel_count: FewChannels,
+  setup: Setup = :usual,
+) -> Manuscript {
+  Manuscript {
+    notes: sketches.first_items(127).map(sketch => sketch.written()),
+    resolution: 480,
+    meters: [Meter { bar: 1, beats: 1, unit: 128 }],
+    channel_count,
+    bend_range: setup.bend_range,
+    tolerance_hundredths: setup.tolerance_hundredths,
   }
-}
-
-fn Sketch.part_done(self, tick: Int) -> F64 {
-  min(F64(tick - @start_tick()) / F64(2 * @length), 1.0)
-}
-
-fn cents_of(degree: Degree, tuning: Tuning) -> F64 {
-  "{degree}{tuning.cents}".to_float() else panic("those are digits")
-}
-
-pub fn sketched(sketches: [Sketch]) -> Score {
-  lines = sketches.map(sketch => sketch.line())
-  score_of(lines.map(line => line[..]))
 }

@@ -1,41 +1,18 @@
 // Plays the printed events on a simple synthesizer, a tick at a time, and compares what it sounds
 // with what was written and what was reported. A note is recognized by its velocity.
-import ./helpers { FewChannels, Sketch, voices }
-import ./pitch { cent }
+import ./helpers { FewChannels, Setup, Sketch, sketched }
+import ./manuscript { Manuscript, ensemble, rounding }
 import ./playback { perform }
-import ./reader { Reader }
 import ./report
-import ./synth { Synth }
-
-const bar_ticks = 15
-const last_tick = 110
-
-// The most that the floats here differ from the program's units.
-const rounding = 0.0001
-
-table Setup | bend_range: u8 | tolerance_hundredths: u16 {
-  usual     | 2              | 500
-  narrow    | 1              | 150
-  wide      | 12             | 2500
-  strict    | 2              | 3
-}
 
 data Output { events: List<List<Text>>, report: List<Text> }
 
-fn convert(notes: [Sketch], channel_count: FewChannels, setup: Setup) -> Output {
-  var list = ""
-  for index, note in notes { list.add("note {note.line(velocity: index + 1)}\n") }
-  var reader = Reader()
-  reader.add_list("voices", "meter 1/128\n{voices}")
-  reader.add_list("notes", list)
-  score = reader.finish()
-
-  tolerance = Int(setup.tolerance_hundredths) * cent / 100
-  synth = Synth { channel_count, bend_range: setup.bend_range, tolerance }
-  playback = perform(synth, score.notes)
+fn convert(written: Manuscript) -> Output {
+  score = written.score()
+  playback = perform(written.synth(), score.notes)
   Output {
     events: playback.events.map(event => event.line().words().map(word => copy word)),
-    report: report.lines(score, report.sacrifices(synth, score, playback)),
+    report: report.lines(score, report.sacrifices(written.synth(), score, playback)),
   }
 }
 
@@ -85,21 +62,16 @@ fn entries_for(note: Int, output: Output) -> List<Entry> {
   })
 }
 
-fn bar_at(tick: Int) -> Int { tick / bar_ticks + 1 }
-
-test "what's heard is what was written, apart from what's reported" (
-  drawn: List<Sketch>,
-  channel_count: FewChannels,
-  setup: Setup,
-) {
-  notes = drawn.first_items(127)
-  output = convert(notes, channel_count, setup)
+fn expect_heard_as_written(written: Manuscript) {
+  notes = written.notes
+  output = convert(written)
   entries = List.filled_by(notes.size, index => entries_for(index, output))
-  step = F64(setup.bend_range) * 100.0 / 8192.0
+  bars = written.bars_by_tick()
+  step = written.step()
   var player = Player {}, next = 0, detuned = Set<(Int, Int)>()
-  for tick in 0..=last_tick {
+  for tick in 0..=written.last_tick() {
     while output.events.get(next) is some(words) and number(words[0]) == tick {
-      expect 1 <= number(words[1]) <= channel_count
+      expect 1 <= number(words[1]) <= written.channel_count
       player.obey(words)
       next += 1
     }
@@ -113,13 +85,13 @@ test "what's heard is what was written, apart from what's reported" (
 
       bend = player.bends.get(played.channel) else panic("the bend was never set")
       error = (F64(100 * played.key) + F64(bend) * step - note.cents_at(tick)).abs()
-      expect error <= F64(setup.tolerance_hundredths) / 100.0 + rounding
-      if error > step - rounding { detuned.add((index, bar_at(tick))) }
+      expect error <= written.tolerance() + rounding
+      if error > step - rounding { detuned.add((index, bars[tick])) }
 
       // Only a slide's stride of one cent goes unreported.
-      if error > step + rounding + (if note.is_steady() { 0.0 } else { 1.0 }) {
+      if error > step + rounding + (if note.slides() { 1.0 } else { 0.0 }) {
         expect entries[index].any(entry => {
-          entry.first_bar <= bar_at(tick) <= entry.last_bar
+          entry.first_bar <= bars[tick] <= entry.last_bar
             and error <= (entry.cents else 0.0) + 0.005 + rounding
         })
       }
@@ -129,32 +101,63 @@ test "what's heard is what was written, apart from what's reported" (
   expect next == output.events.size
   for index, note in notes {
     if player.notes.get(index) is some(played) {
-      expect played.start == note.start_tick() and played.end == note.end_tick()
+      expect played.start == note.start and played.end == note.end()
       for entry in entries[index] {
         expect entry.cents is not none
         for bar in entry.first_bar..=entry.last_bar { expect detuned.has((index, bar)) }
       }
     } else {
-      first_bar = bar_at(note.start_tick())
-      expect entries[index]
-        == [Entry { first_bar, last_bar: bar_at(note.end_tick() - 1), cents: none }]
+      first_bar = bars[note.start]
+      expect entries[index] == [Entry { first_bar, last_bar: bars[note.end() - 1], cents: none }]
     }
   }
 }
 
-test "with a channel for each note, nothing is sacrificed" (drawn: List<Sketch>) {
-  expect convert(drawn.first_items(3), 3, :wide).report.has("Nothing was sacrificed.")
+test "what's heard is what was written, apart from what's reported" (
+  sketches: List<Sketch>,
+  channel_count: FewChannels,
+  setup: Setup,
+) {
+  expect_heard_as_written(sketched(sketches, channel_count, setup))
+}
+
+test "an ensemble is heard as it was written, apart from what's reported" (seed: u32) {
+  expect_heard_as_written(ensemble(seed))
+}
+
+test "the ensembles reach the last channel, both ends of each control, and every sacrifice" {
+  var lines = ""
+  for seed in 0..12 {
+    output = convert(ensemble(u32(seed)))
+    for words in output.events { lines.add("{words.join(" ")}\n") }
+    lines.add(output.report.join("\n"))
+  }
+
+  for event in [" 16 on ", " on 0 ", " on 127 ", "bend -8192", "bend 8191", "volume 0"] {
+    expect lines.contains(event)
+  }
+
+  for sacrifice in ["sharp", "flat", "no channel had room", "its slide needs", "essential"] {
+    expect lines.contains(sacrifice)
+  }
+}
+
+test "with a channel for each note, nothing is sacrificed" (sketches: List<Sketch>) {
+  expect convert(sketched(sketches.first_items(3), 3, :wide)).report.has("Nothing was sacrificed.")
 }
 
 test "essential notes lose the same with and without the others" (
-  drawn: List<Sketch>,
+  sketches: List<Sketch>,
   channel_count: FewChannels,
   setup: Setup,
 ) {
   // The essential notes go first, so that they keep their lines. They don't slide, since another
   // note's events can shorten a stride.
-  essential = drawn.first_items(127).filter(note => note.is_essential() and note.is_steady())
-  everything = essential + drawn.first_items(127).filter(note => not note.is_essential())
-  expect convert(everything, channel_count, setup).report.filter(line => line.contains("essential"))
-    == convert(essential, channel_count, setup).report.filter(line => line.contains("essential"))
+  written = sketched(sketches, channel_count, setup)
+  essential = written.notes.filter(note => note.is_essential and not note.slides())
+  everything = essential + written.notes.filter(note => not note.is_essential)
+  together = convert(Manuscript { ..written, notes: everything }).report
+  alone = convert(Manuscript { ..written, notes: essential }).report
+  expect together.filter(line => line.contains("essential"))
+    == alone.filter(line => line.contains("essential"))
 }

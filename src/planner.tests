@@ -59,14 +59,13 @@ test "essential notes get the seats that they'd get alone" (
   channel_count: FewChannels,
 ) {
   synth = synth_of(channel_count)
-  notes = sketched(sketches).notes
+  notes = sketched(sketches, channel_count).score().notes
   var essential_seats = List<Seat?>()
   for index, seat in plan(synth, notes) {
     if notes[index].is_essential { essential_seats.push(seat) }
   }
 
-  alone = sketched(sketches.filter(sketch => sketch.is_essential())).notes
-  expect essential_seats == plan(synth, alone)
+  expect essential_seats == plan(synth, notes.filter(note => note.is_essential))
 }
 
 test "seated notes can all share, and no seat is left for a dropped one" (
@@ -74,7 +73,7 @@ test "seated notes can all share, and no seat is left for a dropped one" (
   channel_count: FewChannels,
 ) {
   synth = synth_of(channel_count)
-  notes = sketched(sketches).notes
+  notes = sketched(sketches, channel_count).score().notes
   seats = plan(synth, notes)
   for index in 0..notes.size {
     if seats[index] is some(seat) {
