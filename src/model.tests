@@ -51,13 +51,20 @@ fn Player.obey(edit self, words: [Text]) {
 }
 
 // A line of the report, such as "bars 2-3: pad 60.02 (notes:4) is up to 1.00 cents flat".
+// Its cents are negative if the note is flat, and none if it was dropped.
 data Entry { first_bar: Int, last_bar: Int, cents: F64? }
 
 fn entries_for(note: Int, output: Output) -> List<Entry> {
   output.report.filter(line => line.contains("(notes:{note + 1})")).map(line => {
     words = line.words().list()
     (first, last) = words[1].trim_suffix(":").cut('-')
-    cents = if line.contains("was dropped") { none } else { words[words.size - 3].to_float() }
+    sign = if line.ends_with("flat") { "-" } else { "" }
+    cents = if line.contains("was dropped") {
+      none
+    } else {
+      "{sign}{words[words.size - 3]}".to_float()
+    }
+
     Entry { first_bar: number(first), last_bar: number(last else first), cents }
   })
 }
@@ -68,7 +75,7 @@ fn expect_heard_as_written(written: Manuscript) {
   entries = List.filled_by(notes.size, index => entries_for(index, output))
   bars = written.bars_by_tick()
   step = written.step()
-  var player = Player {}, next = 0, detuned = Set<(Int, Int)>()
+  var player = Player {}, next = 0, errors = Map<(Int, Int), List<F64>>()
   for tick in 0..=written.last_tick() {
     while output.events.get(next) is some(words) and number(words[0]) == tick {
       expect 1 <= number(words[1]) <= written.channel_count
@@ -84,15 +91,18 @@ fn expect_heard_as_written(written: Manuscript) {
       expect (F64(level) - note.level_at(tick)).abs() < 1.0
 
       bend = player.bends.get(played.channel) else panic("the bend was never set")
-      error = (F64(100 * played.key) + F64(bend) * step - note.cents_at(tick)).abs()
+      sharpness = F64(100 * played.key) + F64(bend) * step - note.cents_at(tick)
+      error = sharpness.abs()
       expect error <= written.tolerance() + rounding
-      if error > step - rounding { detuned.add((index, bars[tick])) }
+      if error > step - rounding {
+        errors.get_or_insert((index, bars[tick]), []).push(sharpness)
+      }
 
       // Only a slide's stride of one cent goes unreported.
       if error > step + rounding + (if note.slides() { 1.0 } else { 0.0 }) {
         expect entries[index].any(entry => {
           entry.first_bar <= bars[tick] <= entry.last_bar
-            and error <= (entry.cents else 0.0) + 0.005 + rounding
+            and error <= (entry.cents else 0.0).abs() + 0.005 + rounding
         })
       }
     }
@@ -103,14 +113,53 @@ fn expect_heard_as_written(written: Manuscript) {
     if player.notes.get(index) is some(played) {
       expect played.start == note.start and played.end == note.end()
       for entry in entries[index] {
-        expect entry.cents is not none
-        for bar in entry.first_bar..=entry.last_bar { expect detuned.has((index, bar)) }
+        cents = entry.cents else panic("a note that was played is reported as dropped")
+        var heard = List<F64>()
+        for bar in entry.first_bar..=entry.last_bar {
+          expect errors.has((index, bar))
+          heard.extend(errors[(index, bar)])
+        }
+
+        expect heard.any(sharpness => (sharpness - cents).abs() <= 0.005 + rounding)
       }
     } else {
       first_bar = bars[note.start]
       expect entries[index] == [Entry { first_bar, last_bar: bars[note.end() - 1], cents: none }]
     }
   }
+
+  expect output.report.any(
+    line => line.starts_with("Exported {player.notes.size} of {notes.size} ")
+  )
+  all_entries = entries.flat_map(own => own)
+  expect summary_bars(output, "Tuning was sacrificed in ")
+    == bars_of(all_entries.filter(entry => entry.cents is not none))
+  expect summary_bars(output, "Notes were dropped in ")
+    == bars_of(all_entries.filter(entry => entry.cents is none))
+  expect output.report.has("Nothing was sacrificed.") == all_entries.is_empty()
+}
+
+// The bars in a line such as "Notes were dropped in bars 2-3, 6.", if there is one.
+fn summary_bars(output: Output, opening: Str) -> Set<Int> {
+  var bars = Set<Int>()
+  for line in output.report {
+    rest = line.strip_prefix(opening) else continue
+    for range in rest.words().list()[1..] {
+      (first, last) = range[..range.size - 1].cut('-')
+      for bar in number(first)..=number(last else first) { bars.add(bar) }
+    }
+  }
+
+  bars
+}
+
+fn bars_of(entries: [Entry]) -> Set<Int> {
+  var bars = Set<Int>()
+  for entry in entries {
+    for bar in entry.first_bar..=entry.last_bar { bars.add(bar) }
+  }
+
+  bars
 }
 
 test "what's heard is what was written, apart from what's reported" (
