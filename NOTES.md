@@ -11,7 +11,7 @@ SPEC.md is a brief, so these are decisions that the owner may want to change.
 1. Every note that's exported starts once and ends once, at the ticks that I wrote. No other note takes its key while it's held.
 2. No note is ever further from the pitch that I wrote than the tolerance, from its start to the end of its fading tail.
 3. My note's swell is its own: no other note changes its volume, even while it fades.
-4. My essential voices get the same channels and keys, and lose the same notes, as if the other voices weren't there. No other note pulls them out of tune.
+4. My essential voices get the same channels and keys, and lose the same notes, as if the other voices weren't there. No other note pulls them out of tune: it can only change when a slide takes its one-cent steps. So while no essential note on a channel slides, their bend is just what it would be alone, and while one does, it differs by less than a cent plus a step of the bend.
 5. No note is dropped if a channel has room for it beside the notes that are there, and no note goes out of tune to share a channel if one is free when it's placed.
 6. Every note that was dropped or detuned is reported, with its bars.
 

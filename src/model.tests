@@ -26,6 +26,7 @@ type Player {
   volumes: Map<Int, Int> = Map(),
   notes: Map<Int, Played> = Map(),
   held: Map<(Int, Int), Int> = Map(),
+  obeyed: Size = 0,
 }
 
 fn Player.obey(edit self, words: [Text]) {
@@ -47,6 +48,15 @@ fn Player.obey(edit self, words: [Text]) {
       played.end = tick
     }
     else => panic("unknown event")
+  }
+}
+
+// Obeys the events up to the end of this tick.
+fn Player.play_until(edit self, tick: Int, events: [List<Text>]) {
+  while events.get(@obeyed) is some(words) and number(words[0]) <= tick {
+    expect number(words[0]) == tick
+    @obey(words)
+    @obeyed += 1
   }
 }
 
@@ -75,14 +85,9 @@ fn expect_heard_as_written(written: Manuscript) {
   entries = List.filled_by(notes.size, index => entries_for(index, output))
   bars = written.bars_by_tick()
   step = written.step()
-  var player = Player {}, next = 0, errors = Map<(Int, Int), List<F64>>()
+  var player = Player {}, errors = Map<(Int, Int), List<F64>>()
   for tick in 0..=written.last_tick() {
-    while output.events.get(next) is some(words) and number(words[0]) == tick {
-      expect 1 <= number(words[1]) <= written.channel_count
-      player.obey(words)
-      next += 1
-    }
-
+    player.play_until(tick, output.events)
     for index, played in player.notes {
       note = notes[index]
       if not note.sounds_at(tick) { continue }
@@ -108,7 +113,8 @@ fn expect_heard_as_written(written: Manuscript) {
     }
   }
 
-  expect next == output.events.size
+  expect player.obeyed == output.events.size
+  expect output.events.all(words => 1 <= number(words[1]) <= written.channel_count)
   for index, note in notes {
     if player.notes.get(index) is some(played) {
       expect played.start == note.start and played.end == note.end()
@@ -209,4 +215,58 @@ test "essential notes lose the same with and without the others" (
   alone = convert(Manuscript { ..written, notes: essential }).report
   expect together.filter(line => line.contains("essential"))
     == alone.filter(line => line.contains("essential"))
+}
+
+// The ordinary notes change nothing that's heard of the essential ones, except for the ticks at
+// which a slide or a swell takes its steps.
+fn expect_essentials_undisturbed(written: Manuscript) {
+  essential = written.notes.filter(note => note.is_essential)
+  everything = essential + written.notes.filter(note => not note.is_essential)
+  alone_events = convert(Manuscript { ..written, notes: essential }).events
+  together_events = convert(Manuscript { ..written, notes: everything }).events
+  step = written.step()
+  var alone = Player {}, together = Player {}
+  for tick in 0..=written.last_tick() {
+    alone.play_until(tick, alone_events)
+    together.play_until(tick, together_events)
+    for index, note in essential {
+      expect together.notes.get(index) == alone.notes.get(index)
+      if not note.sounds_at(tick) { continue }
+
+      played = alone.notes.get(index) else continue
+      sharers = alone.notes.filter_map((other, its) => {
+        if its.channel == played.channel and essential[other].sounds_at(tick) {
+          other
+        } else {
+          none
+        }
+      })
+
+      bend = F64(together.bends[played.channel]) * step
+      moved = (bend - F64(alone.bends[played.channel]) * step).abs()
+      if sharers.any(other => essential[other].slides()) {
+        expect moved < 1.0 + step
+      } else {
+        expect moved == 0.0
+      }
+
+      // Nor can they use up the tolerance of one that has no other essential note beside it.
+      if sharers.size == 1 {
+        error = (F64(100 * played.key) + bend - note.cents_at(tick)).abs()
+        expect error <= step + rounding + if note.slides() { 1.0 } else { 0.0 }
+      }
+    }
+  }
+}
+
+test "the other notes move an essential one by no more than a slide's step" (
+  sketches: List<Sketch>,
+  channel_count: FewChannels,
+  setup: Setup,
+) {
+  expect_essentials_undisturbed(sketched(sketches, channel_count, setup))
+}
+
+test "an ensemble moves its essential notes by no more than a slide's step" (seed: u32) {
+  expect_essentials_undisturbed(ensemble(seed))
 }

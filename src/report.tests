@@ -51,3 +51,11 @@ test "slides that move together sacrifice nothing" {
   expect reported(["pad 0 1000 C4 slide 1000:E4", "pad 250 750 G4 slide 750:A#4"])
     == "Exported 2 of 2 notes.\nNothing was sacrificed."
 }
+
+test "an ordinary note can only change when an essential slide takes its steps" {
+  duet = ["lead 0 100 C4", "lead 0 100 E4 slide 100:E4+4"]
+  expect reported(duet)
+    .starts_with("bar 1: essential lead C4 (notes:1) is up to 1.56 cents sharp\n")
+  expect reported(duet + ["pad 99 1 G4"])
+    .starts_with("bar 1: essential lead C4 (notes:1) is up to 1.98 cents sharp\n")
+}
