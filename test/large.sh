@@ -3,17 +3,22 @@
 set -eu
 
 # 24 voices of 4,000 notes, in ten tunings, with some slides and swells. Three are essential.
-awk 'BEGIN {
-  srand(1)
+# Each awk has its own rand(), and the counts below need the same score everywhere.
+awk 'function draw() {
+  seed = seed * 16807 % 2147483647
+  return seed / 2147483647
+}
+BEGIN {
+  seed = 1
   split("0 0 0 2 4 -14 -12 50 -31 16", cents, " ")
   for (voice = 0; voice < 24; voice++) {
     print "voice v" voice (voice % 8 == 0 ? " essential" : "")
     tick = 0
     for (note = 0; note < 4000; note++) {
-      ticks = 120 * (1 + int(rand() * 8))
-      pitch = 36 + int(rand() * 54) + cents[1 + int(rand() * 10)] / 100
-      slide = rand() < 0.1 ? " slide " ticks ":" (pitch + 1) : ""
-      swell = rand() < 0.1 ? " swell 0:40 " ticks ":127" : ""
+      ticks = 120 * (1 + int(draw() * 8))
+      pitch = 36 + int(draw() * 54) + cents[1 + int(draw() * 10)] / 100
+      slide = draw() < 0.1 ? " slide " ticks ":" (pitch + 1) : ""
+      swell = draw() < 0.1 ? " swell 0:40 " ticks ":127" : ""
       print "note v" voice, tick, ticks, pitch slide swell
       tick += ticks
     }
@@ -27,6 +32,19 @@ dropped=$(grep -c ' was dropped' report)
 [ "$starts" = "$ends" ] || { echo "$starts starts, but $ends ends"; exit 1; }
 [ $((starts + dropped)) = 96000 ] || { echo "$starts played and $dropped dropped"; exit 1; }
 if grep essential report; then echo "an essential note was sacrificed"; exit 1; fi
+
+# The planner is greedy, so nothing says how few it could sacrifice. These are today's counts, with
+# three essential voices and with none. Lower them when it does better.
+expect_at_most() {
+  count=$(grep -c "$2" report)
+  [ "$count" -le "$1" ] || { echo "$count lines say '$2', and only $1 did before"; exit 1; }
+}
+
+expect_at_most 2020 'was dropped'
+expect_at_most 23402 'is up to'
+sed 's/ essential$//' orchestra | "$PROGRAM" > events 2> report
+expect_at_most 595 'was dropped'
+expect_at_most 23627 'is up to'
 
 # Five of those voices, none essential, never sound more than fifteen notes and tails at once.
 grep -E '^(voice|note) v[1-5]( |$)' orchestra > quintet
