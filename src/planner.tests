@@ -28,6 +28,13 @@ test "essential notes don't close ranks for an ordinary one" {
   expect seating(2, ["lead 0 9 C4", "lead 0 9 E4+2", "pad 5 9 G4+50"]) == "0:60 1:64 -"
 }
 
+// The channel is 4 cents sharp, which would suit the third note. See the first question in
+// NOTES.md.
+test "an ordinary note has to fit each essential one, even where they meet in the middle" {
+  expect seating(1, ["lead 0 9 C4", "lead 0 9 E4+8", "pad 0 9 G4+8"]) == "0:60 0:64 -"
+  expect seating(1, ["lead 0 9 C4", "lead 0 9 E4+8", "pad 0 9 G4+4"]) == "0:60 0:64 0:67"
+}
+
 test "a note changes its key to let a slide join it" {
   expect seating(1, ["pad 0 9 C4", "pad 8 20 G4 slide 5:G4 20:B4"]) == "0:62 0:69"
 }
