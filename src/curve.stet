@@ -73,8 +73,13 @@ pub fn Curve.at(self, tick: Tick) -> Value {
   @ramp_at(tick).at(tick)
 }
 
+pub spec fn Curve.is_steady(self) -> Bool {
+  every point in @points { point.value == @points[0].value }
+}
+
 // Its only value, if it never moves.
 pub fn Curve.steady_value(self) -> Value? {
+  claim (result is not none) == @is_steady()
   claim if result is some(steady) {
     every tick in @from()..@until() { @at(tick) == steady }
   }
@@ -86,6 +91,8 @@ pub fn Curve.steady_value(self) -> Value? {
 // The lowest and highest values that it's written to reach.
 pub fn Curve.extent(self) -> Band {
   claim every tick in @from()..@until() { result.has(@at(tick)) }
+  claim any point in @points { point.value == result.low }
+  claim any point in @points { point.value == result.high }
 
   var low: Int = @points[0].value, high: Int = @points[0].value
   for at, point in @points {
@@ -143,10 +150,14 @@ pub fn Curve.lead_over(self, other: Curve) -> Band {
     result.has(@at(both) - other.at(both))
   }
 
+  claim @ever_leads_by(other, result.low + 1) and @ever_leads_by(other, result.high - 1)
+
   until = min(@until(), other.until())
   var tick = max(@from(), other.from())
   var low = @at(tick) - other.at(tick), high = low
   while tick < until {
+    invariant @ever_leads_by(other, low) and @ever_leads_by(other, high)
+
     mine = @ramp_at(tick)
     theirs = other.ramp_at(tick)
     stop = min(mine.to.tick, theirs.to.tick)
@@ -156,6 +167,7 @@ pub fn Curve.lead_over(self, other: Curve) -> Band {
     high = max(high, max(first, last))
     proof follows_ramp(self, tick)
     proof follows_ramp(other, tick)
+    prove first == @at(tick) - other.at(tick) and last == @at(stop - 1) - other.at(stop - 1)
     prove every between in tick..stop {
       low - 1 <= mine.at(between) - theirs.at(between) <= high + 1
     } by {
@@ -168,4 +180,10 @@ pub fn Curve.lead_over(self, other: Curve) -> Band {
 
   // Between two ticks, the rounding of each ramp can take the difference one unit further.
   Band { low: low - 1, high: high + 1 }
+}
+
+pub spec fn Curve.ever_leads_by(self, other: Curve, lead: Int) -> Bool {
+  any both in max(@from(), other.from())..min(@until(), other.until()) {
+    @at(both) - other.at(both) == lead
+  }
 }

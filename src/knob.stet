@@ -65,6 +65,24 @@ pub spec fn Knob.reconciles(self, a: Demand, b: Demand, tick: Tick) -> Bool {
   @suits(setting, a.at(tick)) and @suits(setting, b.at(tick))
 }
 
+pub spec fn stay_within(a: Demand, b: Demand, gap: Int) -> Bool {
+  every tick in max(a.curve.from(), b.curve.from())..min(a.curve.until(), b.curve.until()) {
+    (a.at(tick) - b.at(tick)).abs() <= gap
+  }
+}
+
+// Two notes that have to be allowed to share. Steady ones may go right to the tolerance, but if one
+// moves they have to stay a step short of it.
+pub spec fn Knob.has_room_for(self, a: Demand, b: Demand) -> Bool {
+  if a.curve.is_steady() and b.curve.is_steady() {
+    every tick: Tick { @reconciles(a, b, tick) }
+  } else if a.is_essential == b.is_essential {
+    stay_within(a, b, 2 * @tolerance - @step - 1)
+  } else {
+    stay_within(a, b, (2 * @tolerance - @step) / 2 - 1)
+  }
+}
+
 // If two notes that sound together can share the knob, returns about how far apart they get.
 // Equals meet in the middle, but an essential note doesn't move for an ordinary one.
 pub fn Knob.strain(self, a: Demand, b: Demand) -> Int? {
@@ -73,6 +91,9 @@ pub fn Knob.strain(self, a: Demand, b: Demand) -> Int? {
     every tick: Tick { @reconciles(a, b, tick) }
   }
 
+  claim if @has_room_for(a, b) { result is not none }
+  claim if result is some(widest) { widest >= 0 and stay_within(a, b, widest) }
+
   if a.curve.steady_value() is some(a_value) and b.curve.steady_value() is some(b_value) {
     a_wants: Amount = a_value - a.base
     b_wants: Amount = b_value - b.base
@@ -80,6 +101,8 @@ pub fn Knob.strain(self, a: Demand, b: Demand) -> Int? {
       if yields(a, b) { b_wants } else { a_wants },
       if yields(b, a) { a_wants } else { b_wants },
     )
+    prove @reconciles(a, b, max(a.curve.from(), b.curve.from()))
+      == (@suits(setting, a_wants) and @suits(setting, b_wants))
     if not (@suits(setting, a_wants) and @suits(setting, b_wants)) { return none }
     return (a_wants - b_wants).abs()
   }

@@ -24,9 +24,14 @@ pub data Note {
 }
   where start == pitch.from() and start == volume.from(),
     start < end <= pitch.until(),
-    pitch.until() == volume.until()
+    pitch.until() == volume.until(),
+    every point in volume.points { point.value <= highest_level * level }
 
 pub fn Note.silent_at(self) -> Tick { @pitch.until() }
+
+pub spec fn Note.overlaps(self, other: Note) -> Bool {
+  @start < other.silent_at() and other.start < @silent_at()
+}
 
 // The notes are in order of their starts. The resolution is the ticks in a quarter note.
 pub data Score { resolution: Count, bars: Bars, notes: List<Note> }

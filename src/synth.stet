@@ -1,6 +1,6 @@
 // The playback system, and which notes can share one of its channels.
 import ./curve { Tick, Value }
-import ./knob { Demand, Knob }
+import ./knob { Demand, Knob, stay_within }
 import ./pitch { Key, highest_key, semitone }
 import ./score { Note, highest_level, level }
 
@@ -44,9 +44,26 @@ pub fn volume_demand(note: Note) -> Demand {
   Demand { curve: note.volume, base: 0, is_essential: note.is_essential }
 }
 
+// At every tick, the bend that the note needs on this key is within the bend's range.
+pub spec fn Synth.can_play(self, note: Note, key: Key) -> Bool {
+  opaque
+  @bend().can_reach(bend_demand(note, key))
+}
+
+// Every pitch that the note is written to reach is within the bend's range of this key.
+pub spec fn Synth.is_near(self, note: Note, key: Key) -> Bool {
+  opaque
+  every point in note.pitch.points {
+    (point.value - key * semitone).abs() <= @bend_range * semitone
+  }
+}
+
 // The keys from which the bend reaches all of a note's slide, the nearest to its first pitch first.
 pub fn Synth.keys_for(self, note: Note) -> List<Key> {
-  claim every key in result { @bend().can_reach(bend_demand(note, key)) }
+  claim every key in result { @can_play(note, key) }
+  claim every key: Key {
+    if @is_near(note, key) { result.has(key) }
+  }
 
   extent = note.pitch.extent()
   reach = @bend_range * semitone
@@ -68,31 +85,65 @@ pub fn least_bend_range(note: Note) -> BendRange {
   max(reach.ceil_div(semitone), 1)
 }
 
+// One key can't be held twice, since the first end would stop both notes.
+pub spec fn hold_one_key(a: Note, a_key: Key, b: Note, b_key: Key) -> Bool {
+  a_key == b_key and a.start < b.end and b.start < a.end
+}
+
+// The two notes do each other no harm on one channel, at any tick of their lives.
+pub spec fn Synth.can_share(self, a: Note, a_key: Key, b: Note, b_key: Key) -> Bool {
+  opaque
+  not hold_one_key(a, a_key, b, b_key) and every tick: Tick {
+    @bend().reconciles(bend_demand(a, a_key), bend_demand(b, b_key), tick)
+      and volume.reconciles(volume_demand(a), volume_demand(b), tick)
+  }
+}
+
+// Two notes that have to be allowed to share.
+pub spec fn Synth.has_room_for(self, a: Note, a_key: Key, b: Note, b_key: Key) -> Bool {
+  opaque
+  not hold_one_key(a, a_key, b, b_key)
+    and @bend().has_room_for(bend_demand(a, a_key), bend_demand(b, b_key))
+    and volume.has_room_for(volume_demand(a), volume_demand(b))
+}
+
+// The bends that the two notes want are never more than half a step apart.
+pub spec fn Synth.are_in_tune(self, a: Note, a_key: Key, b: Note, b_key: Key) -> Bool {
+  opaque
+  stay_within(bend_demand(a, a_key), bend_demand(b, b_key), @bend().step / 2)
+}
+
 // If two notes can be played on one channel with these keys, returns about how far apart their
 // bends get. That's 0 if the bend is too coarse to tell them apart.
 pub fn Synth.strain(self, a: Note, a_key: Key, b: Note, b_key: Key) -> Int? {
-  claim if result is not none and a_key == b_key { a.end <= b.start or b.end <= a.start }
-  claim if result is not none
-      and @bend().can_reach(bend_demand(a, a_key))
-      and @bend().can_reach(bend_demand(b, b_key)) {
-    every tick: Tick {
-      @bend().reconciles(bend_demand(a, a_key), bend_demand(b, b_key), tick)
-    }
+  claim if result is not none { not hold_one_key(a, a_key, b, b_key) }
+  claim if result is not none and @can_play(a, a_key) and @can_play(b, b_key) {
+    @can_share(a, a_key, b, b_key)
+  } by {
+    volume_is_in_range(a)
+    volume_is_in_range(b)
   }
 
-  claim if result is not none
-      and volume.can_reach(volume_demand(a))
-      and volume.can_reach(volume_demand(b)) {
-    every tick: Tick { volume.reconciles(volume_demand(a), volume_demand(b), tick) }
-  }
+  claim if @has_room_for(a, a_key, b, b_key) { result is not none }
+  claim if result is some(amount) { amount >= 0 }
+  claim if result == 0 { @are_in_tune(a, a_key, b, b_key) }
 
   if a.silent_at() <= b.start or b.silent_at() <= a.start { return 0 }
 
-  // One key can't be held twice, since the first end would stop both notes.
   if a_key == b_key and a.start < b.end and b.start < a.end { return none }
 
   bend = @bend()
   gap = try bend.strain(bend_demand(a, a_key), bend_demand(b, b_key))
   _ = try volume.strain(volume_demand(a), volume_demand(b))
   if gap <= bend.step / 2 { 0 } else { gap }
+}
+
+pub proof fn volume_is_in_range(note: Note) {
+  claim volume.can_reach(volume_demand(note))
+
+  prove every tick in note.start..note.silent_at() {
+    note.volume.at(tick) <= highest_level * level
+  } by {
+    prove note.volume.extent().has(note.volume.at(tick))
+  }
 }
