@@ -2,13 +2,19 @@
 //
 // A note keeps its seat from its start until its tail has faded. Notes that can share a knob two by
 // two can all share it together, so a seat is only ever compared with each neighbor in turn.
+part proofs/planner
+
 import ./pitch { Key }
 import ./score { Note }
-import ./synth { Seat, Synth }
+import ./seating { fits, is_playable, key_beside }
+import ./synth { Seat, Synth, sharing_is_mutual }
 import ./timeline { Timeline }
 
 // Returns each note's seat, or none if it's dropped. The notes are in order of their starts.
 pub fn plan(synth: Synth, notes: [Note]) -> List<Seat?> {
+  // Each note's key reaches its whole slide, and the notes on a channel can share it two by two.
+  claim is_playable(synth, notes, result)
+
   var planner = Planner {
     synth,
     notes,
@@ -23,22 +29,13 @@ pub fn plan(synth: Synth, notes: [Note]) -> List<Seat?> {
 }
 
 type Planner { synth: Synth, notes: [Note], seats: List<Seat?>, timeline: Timeline }
-  claim @seats.size == @notes.size
-
-// Whether every essential note has the seat, or the lack of one, that it had before.
-spec fn keeps_essentials(notes: [Note], before: [Seat?], after: [Seat?]) -> Bool {
-  before.size == notes.size
-    and after.size == notes.size
-    and every at in 0..notes.size { not notes[at].is_essential or after[at] == before[at] }
-}
-
-spec fn is_ordinary(notes: [Note], index: Int) -> Bool {
-  0 <= index < notes.size and not notes[index].is_essential
-}
-
-spec fn spares_essentials(notes: [Note], vacancy: Vacancy) -> Bool {
-  every blocker in vacancy.blockers { is_ordinary(notes, blocker) }
-}
+  claim @seats.size == @notes.size and @timeline.starts.size == @notes.size
+  claim is_playable(@synth, @notes, @seats)
+  // The timeline has just the seated notes.
+  claim every at in 0..@notes.size {
+    @timeline.starts[at] == @notes[at].start
+      and @timeline.until_of(at) == if @seats[at] is none { 0 } else { @notes[at].silent_at() }
+  }
 
 // A seated note that sounds at the same time as another.
 data Neighbor { index: Size, key: Key }
@@ -50,8 +47,23 @@ fn Planner.serve(edit self, is_essential: Bool) {
   // Serving the ordinary notes never moves or drops an essential one.
   claim if not is_essential { keeps_essentials(@notes, old @seats, @seats) }
 
+  proved require every at in 0..@notes.size {
+    @notes[at].is_essential != is_essential or @seats[at] is none
+  }
+
+  claim every at in 0..@notes.size {
+    @notes[at].is_essential == is_essential or (@seats[at] is none) == ((old @seats)[at] is none)
+  }
+
   var dropped = List<Size>()
   for index in 0..@notes.size {
+    invariant every at in 0..@notes.size {
+      if at >= index or @notes[at].is_essential != is_essential {
+        (@seats[at] is none) == ((old @seats)[at] is none)
+      }
+    }
+
+    invariant every left in dropped { left < index and @notes[left].is_essential == is_essential }
     invariant if not is_essential {
       keeps_essentials(@notes, old @seats, @seats)
         and every left in dropped { is_ordinary(@notes, left) }
@@ -67,9 +79,11 @@ fn Planner.serve(edit self, is_essential: Bool) {
 
 // Seats a note without moving any other, if there's room.
 fn Planner.try_seat(edit self, index: Size) -> Bool {
+  claim if result { @seats[index] is not none } else { @seats == old @seats }
+  claim every at in 0..@notes.size { at == index or @seats[at] == (old @seats)[at] }
   claim if is_ordinary(@notes, index) { keeps_essentials(@notes, old @seats, @seats) }
 
-  seat = @best_seat(@notes[index]) else return false
+  seat = @best_seat(index) else return false
   @seat(index, seat)
   true
 }
@@ -77,9 +91,13 @@ fn Planner.try_seat(edit self, index: Size) -> Bool {
 // Seats a note by moving those in its way to other seats. If any of them would be left without one,
 // nothing changes.
 fn Planner.try_making_room(edit self, index: Size) -> Bool {
+  proved require index < @notes.size and @seats[index] is none
+  claim if result { adds_only(old @seats, @seats, index) } else { @seats == old @seats }
   claim if is_ordinary(@notes, index) { keeps_essentials(@notes, old @seats, @seats) }
 
   for vacancy in @vacancies(@notes[index]) {
+    invariant @seats == old @seats
+
     if @try_vacancy(index, vacancy) { return true }
   }
 
@@ -87,22 +105,56 @@ fn Planner.try_making_room(edit self, index: Size) -> Bool {
 }
 
 fn Planner.try_vacancy(edit self, index: Size, vacancy: Vacancy) -> Bool {
+  proved require index < @notes.size and @seats[index] is none
+  proved require is_vacancy(@synth, @notes, @seats, @notes[index], vacancy)
+  claim if result { adds_only(old @seats, @seats, index) } else { @seats == old @seats }
   claim if is_ordinary(@notes, index) and spares_essentials(@notes, vacancy) {
     keeps_essentials(@notes, old @seats, @seats)
   }
 
   old_seats = vacancy.blockers.map(blocker => @seat_of(blocker))
-  for blocker in vacancy.blockers { @unseat(blocker) }
+  @unseat_all(vacancy.blockers)
   @seat(index, vacancy.seat)
-  if vacancy.blockers.all(blocker => @try_seat(blocker)) { return true }
+  if @try_seating_all(vacancy.blockers) { return true }
 
+  // Those that have moved leave first, since one may be in the way of another's old seat.
   @unseat(index)
-  for at, blocker in vacancy.blockers { @seat(blocker, old_seats[at]) }
+  @unseat_all(vacancy.blockers)
+  for done, blocker in vacancy.blockers {
+    invariant every at in 0..@notes.size {
+      @seats[at] == (old @seats)[at]
+        or (@seats[at] is none
+          and any later in done..vacancy.blockers.size { vacancy.blockers[later] == at })
+    }
+
+    @seat(blocker, old_seats[done])
+  }
+
   false
+}
+
+// Stops at the first note that has no room.
+fn Planner.try_seating_all(edit self, indexes: [Size]) -> Bool {
+  claim every at in 0..@notes.size { indexes.has(at) or @seats[at] == (old @seats)[at] }
+  claim if result {
+    every index in indexes { @seats[index] is not none }
+  }
+
+  for done, index in indexes {
+    invariant every at in 0..@notes.size { indexes.has(at) or @seats[at] == (old @seats)[at] }
+    invariant every earlier in indexes[..done] {
+      earlier < @notes.size and @seats[earlier] is not none
+    }
+
+    if not @try_seat(index) { return false }
+  }
+
+  true
 }
 
 // For each channel, the key with the fewest notes in its way. The easiest channels come first.
 fn Planner.vacancies(self, note: Note) -> List<Vacancy> {
+  claim every vacancy in result { is_vacancy(@synth, @notes, @seats, note, vacancy) }
   claim if not note.is_essential {
     every vacancy in result { spares_essentials(@notes, vacancy) }
   }
@@ -120,10 +172,27 @@ fn Planner.vacancies(self, note: Note) -> List<Vacancy> {
 
 // Returns none if an essential note would have to move for an ordinary one.
 fn Planner.vacancy(self, note: Note, seat: Seat, neighbors: [Neighbor]) -> Vacancy? {
+  spec is_offered = seat.channel < @synth.channel_count
+    and @synth.can_play(note, seat.key)
+    and @are_neighbors(note, seat.channel, neighbors)
+  claim if result is some(vacancy) and is_offered {
+    is_vacancy(@synth, @notes, @seats, note, vacancy)
+  }
+
   claim if result is some(vacancy) and not note.is_essential { spares_essentials(@notes, vacancy) }
 
   var blockers = List<Size>()
-  for neighbor in neighbors {
+  for done, neighbor in neighbors {
+    invariant if is_offered {
+      every blocker in blockers { blocker < @seats.size and @seats[blocker] is not none }
+    }
+
+    invariant every earlier in neighbors[..done] {
+      not is_offered
+        or blockers.has(earlier.index)
+        or @synth.can_share(note, seat.key, @notes[earlier.index], earlier.key)
+    }
+
     other = @notes[neighbor.index]
     if @synth.strain(note, seat.key, other, neighbor.key) is not none { continue }
     if other.is_essential and not note.is_essential { return none }
@@ -135,7 +204,10 @@ fn Planner.vacancy(self, note: Note, seat: Seat, neighbors: [Neighbor]) -> Vacan
 
 // The best seat is the one with the least strain. Among those, a channel that's already in use
 // comes before an empty one, and a low one before a high one, which keeps whole channels free.
-fn Planner.best_seat(self, note: Note) -> Seat? {
+fn Planner.best_seat(self, index: Size) -> Seat? {
+  claim if result is some(seat) { fits(@synth, @notes, @seats, index, seat) }
+
+  note = @notes[index]
   keys = @synth.keys_for(note)
   var best: Seat? = none, best_cost = (Int.max_value(), true)
   for channel, neighbors in @neighbors_by_channel(note) {
@@ -154,6 +226,14 @@ fn Planner.best_seat(self, note: Note) -> Seat? {
 
 // The worst strain between a note and a channel's notes, or none if it can't share with them all.
 fn Planner.strain_among(self, note: Note, key: Key, neighbors: [Neighbor]) -> Int? {
+  claim if result is not none and @synth.can_play(note, key) {
+    every neighbor in neighbors {
+      if @synth.can_play(@notes[neighbor.index], neighbor.key) {
+        @synth.can_share(note, key, @notes[neighbor.index], neighbor.key)
+      }
+    }
+  }
+
   var worst = 0
   for neighbor in neighbors {
     worst = max(worst, try @synth.strain(note, key, @notes[neighbor.index], neighbor.key))
@@ -163,8 +243,23 @@ fn Planner.strain_among(self, note: Note, key: Key, neighbors: [Neighbor]) -> In
 }
 
 fn Planner.neighbors_by_channel(self, note: Note) -> List<List<Neighbor>> {
+  claim result.size == @synth.channel_count
+  claim every channel, neighbors in result { @are_neighbors(note, channel, neighbors) }
+
   var by_channel = List.filled(@synth.channel_count, List<Neighbor>())
-  for index in @timeline.sounding(note.start, note.silent_at()) {
+  sounding = @timeline.sounding(note.start, note.silent_at())
+  for done, index in sounding {
+    invariant every channel, neighbors in by_channel {
+      every neighbor in neighbors {
+        key_beside(@notes, @seats, note, channel, neighbor.index) == neighbor.key
+      }
+    }
+
+    invariant every earlier in sounding[..done] {
+      @seats[earlier] is some(taken)
+        and by_channel[taken.channel].has(Neighbor { index: earlier, key: taken.key })
+    }
+
     seat = @seat_of(index)
     by_channel[seat.channel].push(Neighbor { index, key: seat.key })
   }
@@ -177,11 +272,35 @@ fn Planner.seat_of(self, index: Size) -> Seat {
 }
 
 fn Planner.seat(edit self, index: Size, seat: Seat) {
+  proved require fits(@synth, @notes, @seats, index, seat)
+  claim @seats == (old @seats).with_item_at(index, seat)
+
+  prove every at in 0..@notes.size {
+    if @seats[at] is some(taken) {
+      @synth.can_share(@notes[index], seat.key, @notes[at], taken.key)
+        == @synth.can_share(@notes[at], taken.key, @notes[index], seat.key)
+    }
+  } by {
+    if @seats[at] is some(taken) {
+      sharing_is_mutual(@synth, @notes[index], seat.key, @notes[at], taken.key)
+    }
+  }
+
   @seats[index] = seat
   @timeline.add(index, @notes[index].silent_at())
 }
 
 fn Planner.unseat(edit self, index: Size) {
+  claim @seats == (old @seats).with_item_at(index, none)
+
   @seats[index] = none
   @timeline.remove(index)
+}
+
+fn Planner.unseat_all(edit self, indexes: [Size]) {
+  claim every at in 0..@notes.size {
+    @seats[at] == if indexes.has(at) { none } else { (old @seats)[at] }
+  }
+
+  for index in indexes { @unseat(index) }
 }

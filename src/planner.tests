@@ -84,20 +84,20 @@ test "seated notes can all share, and no seat is left for a dropped one" (
   seats = plan(synth, notes)
   for index in 0..notes.size {
     if seats[index] is some(seat) {
-      expect fits(synth, notes, seats, index, seat)
+      expect is_accepted(synth, notes, seats, index, seat)
       continue
     }
 
     for channel in 0..channel_count {
       for key in synth.keys_for(notes[index]) {
-        expect not fits(synth, notes, seats, index, Seat { channel, key })
+        expect not is_accepted(synth, notes, seats, index, Seat { channel, key })
       }
     }
   }
 }
 
 // An essential note only has to fit among the other essential notes.
-fn fits(synth: Synth, notes: [Note], seats: [Seat?], index: Size, seat: Seat) -> Bool {
+fn is_accepted(synth: Synth, notes: [Note], seats: [Seat?], index: Size, seat: Seat) -> Bool {
   for other, note in notes {
     taken = seats[other] else continue
     if other == index or taken.channel != seat.channel { continue }

@@ -147,3 +147,7 @@ pub proof fn volume_is_in_range(note: Note) {
     prove note.volume.extent().has(note.volume.at(tick))
   }
 }
+
+pub proof fn sharing_is_mutual(synth: Synth, a: Note, a_key: Key, b: Note, b_key: Key) {
+  claim synth.can_share(a, a_key, b, b_key) == synth.can_share(b, b_key, a, a_key)
+}

@@ -1,0 +1,53 @@
+// The terms in which the planner's steps say what they do.
+part of planner
+
+// Whether every essential note has the seat, or the lack of one, that it had before.
+spec fn keeps_essentials(notes: [Note], before: [Seat?], after: [Seat?]) -> Bool {
+  before.size == notes.size
+    and after.size == notes.size
+    and every at in 0..notes.size { not notes[at].is_essential or after[at] == before[at] }
+}
+
+spec fn is_ordinary(notes: [Note], index: Int) -> Bool {
+  0 <= index < notes.size and not notes[index].is_essential
+}
+
+spec fn spares_essentials(notes: [Note], vacancy: Vacancy) -> Bool {
+  every blocker in vacancy.blockers { is_ordinary(notes, blocker) }
+}
+
+// The same notes are seated, wherever that may be, and one more.
+spec fn adds_only(before: [Seat?], after: [Seat?], index: Int) -> Bool {
+  before.size == after.size and every at in 0..before.size {
+    (after[at] is not none) == (at == index or before[at] is not none)
+  }
+}
+
+// The note fits in the seat once the blockers, which are all seated, have left.
+spec fn is_vacancy(
+  synth: Synth,
+  notes: [Note],
+  seats: [Seat?],
+  note: Note,
+  vacancy: Vacancy,
+) -> Bool {
+  vacancy.seat.channel < synth.channel_count
+    and synth.can_play(note, vacancy.seat.key)
+    and (every blocker in vacancy.blockers { blocker < seats.size and seats[blocker] is not none })
+    and every at in 0..notes.size {
+      if key_beside(notes, seats, note, vacancy.seat.channel, at) is some(key) {
+        vacancy.blockers.has(at) or synth.can_share(note, vacancy.seat.key, notes[at], key)
+      }
+    }
+}
+
+// Just the notes on this channel that sound at some tick of this one.
+spec fn Planner.are_neighbors(self, note: Note, channel: Int, neighbors: [Neighbor]) -> Bool {
+  (every neighbor in neighbors {
+    key_beside(@notes, @seats, note, channel, neighbor.index) == neighbor.key
+  })
+    and every at in 0..@notes.size {
+      key_beside(@notes, @seats, note, channel, at) is none
+        or any neighbor in neighbors { neighbor.index == at }
+    }
+}

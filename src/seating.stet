@@ -1,0 +1,34 @@
+// What has to be true of the seats that notes are given. These are only for claims.
+import ./pitch { Key }
+import ./score { Note }
+import ./synth { Seat, Synth }
+
+// The key of the note at `at`, if it's on this channel and sounds at some tick of `note`.
+pub spec fn key_beside(notes: [Note], seats: [Seat?], note: Note, channel: Int, at: Int) -> Key? {
+  if 0 <= at < min(notes.size, seats.size)
+      and seats[at] is some(seat)
+      and seat.channel == channel
+      and notes[at].overlaps(note) {
+    seat.key
+  } else {
+    none
+  }
+}
+
+// The note at `index` can be played in this seat, and can share it with each other note there.
+pub spec fn fits(synth: Synth, notes: [Note], seats: [Seat?], index: Int, seat: Seat) -> Bool {
+  0 <= index < notes.size
+    and seat.channel < synth.channel_count
+    and synth.can_play(notes[index], seat.key)
+    and every at in 0..notes.size {
+      if at != index and key_beside(notes, seats, notes[index], seat.channel, at) is some(key) {
+        synth.can_share(notes[index], seat.key, notes[at], key)
+      }
+    }
+}
+
+pub spec fn is_playable(synth: Synth, notes: [Note], seats: [Seat?]) -> Bool {
+  seats.size == notes.size and every index in 0..notes.size {
+    if seats[index] is some(seat) { fits(synth, notes, seats, index, seat) }
+  }
+}
