@@ -6,7 +6,9 @@ part proofs/planner
 
 import ./pitch { Key }
 import ./score { Note }
-import ./seating { fits, is_playable, key_beside }
+import ./seating {
+  fits, has_free_seat, has_no_room, has_room, is_free, is_in_tune, is_playable, key_beside,
+}
 import ./synth { Seat, Synth, sharing_is_mutual }
 import ./timeline { Timeline }
 
@@ -14,6 +16,11 @@ import ./timeline { Timeline }
 pub fn plan(synth: Synth, notes: [Note]) -> List<Seat?> {
   // Each note's key reaches its whole slide, and the notes on a channel can share it two by two.
   claim is_playable(synth, notes, result)
+
+  // No note is dropped if a channel has room for it.
+  claim every index, note in notes {
+    result[index] is not none or has_no_room(synth, notes, result, note)
+  }
 
   var planner = Planner {
     synth,
@@ -44,37 +51,55 @@ data Neighbor { index: Size, key: Key }
 data Vacancy { seat: Seat, blockers: List<Size> }
 
 fn Planner.serve(edit self, is_essential: Bool) {
-  // Serving the ordinary notes never moves or drops an essential one.
-  claim if not is_essential { keeps_essentials(@notes, old @seats, @seats) }
-
+  proved require @is_turn_of(is_essential)
   proved require every at in 0..@notes.size {
     @notes[at].is_essential != is_essential or @seats[at] is none
   }
 
+  claim @is_turn_of(is_essential)
   claim every at in 0..@notes.size {
-    @notes[at].is_essential == is_essential or (@seats[at] is none) == ((old @seats)[at] is none)
+    if @notes[at].is_essential == is_essential and @seats[at] is none {
+      has_no_room(@synth, @notes, @seats, @notes[at])
+    }
   }
+
+  // Serving the ordinary notes never moves or drops an essential one.
+  claim if not is_essential { keeps_essentials(@notes, old @seats, @seats) }
 
   var dropped = List<Size>()
   for index in 0..@notes.size {
+    invariant @is_turn_of(is_essential)
     invariant every at in 0..@notes.size {
-      if at >= index or @notes[at].is_essential != is_essential {
-        (@seats[at] is none) == ((old @seats)[at] is none)
+      if @notes[at].is_essential == is_essential {
+        (@seats[at] is none) == (at >= index or dropped.has(at))
       }
     }
 
     invariant every left in dropped { left < index and @notes[left].is_essential == is_essential }
-    invariant if not is_essential {
-      keeps_essentials(@notes, old @seats, @seats)
-        and every left in dropped { is_ordinary(@notes, left) }
+    invariant every late in 0..dropped.size {
+      every early in 0..late { dropped[early] < dropped[late] }
     }
+
+    invariant if not is_essential { keeps_essentials(@notes, old @seats, @seats) }
 
     if @notes[index].is_essential != is_essential { continue }
     if not (@try_seat(index) or @try_making_room(index)) { dropped.push(index) }
   }
 
   // Making room for a later note may have left some for an earlier one.
-  for index in dropped { _ = @try_seat(index) }
+  for done, index in dropped {
+    invariant @is_turn_of(is_essential)
+    invariant if not is_essential { keeps_essentials(@notes, old @seats, @seats) }
+    invariant every later in done..dropped.size { @seats[dropped[later]] is none }
+    invariant every at in 0..@notes.size {
+      if @notes[at].is_essential == is_essential and @seats[at] is none {
+        (any later in done..dropped.size { dropped[later] == at })
+          or has_no_room(@synth, @notes, @seats, @notes[at])
+      }
+    }
+
+    _ = @try_seat(index)
+  }
 }
 
 // Seats a note without moving any other, if there's room.
@@ -82,6 +107,16 @@ fn Planner.try_seat(edit self, index: Size) -> Bool {
   claim if result { @seats[index] is not none } else { @seats == old @seats }
   claim every at in 0..@notes.size { at == index or @seats[at] == (old @seats)[at] }
   claim if is_ordinary(@notes, index) { keeps_essentials(@notes, old @seats, @seats) }
+  claim if not result and @is_turn_of(@notes[index].is_essential) {
+    has_no_room(@synth, @notes, @seats, @notes[index])
+  }
+
+  // No note goes out of tune to share a channel while one is free.
+  claim if has_free_seat(@synth, @notes, old @seats, @notes[index]) {
+    result
+      and @seats[index] is some(taken)
+      and is_in_tune(@synth, @notes, old @seats, @notes[index], taken)
+  }
 
   seat = @best_seat(index) else return false
   @seat(index, seat)
@@ -92,6 +127,7 @@ fn Planner.try_seat(edit self, index: Size) -> Bool {
 // nothing changes.
 fn Planner.try_making_room(edit self, index: Size) -> Bool {
   proved require index < @notes.size and @seats[index] is none
+  proved require not has_free_seat(@synth, @notes, @seats, @notes[index])
   claim if result { adds_only(old @seats, @seats, index) } else { @seats == old @seats }
   claim if is_ordinary(@notes, index) { keeps_essentials(@notes, old @seats, @seats) }
 
@@ -106,6 +142,7 @@ fn Planner.try_making_room(edit self, index: Size) -> Bool {
 
 fn Planner.try_vacancy(edit self, index: Size, vacancy: Vacancy) -> Bool {
   proved require index < @notes.size and @seats[index] is none
+  proved require not has_free_seat(@synth, @notes, @seats, @notes[index])
   proved require is_vacancy(@synth, @notes, @seats, @notes[index], vacancy)
   claim if result { adds_only(old @seats, @seats, index) } else { @seats == old @seats }
   claim if is_ordinary(@notes, index) and spares_essentials(@notes, vacancy) {
@@ -206,12 +243,41 @@ fn Planner.vacancy(self, note: Note, seat: Seat, neighbors: [Neighbor]) -> Vacan
 // comes before an empty one, and a low one before a high one, which keeps whole channels free.
 fn Planner.best_seat(self, index: Size) -> Seat? {
   claim if result is some(seat) { fits(@synth, @notes, @seats, index, seat) }
+  claim if result is none and @is_turn_of(@notes[index].is_essential) {
+    has_no_room(@synth, @notes, @seats, @notes[index])
+  }
+
+  claim if has_free_seat(@synth, @notes, @seats, @notes[index]) {
+    result is some(seat) and is_in_tune(@synth, @notes, @seats, @notes[index], seat)
+  }
 
   note = @notes[index]
   keys = @synth.keys_for(note)
   var best: Seat? = none, best_cost = (Int.max_value(), true)
   for channel, neighbors in @neighbors_by_channel(note) {
-    for key in keys {
+    invariant best_cost.0 >= 0 and (best is not none or best_cost == (Int.max_value(), true))
+    invariant if best is some(seat) {
+      fits(@synth, @notes, @seats, index, seat)
+        and (best_cost.0 > 0 or is_in_tune(@synth, @notes, @seats, note, seat))
+    }
+
+    invariant every seat: Seat {
+      if seat.channel < channel { @is_matched(note, seat, best, best_cost.0) }
+    }
+
+    for done, key in keys {
+      invariant best_cost.0 >= 0 and (best is not none or best_cost == (Int.max_value(), true))
+      invariant if best is some(seat) {
+        fits(@synth, @notes, @seats, index, seat)
+          and (best_cost.0 > 0 or is_in_tune(@synth, @notes, @seats, note, seat))
+      }
+
+      invariant every seat: Seat {
+        if seat.channel < channel or (seat.channel == channel and keys[..done].has(seat.key)) {
+          @is_matched(note, seat, best, best_cost.0)
+        }
+      }
+
       strain = @strain_among(note, key, neighbors) else continue
       cost = (strain, neighbors.is_empty())
       if cost < best_cost {
@@ -231,6 +297,20 @@ fn Planner.strain_among(self, note: Note, key: Key, neighbors: [Neighbor]) -> In
       if @synth.can_play(@notes[neighbor.index], neighbor.key) {
         @synth.can_share(note, key, @notes[neighbor.index], neighbor.key)
       }
+    }
+  }
+
+  claim if every neighbor in neighbors {
+    neighbor.index < @notes.size
+      and @synth.has_room_for(note, key, @notes[neighbor.index], neighbor.key)
+  } {
+    result is not none
+  }
+
+  claim if result is some(amount) { amount >= 0 and (amount == 0 or not neighbors.is_empty()) }
+  claim if result == 0 {
+    every neighbor in neighbors {
+      @synth.are_in_tune(note, key, @notes[neighbor.index], neighbor.key)
     }
   }
 

@@ -32,3 +32,45 @@ pub spec fn is_playable(synth: Synth, notes: [Note], seats: [Seat?]) -> Bool {
     if seats[index] is some(seat) { fits(synth, notes, seats, index, seat) }
   }
 }
+
+// The note would fit in this seat. An ordinary note doesn't count as in an essential one's way.
+pub spec fn has_room(synth: Synth, notes: [Note], seats: [Seat?], note: Note, seat: Seat) -> Bool {
+  seat.channel < synth.channel_count
+    and synth.is_near(note, seat.key)
+    and every at in 0..notes.size {
+      if key_beside(notes, seats, note, seat.channel, at) is some(key)
+          and (notes[at].is_essential or not note.is_essential) {
+        synth.has_room_for(note, seat.key, notes[at], key)
+      }
+    }
+}
+
+pub spec fn has_no_room(synth: Synth, notes: [Note], seats: [Seat?], note: Note) -> Bool {
+  every seat: Seat { not has_room(synth, notes, seats, note, seat) }
+}
+
+// The seat's key reaches the note's slide, and its channel is silent for all of the note's life.
+pub spec fn is_free(synth: Synth, notes: [Note], seats: [Seat?], note: Note, seat: Seat) -> Bool {
+  seat.channel < synth.channel_count
+    and synth.is_near(note, seat.key)
+    and every at in 0..notes.size { key_beside(notes, seats, note, seat.channel, at) is none }
+}
+
+pub spec fn has_free_seat(synth: Synth, notes: [Note], seats: [Seat?], note: Note) -> Bool {
+  any seat: Seat { is_free(synth, notes, seats, note, seat) }
+}
+
+// In this seat, the note would be in tune with each one that's there.
+pub spec fn is_in_tune(
+  synth: Synth,
+  notes: [Note],
+  seats: [Seat?],
+  note: Note,
+  seat: Seat,
+) -> Bool {
+  every at in 0..notes.size {
+    if key_beside(notes, seats, note, seat.channel, at) is some(key) {
+      synth.are_in_tune(note, seat.key, notes[at], key)
+    }
+  }
+}

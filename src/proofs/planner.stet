@@ -51,3 +51,15 @@ spec fn Planner.are_neighbors(self, note: Note, channel: Int, neighbors: [Neighb
         or any neighbor in neighbors { neighbor.index == at }
     }
 }
+
+// No ordinary note is seated while the essential ones are being served.
+spec fn Planner.is_turn_of(self, is_essential: Bool) -> Bool {
+  not is_essential or every at in 0..@notes.size { @notes[at].is_essential or @seats[at] is none }
+}
+
+// The best seat so far, which has this strain, is as good as `seat` requires it to be.
+spec fn Planner.is_matched(self, note: Note, seat: Seat, best: Seat?, strain: Int) -> Bool {
+  (best is not none
+      or not (@is_turn_of(note.is_essential) and has_room(@synth, @notes, @seats, note, seat)))
+    and (strain == 0 or not is_free(@synth, @notes, @seats, note, seat))
+}
