@@ -1,39 +1,126 @@
 // Works out how to turn one channel's knob, so that it follows the notes that were seated there.
+part proofs/holds
+
 import ./curve { Band, Tick, Value }
 import ./knob { Amount, Demand, Knob, Setting }
 
 // A stretch of time with one setting. No note starts, falls silent or turns a corner inside it.
 pub data Hold { from: Tick, until: Tick, setting: Setting } where from < until
 
-// Returns holds, in order, for all the time that any note sounds. The demands are in order of their
-// starts, and every two can share the knob. It's set afresh whenever a note has moved more than
-// `stride`, which keeps a slide smooth without an event at every tick.
+// Returns holds, in order, for all the time that any note sounds. It's set afresh whenever a note
+// has moved more than `stride`, which keeps a slide smooth without an event at every tick.
 pub fn follow(knob: Knob, stride: Value, demands: [Demand]) -> List<Hold> {
+  proved require can_be_followed(knob, demands)
+  claim never panics
+  claim are_in_order(result)
+  claim every demand in demands { cover(result, demand.curve.from(), demand.curve.until()) }
+  claim every hold in result { hold.serves(knob, stride, demands) }
+
   var holds = List<Hold>(), sounding = List<Demand>(), started = 0, tick: Tick = 0
   while started < demands.size or not sounding.is_empty() {
+    invariant have_started(demands, started, sounding, tick)
+    invariant are_in_order(holds)
+    invariant every hold in holds { hold.until <= tick and hold.serves(knob, stride, demands) }
+    invariant every demand in demands {
+      cover(holds, demand.curve.from(), min(demand.curve.until(), tick))
+    }
+
     if sounding.is_empty() { tick = demands[started].curve.from() }
     while started < demands.size and demands[started].curve.from() == tick {
+      invariant have_started(demands, started, sounding, tick)
+      invariant not sounding.is_empty()
+        or (started < demands.size and demands[started].curve.from() == tick)
+
       sounding.push(demands[started])
       started += 1
     }
 
-    setting = fairest_setting(knob, sounding, tick)
-    var until = sounding[0].curve.until()
-    if demands.get(started) is some(next) { until = min(until, next.curve.from()) }
-    for demand in sounding {
-      until = content_until(knob, stride, setting, demand, tick, until)
-    }
-
-    if until == tick {
-      panic("notes that can share two by two are all suited by one setting")
-    }
-
-    holds.push(Hold { from: tick, until, setting })
-    tick = until
+    var limit = sounding[0].curve.until()
+    if demands.get(started) is some(next) { limit = min(limit, next.curve.from()) }
+    hold = longest_hold(knob, stride, sounding, tick, limit)
+    prove hold.serves(knob, stride, demands)
+    holds.push(hold)
+    tick = hold.until
     sounding.retain(demand => demand.curve.until() > tick)
   }
 
   holds
+}
+
+// They're in order of their starts, and every two can share the knob.
+pub spec fn can_be_followed(knob: Knob, demands: [Demand]) -> Bool {
+  start_in_order(demands) and every a in demands {
+    every b in demands {
+      every tick: Tick { knob.reconciles(a, b, tick) }
+    }
+  }
+}
+
+pub spec fn start_in_order(demands: [Demand]) -> Bool {
+  every late in 0..demands.size {
+    every early in 0..late { demands[early].curve.from() <= demands[late].curve.from() }
+  }
+}
+
+pub spec fn are_in_order(holds: [Hold]) -> Bool {
+  every late in 0..holds.size {
+    every early in 0..late { holds[early].until <= holds[late].from }
+  }
+}
+
+pub spec fn cover(holds: [Hold], from: Int, until: Int) -> Bool {
+  every tick in from..until {
+    any hold in holds { hold.from <= tick < hold.until }
+  }
+}
+
+// The same notes sound all through the hold, and they're all content with it.
+pub spec fn Hold.serves(self, knob: Knob, stride: Int, demands: [Demand]) -> Bool {
+  every demand in demands {
+    if demand.sounds_at(@from) {
+      is_content(knob, stride, @setting, demand, @from, @until)
+    } else {
+      demand.curve.until() <= @from or @until <= demand.curve.from()
+    }
+  }
+}
+
+// At each tick of `from..until`, the setting suits the note, and it has moved at most a stride.
+pub spec fn is_content(
+  knob: Knob,
+  stride: Int,
+  setting: Setting,
+  demand: Demand,
+  from: Tick,
+  until: Tick,
+) -> Bool {
+  demand.sounds_at(from) and until <= demand.curve.until() and every tick in from..until {
+    knob.suits(setting, demand.at(tick)) and (demand.at(tick) - demand.at(from)).abs() <= stride
+  }
+}
+
+// Sets the knob for the notes that sound at `from`, for as long as they're all content.
+fn longest_hold(knob: Knob, stride: Value, sounding: [Demand], from: Tick, limit: Tick) -> Hold {
+  require not sounding.is_empty(), from < limit
+  proved require can_all_share(knob, sounding, from)
+  claim never panics
+  claim result.from == from and result.until <= limit
+  claim every demand in sounding {
+    is_content(knob, stride, result.setting, demand, from, result.until)
+  }
+
+  setting = fairest_setting(knob, sounding, from)
+  var until = limit
+  for done, demand in sounding {
+    invariant from < until <= limit
+    invariant every earlier in sounding[..done] {
+      is_content(knob, stride, setting, earlier, from, until)
+    }
+
+    until = content_until(knob, stride, setting, demand, from, until)
+  }
+
+  Hold { from, until, setting }
 }
 
 // While an essential note sounds, the ordinary ones have no say.
@@ -70,22 +157,6 @@ fn fairest_setting(knob: Knob, sounding: [Demand], tick: Tick) -> Setting {
   knob.between(lowest.at(tick), highest.at(tick))
 }
 
-spec fn can_all_share(knob: Knob, sounding: [Demand], tick: Tick) -> Bool {
-  every a in sounding {
-    a.sounds_at(tick) and every b in sounding { knob.reconciles(a, b, tick) }
-  }
-}
-
-proof fn middle_suits(knob: Knob, low: Amount, high: Amount, wanted: Amount) {
-  require low <= high
-  claim if knob.suits(knob.between(low, low), wanted)
-      and knob.suits(knob.between(high, high), wanted) {
-    knob.suits(knob.between(low, high), wanted)
-  }
-
-  prove knob.between(low, low) <= knob.between(low, high) <= knob.between(high, high)
-}
-
 // The tick at which a note needs the setting looked at again, or `until` if that's sooner.
 fn content_until(
   knob: Knob,
@@ -95,6 +166,10 @@ fn content_until(
   from: Tick,
   until: Tick,
 ) -> Tick {
+  require demand.curve.from() <= from < demand.curve.until(), from < until
+  claim result <= until and is_content(knob, stride, setting, demand, from, result)
+  claim if knob.suits(setting, demand.at(from)) { result > from }
+
   ramp = demand.curve.ramp_at(from)
   value = ramp.at(from)
   played = demand.base + setting * knob.step

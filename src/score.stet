@@ -33,5 +33,13 @@ pub spec fn Note.overlaps(self, other: Note) -> Bool {
   @start < other.silent_at() and other.start < @silent_at()
 }
 
+pub fn are_in_order_of_starts(notes: [Note]) -> Bool {
+  claim result == every late in 0..notes.size {
+    every early in 0..late { notes[early].start <= notes[late].start }
+  }
+
+  every index in 1..notes.size { notes[index - 1].start <= notes[index].start }
+}
+
 // The notes are in order of their starts. The resolution is the ticks in a quarter note.
 pub data Score { resolution: Count, bars: Bars, notes: List<Note> }

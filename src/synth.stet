@@ -90,13 +90,18 @@ pub spec fn hold_one_key(a: Note, a_key: Key, b: Note, b_key: Key) -> Bool {
   a_key == b_key and a.start < b.end and b.start < a.end
 }
 
-// The two notes do each other no harm on one channel, at any tick of their lives.
-pub spec fn Synth.can_share(self, a: Note, a_key: Key, b: Note, b_key: Key) -> Bool {
-  opaque
-  not hold_one_key(a, a_key, b, b_key) and every tick: Tick {
+// At every tick, the bend and the volume that the two notes would be given suit them both.
+pub spec fn Synth.reconciles(self, a: Note, a_key: Key, b: Note, b_key: Key) -> Bool {
+  every tick: Tick {
     @bend().reconciles(bend_demand(a, a_key), bend_demand(b, b_key), tick)
       and volume.reconciles(volume_demand(a), volume_demand(b), tick)
   }
+}
+
+// The two notes do each other no harm on one channel.
+pub spec fn Synth.can_share(self, a: Note, a_key: Key, b: Note, b_key: Key) -> Bool {
+  opaque
+  not hold_one_key(a, a_key, b, b_key) and @reconciles(a, a_key, b, b_key)
 }
 
 // Two notes that have to be allowed to share.
