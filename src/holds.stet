@@ -38,6 +38,7 @@ pub fn follow(knob: Knob, stride: Value, demands: [Demand]) -> List<Hold> {
     var limit = sounding[0].curve.until()
     if demands.get(started) is some(next) { limit = min(limit, next.curve.from()) }
     hold = longest_hold(knob, stride, sounding, tick, limit)
+    proof silent_notes_have_no_say(knob, hold.setting, sounding, demands, tick)
     prove hold.serves(knob, stride, demands)
     holds.push(hold)
     tick = hold.until
@@ -47,64 +48,13 @@ pub fn follow(knob: Knob, stride: Value, demands: [Demand]) -> List<Hold> {
   holds
 }
 
-// They're in order of their starts, and every two can share the knob.
-pub spec fn can_be_followed(knob: Knob, demands: [Demand]) -> Bool {
-  start_in_order(demands) and every a in demands {
-    every b in demands {
-      every tick: Tick { knob.reconciles(a, b, tick) }
-    }
-  }
-}
-
-pub spec fn start_in_order(demands: [Demand]) -> Bool {
-  every late in 0..demands.size {
-    every early in 0..late { demands[early].curve.from() <= demands[late].curve.from() }
-  }
-}
-
-pub spec fn are_in_order(holds: [Hold]) -> Bool {
-  every late in 0..holds.size {
-    every early in 0..late { holds[early].until <= holds[late].from }
-  }
-}
-
-pub spec fn cover(holds: [Hold], from: Int, until: Int) -> Bool {
-  every tick in from..until {
-    any hold in holds { hold.from <= tick < hold.until }
-  }
-}
-
-// The same notes sound all through the hold, and they're all content with it.
-pub spec fn Hold.serves(self, knob: Knob, stride: Int, demands: [Demand]) -> Bool {
-  every demand in demands {
-    if demand.sounds_at(@from) {
-      is_content(knob, stride, @setting, demand, @from, @until)
-    } else {
-      demand.curve.until() <= @from or @until <= demand.curve.from()
-    }
-  }
-}
-
-// At each tick of `from..until`, the setting suits the note, and it has moved at most a stride.
-pub spec fn is_content(
-  knob: Knob,
-  stride: Int,
-  setting: Setting,
-  demand: Demand,
-  from: Tick,
-  until: Tick,
-) -> Bool {
-  demand.sounds_at(from) and until <= demand.curve.until() and every tick in from..until {
-    knob.suits(setting, demand.at(tick)) and (demand.at(tick) - demand.at(from)).abs() <= stride
-  }
-}
-
 // Sets the knob for the notes that sound at `from`, for as long as they're all content.
 fn longest_hold(knob: Knob, stride: Value, sounding: [Demand], from: Tick, limit: Tick) -> Hold {
   require not sounding.is_empty(), from < limit
   proved require can_all_share(knob, sounding, from)
   claim never panics
   claim result.from == from and result.until <= limit
+  claim is_left_to_essentials(knob, result.setting, sounding, from)
   claim every demand in sounding {
     is_content(knob, stride, result.setting, demand, from, result.until)
   }
@@ -132,6 +82,10 @@ fn fairest_setting(knob: Knob, sounding: [Demand], tick: Tick) -> Setting {
     every demand in sounding { knob.suits(result, demand.at(tick)) }
   }
 
+  claim if every demand in sounding { demand.sounds_at(tick) } {
+    is_left_to_essentials(knob, result, sounding, tick)
+  }
+
   // If the essential notes all want one thing, they get it.
   claim every lead in sounding {
     if lead.is_essential
@@ -152,6 +106,10 @@ fn fairest_setting(knob: Knob, sounding: [Demand], tick: Tick) -> Setting {
     }
   } by {
     middle_suits(knob, lowest.at(tick), highest.at(tick), demand.at(tick))
+  }
+
+  prove if has_essential and (every demand in sounding { demand.sounds_at(tick) }) {
+    chose(knob, knob.between(lowest.at(tick), highest.at(tick)), tick, lowest, highest, sounding)
   }
 
   knob.between(lowest.at(tick), highest.at(tick))
@@ -179,4 +137,119 @@ fn content_until(
   }
 
   demand.curve.leaves(band, from, min(until, ramp.to.tick))
+}
+
+// They're in order of their starts, and every two can share the knob.
+pub spec fn can_be_followed(knob: Knob, demands: [Demand]) -> Bool {
+  start_in_order(demands) and every a in demands {
+    every b in demands {
+      every tick: Tick { knob.reconciles(a, b, tick) }
+    }
+  }
+}
+
+pub spec fn start_in_order(demands: [Demand]) -> Bool {
+  every late in 0..demands.size {
+    every early in 0..late { demands[early].curve.from() <= demands[late].curve.from() }
+  }
+}
+
+pub spec fn are_in_order(holds: [Hold]) -> Bool {
+  every late in 0..holds.size {
+    every early in 0..late { holds[early].until <= holds[late].from }
+  }
+}
+
+// Each tick of `from..until` is in one of the holds.
+pub spec fn cover(holds: [Hold], from: Int, until: Int) -> Bool {
+  every tick in from..until {
+    any hold in holds { hold.from <= tick < hold.until }
+  }
+}
+
+// The same notes sound all through the hold, and they're all content with it. If any is essential,
+// only those chose the setting.
+pub spec fn Hold.serves(self, knob: Knob, stride: Int, demands: [Demand]) -> Bool {
+  is_left_to_essentials(knob, @setting, demands, @from) and every demand in demands {
+    if demand.sounds_at(@from) {
+      is_content(knob, stride, @setting, demand, @from, @until)
+    } else {
+      demand.curve.until() <= @from or @until <= demand.curve.from()
+    }
+  }
+}
+
+// At each tick of `from..until`, the setting suits the note, and it has moved at most a stride.
+pub spec fn is_content(
+  knob: Knob,
+  stride: Int,
+  setting: Setting,
+  demand: Demand,
+  from: Tick,
+  until: Tick,
+) -> Bool {
+  demand.sounds_at(from) and until <= demand.curve.until() and every tick in from..until {
+    knob.suits(setting, demand.at(tick)) and (demand.at(tick) - demand.at(from)).abs() <= stride
+  }
+}
+
+pub spec fn leads_at(demand: Demand, tick: Tick) -> Bool {
+  demand.is_essential and demand.sounds_at(tick)
+}
+
+// If any essential notes sound, the setting is the middle of the lowest and the highest of those.
+pub spec fn is_left_to_essentials(
+  knob: Knob,
+  setting: Setting,
+  demands: [Demand],
+  tick: Tick,
+) -> Bool {
+  (every demand in demands { not leads_at(demand, tick) }) or any low in demands {
+    any high in demands { chose(knob, setting, tick, low, high, demands) }
+  }
+}
+
+// These two are the lowest and the highest, and the setting is their middle.
+pub spec fn chose(
+  knob: Knob,
+  setting: Setting,
+  tick: Tick,
+  low: Demand,
+  high: Demand,
+  demands: [Demand],
+) -> Bool {
+  leads_at(low, tick)
+    and leads_at(high, tick)
+    and setting == knob.between(low.at(tick), high.at(tick))
+    and every demand in demands {
+      not leads_at(demand, tick) or low.at(tick) <= demand.at(tick) <= high.at(tick)
+    }
+}
+
+// Compares the holds that a channel has at one tick, with and without its ordinary notes. If an
+// essential note sounds then, their settings differ by less than a stride and a step. If none of
+// those that sound ever moves, they're the same.
+pub proof fn ordinary_notes_only_shift_strides(
+  knob: Knob,
+  stride: Value,
+  together: [Demand],
+  first: Hold,
+  second: Hold,
+  tick: Tick,
+) {
+  require first.serves(knob, stride, together), first.from <= tick < first.until
+  require second.serves(knob, stride, together.filter(demand => demand.is_essential)),
+    second.from <= tick < second.until
+  require any demand in together { leads_at(demand, tick) }
+  claim (first.setting - second.setting).abs() * knob.step < stride + knob.step
+  claim if every demand in together { not leads_at(demand, tick) or demand.curve.is_steady() } {
+    first.setting == second.setting
+  }
+
+  alone = together.filter(demand => demand.is_essential)
+  if first.from <= second.from {
+    compare_holds(knob, stride, together, first, alone, second, tick)
+  } else {
+    compare_holds(knob, stride, alone, second, together, first, tick)
+  }
 }
