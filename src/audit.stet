@@ -1,27 +1,35 @@
 // Replays finished events against the score. It shares none of the planner's reasoning, so a
 // mistake there can't reach the output.
+part proofs/audit
+
 import ./curve { Band, Curve, Tick, Value }
-import ./events { Event, place_in_tick }
-import ./knob { Amount }
+import ./events { Control, Event, place_in_tick }
+import ./fidelity {
+  are_in_playing_order, follows_each_note, keeps_pitch, keeps_volume, may_follow, setting_at,
+  setting_of,
+}
+import ./knob { Setting }
 import ./pitch { semitone }
 import ./score { Note, level }
-import ./synth { Seat, Synth, bend_step }
+import ./synth { ChannelCount, Seat, Synth, bend_step }
 
 // Whether the events are in order, and play just the seated notes, each at its own ticks, within
 // the tolerance and at its own volume for as long as it sounds.
 pub fn is_faithful(synth: Synth, notes: [Note], seats: [Seat?], events: [Event]) -> Bool {
+  claim if result {
+    are_in_playing_order(events) and follows_each_note(synth, notes, seats, events)
+  }
+
   if seats.size != notes.size or not is_in_order(events) { return false }
 
-  channels = replay(synth, events) else return false
+  channels = replay(synth.channel_count, events) else return false
   var expected = List.filled(channels.size, List<Stroke>())
   for index, note in notes {
+    invariant follows_each_note(synth, notes[..index], seats[..index], events)
+
     seat = seats[index] else continue
     channel = channels.get(seat.channel) else return false
-    if not stays_close(note.pitch, seat.key * semitone, channel.bends, synth.tolerance) {
-      return false
-    }
-
-    if not stays_close(note.volume, 0, channel.volumes, level - 1) { return false }
+    if not channel.follows(synth, note, seat, proof_only(events)) { return false }
     expected[seat.channel].push((note.start, note.end, seat.key, note.velocity))
   }
 
@@ -35,7 +43,11 @@ pub fn is_faithful(synth: Synth, notes: [Note], seats: [Seat?], events: [Event])
 }
 
 fn is_in_order(events: [Event]) -> Bool {
+  claim result == are_in_playing_order(events)
+
   for index in 1..events.size {
+    invariant are_in_playing_order(events[..min(index, events.size)])
+
     before = events[index - 1]
     after = events[index]
     if (before.tick, place_in_tick(before.action)) > (after.tick, place_in_tick(after.action)) {
@@ -49,8 +61,8 @@ fn is_in_order(events: [Event]) -> Bool {
 // A start, an end, a key and a velocity.
 type Stroke = (Int, Int, Int, Int)
 
-// From this tick on, a knob adds this amount, in the units of a curve.
-data Turn { tick: Tick, amount: Amount }
+// From this tick on, a knob has this setting.
+data Turn { tick: Tick, setting: Setting }
 
 // What happened on one channel.
 data History {
@@ -62,42 +74,87 @@ data History {
 
 // Returns none if an event is for a channel that isn't there, strikes a key that's down, or lets go
 // of one that's up.
-fn replay(synth: Synth, events: [Event]) -> List<History>? {
-  var channels = List.filled(synth.channel_count, History {})
-  for event in events {
+fn replay(channel_count: ChannelCount, events: [Event]) -> List<History>? {
+  proved require are_in_playing_order(events)
+  claim if result is some(histories) {
+    histories.size == channel_count
+      and every channel, history in histories { history.has_turns_of(events, channel) }
+  }
+
+  var channels = List.filled(channel_count, History {})
+  for done, event in events {
+    invariant every number, history in channels { history.has_turns_of(events[..done], number) }
+
+    spec before = channels
     edit channel = try channels.get(event.channel)
-    tick = event.tick
-    match event.action {
-      :bend(setting) =>
-        channel.bends.push(Turn { tick, amount: setting * bend_step(synth.bend_range) })
-      :volume(setting) => channel.volumes.push(Turn { tick, amount: setting * level })
-      :on(key, velocity) => {
-        if channel.held.has(key) { return none }
-        channel.held[key] = (tick, velocity)
-      }
-      :off(key) => {
-        (start, velocity) = try channel.held.swap_remove(key)
-        channel.strokes.push((start, tick, key, velocity))
-      }
+    if not channel.obey(event) { return none }
+    prove events[..done + 1] == events[..done] + [event]
+    prove every number, history in channels {
+      history.has_turns_of(events[..done] + [event], number)
+    } by {
+      next_turn(before[number].bends, events[..done], event, number, :bend)
+      next_turn(before[number].volumes, events[..done], event, number, :volume)
     }
   }
 
   channels
 }
 
-// Whether the knob has been set by the time that the curve begins, and from then on `base` plus the
-// knob is within the tolerance of it. The turns are in order.
-fn stays_close(curve: Curve, base: Value, turns: [Turn], tolerance: Value) -> Bool {
-  claim if result { turns.size > 0 }
-  claim if result and are_in_order(turns) {
-    turns[0].tick <= curve.from()
-      and every at in 0..turns.size { is_close_during(curve, base, turns, tolerance, at) }
+fn History.obey(edit self, event: Event) -> Bool {
+  claim @bends == turned(old @bends, event, event.channel, :bend)
+  claim @volumes == turned(old @volumes, event, event.channel, :volume)
+
+  tick = event.tick
+  match event.action {
+    :bend(setting) => @bends.push(Turn { tick, setting })
+    :volume(setting) => @volumes.push(Turn { tick, setting })
+    :on(key, velocity) => {
+      if @held.has(key) { return false }
+      @held[key] = (tick, velocity)
+    }
+    :off(key) => {
+      (start, velocity) = @held.swap_remove(key) else return false
+      @strokes.push((start, tick, key, velocity))
+    }
+  }
+
+  true
+}
+
+fn History.follows(
+  self,
+  synth: Synth,
+  note: Note,
+  seat: Seat,
+  events: ProofOnly<List<Event>>,
+) -> Bool {
+  proved require @has_turns_of(events, seat.channel)
+  claim result == (keeps_pitch(synth, note, seat, events) and keeps_volume(note, seat, events))
+
+  step = bend_step(synth.bend_range)
+  stays_close(note.pitch, seat.key * semitone, step, @bends, synth.tolerance)
+    and stays_close(note.volume, 0, level, @volumes, level - 1)
+}
+
+// Whether the knob has been set by the time that the curve begins, and from then on `base` plus
+// that many steps is within the tolerance of it.
+fn stays_close(curve: Curve, base: Value, step: Value, turns: [Turn], tolerance: Value) -> Bool {
+  proved require are_in_order(turns)
+  claim result == every tick in curve.from()..curve.until() {
+    is_close_at(curve, base, step, turns, tolerance, tick)
   }
 
   first = turns.partition_point(turn => turn.tick <= curve.from()) - 1
+  prove first >= 0 or not is_close_at(curve, base, step, turns, tolerance, curve.from())
   if first < 0 { return false }
 
   for index in first..turns.size {
+    invariant every tick in curve.from()..curve.until() {
+      if index == turns.size or tick < turns[index].tick {
+        is_close_at(curve, base, step, turns, tolerance, tick)
+      }
+    }
+
     from = max(turns[index].tick, curve.from())
     if from >= curve.until() { break }
 
@@ -107,27 +164,13 @@ fn stays_close(curve: Curve, base: Value, turns: [Turn], tolerance: Value) -> Bo
       curve.until()
     }
 
-    played = base + turns[index].amount
+    played = base + turns[index].setting * step
     band = Band { low: played - tolerance, high: played + tolerance }
-    if curve.leaves(band, from, until) < until { return false }
+    prove every tick in from..until { last_setting(turns, tick) == turns[index].setting }
+    left_at = curve.leaves(band, from, until)
+    prove left_at == until or not is_close_at(curve, base, step, turns, tolerance, left_at)
+    if left_at < until { return false }
   }
 
   true
-}
-
-spec fn are_in_order(turns: [Turn]) -> Bool {
-  every late in 0..turns.size {
-    every early in 0..late { turns[early].tick <= turns[late].tick }
-  }
-}
-
-// At every tick of the curve from one turn until the next.
-spec fn is_close_during(curve: Curve, base: Int, turns: [Turn], tolerance: Int, at: Int) -> Bool {
-  every tick in curve.from()..curve.until() {
-    if 0 <= at < turns.size
-        and turns[at].tick <= tick
-        and (at + 1 == turns.size or tick < turns[at + 1].tick) {
-      (base + turns[at].amount - curve.at(tick)).abs() <= tolerance
-    }
-  }
 }

@@ -7,6 +7,8 @@ import ./synth { Channel }
 
 pub type Action = off(Key) | bend(Setting) | volume(Setting) | on(Key, Velocity)
 
+pub type Control = bend | volume
+
 pub data Event { tick: Tick, channel: Channel, action: Action }
 
 // Within a tick, keys are let go first so that they can be struck again, and are struck last so

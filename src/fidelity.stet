@@ -1,0 +1,63 @@
+// What it means for events to be true to a score. These are only for claims.
+import ./events { Control, Event, place_in_tick }
+import ./knob { Setting }
+import ./pitch { semitone }
+import ./score { Note, level }
+import ./synth { Seat, Synth, bend_step }
+
+pub spec fn may_follow(late: Event, early: Event) -> Bool {
+  early.tick < late.tick
+    or (early.tick == late.tick and place_in_tick(early.action) <= place_in_tick(late.action))
+}
+
+pub spec fn are_in_playing_order(events: [Event]) -> Bool {
+  every late in 0..events.size {
+    every early in 0..late { may_follow(events[late], events[early]) }
+  }
+}
+
+// The setting that an event gives to this control of this channel, if it's that kind of event.
+pub spec fn setting_of(event: Event, channel: Int, control: Control) -> Setting? {
+  match event.action {
+    :bend(setting) if event.channel == channel and control == :bend => setting
+    :volume(setting) if event.channel == channel and control == :volume => setting
+    else => none
+  }
+}
+
+// Where a control stands once the events up to the end of this tick have been played.
+pub spec fn setting_at(events: [Event], channel: Int, control: Control, tick: Int) -> Setting? {
+  last = events.last() else return none
+  if last.tick <= tick and setting_of(last, channel, control) is some(setting) { return setting }
+  setting_at(events[..events.size - 1], channel, control, tick)
+}
+
+// Rule 2. From its start to the end of its tail, the note is within the tolerance of its pitch.
+pub spec fn keeps_pitch(synth: Synth, note: Note, seat: Seat, events: [Event]) -> Bool {
+  every tick in note.start..note.silent_at() {
+    setting_at(events, seat.channel, :bend, tick) is some(bend)
+      and (seat.key * semitone + bend * bend_step(synth.bend_range) - note.pitch.at(tick)).abs()
+        <= synth.tolerance
+  }
+}
+
+// Rule 3. For all that time, it's less than a level from its own swell.
+pub spec fn keeps_volume(note: Note, seat: Seat, events: [Event]) -> Bool {
+  every tick in note.start..note.silent_at() {
+    setting_at(events, seat.channel, :volume, tick) is some(volume)
+      and (volume * level - note.volume.at(tick)).abs() < level
+  }
+}
+
+pub spec fn follows_each_note(
+  synth: Synth,
+  notes: [Note],
+  seats: [Seat?],
+  events: [Event],
+) -> Bool {
+  seats.size == notes.size and every at, note in notes {
+    if seats[at] is some(seat) {
+      keeps_pitch(synth, note, seat, events) and keeps_volume(note, seat, events)
+    }
+  }
+}
