@@ -1,24 +1,23 @@
 // Replays finished events against the score. It shares none of the planner's reasoning, so a
 // mistake there can't reach the output.
-part proofs/audit
+part proofs/audit, proofs/strokes
 
 import ./curve { Band, Curve, Tick, Value }
 import ./events { Control, Event, place_in_tick }
 import ./fidelity {
   are_in_playing_order, follows_each_note, keeps_pitch, keeps_volume, may_follow, setting_at,
-  setting_of,
+  setting_of, is_true_to_score, keeps_keys_apart, strikes_each_once, moves_key, start_of, end_of,
+  is_written,
 }
 import ./knob { Setting }
-import ./pitch { semitone }
-import ./score { Note, level }
-import ./synth { ChannelCount, Seat, Synth, bend_step }
+import ./pitch { Key, semitone }
+import ./score { Note, Velocity, level }
+import ./synth { Channel, ChannelCount, Seat, Synth, bend_step }
 
 // Whether the events are in order, and play just the seated notes, each at its own ticks, within
 // the tolerance and at its own volume for as long as it sounds.
 pub fn is_faithful(synth: Synth, notes: [Note], seats: [Seat?], events: [Event]) -> Bool {
-  claim if result {
-    are_in_playing_order(events) and follows_each_note(synth, notes, seats, events)
-  }
+  claim if result { is_true_to_score(synth, notes, seats, events) }
 
   if seats.size != notes.size or not is_in_order(events) { return false }
 
@@ -26,6 +25,13 @@ pub fn is_faithful(synth: Synth, notes: [Note], seats: [Seat?], events: [Event])
   var expected = List.filled(channels.size, List<Stroke>())
   for index, note in notes {
     invariant follows_each_note(synth, notes[..index], seats[..index], events)
+    invariant every at in 0..index {
+      if seats[at] is some(taken) { taken.channel < channels.size }
+    }
+
+    invariant every number, strokes in expected {
+      strokes == strokes_on(notes, seats, number, index)
+    }
 
     seat = seats[index] else continue
     channel = channels.get(seat.channel) else return false
@@ -34,11 +40,13 @@ pub fn is_faithful(synth: Synth, notes: [Note], seats: [Seat?], events: [Event])
   }
 
   for index, channel in channels {
-    if not channel.held.is_empty() or channel.strokes.sorted() != expected[index].sorted() {
-      return false
-    }
+    invariant every earlier in 0..index { is_struck_right(notes, seats, events, earlier) }
+
+    if not channel.has_played(expected[index]) { return false }
+    proof matching_strokes_are_right(channel, notes, seats, events, index)
   }
 
+  proof right_on_every_channel(notes, seats, events, synth.channel_count)
   true
 }
 
@@ -59,7 +67,7 @@ fn is_in_order(events: [Event]) -> Bool {
 }
 
 // A start, an end, a key and a velocity.
-type Stroke = (Int, Int, Int, Int)
+type Stroke = (Tick, Tick, Key, Velocity)
 
 // From this tick on, a knob has this setting.
 data Turn { tick: Tick, setting: Setting }
@@ -69,7 +77,7 @@ data History {
   bends: List<Turn> = [],
   volumes: List<Turn> = [],
   strokes: List<Stroke> = [],
-  held: Map<Int, (Int, Int)> = Map(),  // The start and the velocity of each key that's down.
+  held: Map<Key, (Tick, Velocity)> = Map(),  // The start and the velocity of each key that's down.
 }
 
 // Returns none if an event is for a channel that isn't there, strikes a key that's down, or lets go
@@ -78,12 +86,19 @@ fn replay(channel_count: ChannelCount, events: [Event]) -> List<History>? {
   proved require are_in_playing_order(events)
   claim if result is some(histories) {
     histories.size == channel_count
-      and every channel, history in histories { history.has_turns_of(events, channel) }
+      and (every event in events { event.channel < channel_count })
+      and every channel, history in histories {
+        history.has_turns_of(events, channel) and history.has_keys_of(events, channel)
+      }
   }
 
   var channels = List.filled(channel_count, History {})
   for done, event in events {
-    invariant every number, history in channels { history.has_turns_of(events[..done], number) }
+    invariant every number, history in channels {
+      history.has_turns_of(events[..done], number) and history.has_keys_of(events[..done], number)
+    }
+
+    invariant every earlier in events[..done] { earlier.channel < channel_count }
 
     spec before = channels
     edit channel = try channels.get(event.channel)
@@ -91,7 +106,9 @@ fn replay(channel_count: ChannelCount, events: [Event]) -> List<History>? {
     prove events[..done + 1] == events[..done] + [event]
     prove every number, history in channels {
       history.has_turns_of(events[..done] + [event], number)
+        and history.has_keys_of(events[..done] + [event], number)
     } by {
+      next_key(before[number], history, events[..done], event, number)
       next_turn(before[number].bends, events[..done], event, number, :bend)
       next_turn(before[number].volumes, events[..done], event, number, :volume)
     }
@@ -103,6 +120,8 @@ fn replay(channel_count: ChannelCount, events: [Event]) -> List<History>? {
 fn History.obey(edit self, event: Event) -> Bool {
   claim @bends == turned(old @bends, event, event.channel, :bend)
   claim @volumes == turned(old @volumes, event, event.channel, :volume)
+  claim result == (old self).accepts(event)
+  claim if result { moves_keys(old self, event, self) }
 
   tick = event.tick
   match event.action {
@@ -119,6 +138,13 @@ fn History.obey(edit self, event: Event) -> Bool {
   }
 
   true
+}
+
+// Whether no key is left down, and these were the strokes, in any order.
+fn History.has_played(self, strokes: [Stroke]) -> Bool {
+  claim result == (@held.is_empty() and is_permutation(@strokes, strokes))
+
+  @held.is_empty() and @strokes.sorted() == strokes.sorted()
 }
 
 fn History.follows(

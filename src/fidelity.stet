@@ -61,3 +61,55 @@ pub spec fn follows_each_note(
     }
   }
 }
+
+pub spec fn start_of(note: Note, seat: Seat) -> Event {
+  Event { tick: note.start, channel: seat.channel, action: :on(seat.key, note.velocity) }
+}
+
+pub spec fn end_of(note: Note, seat: Seat) -> Event {
+  Event { tick: note.end, channel: seat.channel, action: :off(seat.key) }
+}
+
+pub spec fn moves_key(event: Event) -> Bool { event.action is :on(_, _) | :off(_) }
+
+// Rule 1. Each seated note has a start and an end at its own ticks. There's no other start or end,
+// and none comes twice.
+pub spec fn strikes_each_once(notes: [Note], seats: [Seat?], events: [Event]) -> Bool {
+  seats.size == notes.size
+    and (every at, note in notes {
+      if seats[at] is some(seat) {
+        events.has(start_of(note, seat)) and events.has(end_of(note, seat))
+      }
+    })
+    and every event in events {
+      if moves_key(event) {
+        events.count_of(event) == 1 and is_written(event, notes, seats)
+      }
+    }
+}
+
+pub spec fn is_written(event: Event, notes: [Note], seats: [Seat?]) -> Bool {
+  any at in 0..min(notes.size, seats.size) {
+    seats[at] is some(seat)
+      and (event == start_of(notes[at], seat) or event == end_of(notes[at], seat))
+  }
+}
+
+// The rest of rule 1. No note takes the seat of another while that's held.
+pub spec fn keeps_keys_apart(notes: [Note], seats: [Seat?]) -> Bool {
+  seats.size == notes.size and every late in 0..notes.size {
+    every early in 0..late {
+      if seats[early] is not none and seats[early] == seats[late] {
+        notes[early].end <= notes[late].start or notes[late].end <= notes[early].start
+      }
+    }
+  }
+}
+
+pub spec fn is_true_to_score(synth: Synth, notes: [Note], seats: [Seat?], events: [Event]) -> Bool {
+  are_in_playing_order(events)
+    and (every event in events { event.channel < synth.channel_count })
+    and strikes_each_once(notes, seats, events)
+    and keeps_keys_apart(notes, seats)
+    and follows_each_note(synth, notes, seats, events)
+}

@@ -3,6 +3,7 @@ part proofs/playback
 
 import ./audit { is_faithful }
 import ./events { Action, Event, place_in_tick }
+import ./fidelity { is_true_to_score }
 import ./holds { Hold, can_be_followed, follow, start_in_order }
 import ./knob { Demand, Setting }
 import ./pitch { Key, cent }
@@ -20,7 +21,7 @@ pub data Playback { seats: List<Seat?>, bends: List<List<Hold>>, events: List<Ev
 
 pub fn perform(synth: Synth, notes: [Note]) -> Playback {
   require are_in_order_of_starts(notes)
-  claim is_faithful(synth, notes, result.seats, result.events)
+  claim is_true_to_score(synth, notes, result.seats, result.events)
 
   seats = plan(synth, notes)
   var events = key_events(notes, seats), bends = List<List<Hold>>()
