@@ -17,10 +17,11 @@ import ./synth { Channel, ChannelCount, Seat, Synth, bend_step }
 // Whether the events are in order, and play just the seated notes, each at its own ticks, within
 // the tolerance and at its own volume for as long as it sounds.
 pub fn is_faithful(synth: Synth, notes: [Note], seats: [Seat?], events: [Event]) -> Bool {
-  claim if result { is_true_to_score(synth, notes, seats, events) }
+  claim result == is_true_to_score(synth, notes, seats, events)
 
   if seats.size != notes.size or not is_in_order(events) { return false }
 
+  proof rule_1_can_be_obeyed(notes, seats, events)
   channels = replay(synth.channel_count, events) else return false
   var expected = List.filled(channels.size, List<Stroke>())
   for index, note in notes {
@@ -34,6 +35,7 @@ pub fn is_faithful(synth: Synth, notes: [Note], seats: [Seat?], events: [Event])
     }
 
     seat = seats[index] else continue
+    prove if strikes_each_once(notes, seats, events) { events.has(start_of(note, seat)) }
     channel = channels.get(seat.channel) else return false
     if not channel.follows(synth, note, seat, proof_only(events)) { return false }
     expected[seat.channel].push((note.start, note.end, seat.key, note.velocity))
@@ -42,6 +44,7 @@ pub fn is_faithful(synth: Synth, notes: [Note], seats: [Seat?], events: [Event])
   for index, channel in channels {
     invariant every earlier in 0..index { is_struck_right(notes, seats, events, earlier) }
 
+    proof right_strokes_match(channel, notes, seats, events, index)
     if not channel.has_played(expected[index]) { return false }
     proof matching_strokes_are_right(channel, notes, seats, events, index)
   }
@@ -90,6 +93,10 @@ fn replay(channel_count: ChannelCount, events: [Event]) -> List<History>? {
       and every channel, history in histories {
         history.has_turns_of(events, channel) and history.has_keys_of(events, channel)
       }
+  }
+
+  claim if can_be_obeyed(events) and every event in events { event.channel < channel_count } {
+    result is not none
   }
 
   var channels = List.filled(channel_count, History {})

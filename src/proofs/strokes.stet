@@ -239,3 +239,232 @@ proof fn right_on_every_channel(
     if seats[at] is some(seat) { is_struck_right(notes, seats, events, seat.channel) }
   }
 }
+
+// The other direction: events that keep rule 1 are accepted.
+
+spec fn keeps_rule_1(notes: [Note], seats: [Seat?], events: [Event]) -> Bool {
+  are_in_playing_order(events)
+    and strikes_each_once(notes, seats, events)
+    and keeps_keys_apart(notes, seats)
+}
+
+// No key is struck while it's down, or let go while it's up.
+spec fn can_be_obeyed(events: [Event]) -> Bool {
+  opaque
+  every done in 0..events.size {
+    every history: History {
+      if history.has_keys_of(events[..done], events[done].channel) { history.accepts(events[done]) }
+    }
+  }
+}
+
+// The note that a start or an end belongs to.
+spec fn note_of(event: Event, notes: [Note], seats: [Seat?]) -> Int {
+  claim if is_written(event, notes, seats) { belongs_to(event, notes, seats, result) }
+
+  range_list(0, notes.size).first_where(at => belongs_to(event, notes, seats, at)) else -1
+}
+
+spec fn belongs_to(event: Event, notes: [Note], seats: [Seat?], at: Int) -> Bool {
+  0 <= at < min(notes.size, seats.size)
+    and seats[at] is some(seat)
+    and (event == start_of(notes[at], seat) or event == end_of(notes[at], seat))
+}
+
+proof fn comes_earlier(events: [Event], early: Event, at: Int) {
+  require are_in_playing_order(events),
+    events.has(early),
+    0 <= at < events.size,
+    not may_follow(early, events[at])
+  claim events[..at].has(early)
+}
+
+proof fn comes_once(events: [Event], at: Int) {
+  require 0 <= at < events.size, events.count_of(events[at]) == 1
+  claim not events[..at].has(events[at])
+
+  prove events == events[..at] + [events[at]] + events[at + 1..]
+}
+
+proof fn next_is_accepted(
+  history: History,
+  notes: [Note],
+  seats: [Seat?],
+  events: [Event],
+  done: Int,
+) {
+  require keeps_rule_1(notes, seats, events), 0 <= done < events.size
+  require history.has_keys_of(events[..done], events[done].channel)
+  claim history.accepts(events[done])
+
+  event = events[done]
+  if not moves_key(event) { return }
+
+  channel = event.channel
+  comes_once(events, done)
+  at = note_of(event, notes, seats)
+  prove belongs_to(event, notes, seats, at)
+  seat = seats[at] else return
+  if event.action is :on(key, _) {
+    // The note that's down would have ended by now.
+    down = history.held.get(key) else return
+    pressed = press(channel, down.0, key, down.1)
+    prove events[..done].has(pressed) and events.has(pressed) and may_follow(event, pressed)
+    other = note_of(pressed, notes, seats)
+    prove belongs_to(pressed, notes, seats, other)
+    prove seats[other] == seat and other != at
+    prove notes[other].end <= notes[at].start
+    comes_earlier(events, end_of(notes[other], seat), done)
+    prove history.remembers(end_of(notes[other], seat))
+  } else {
+    // Its start has been played, and if the key isn't down, some other note's end let go of it.
+    started = start_of(notes[at], seat)
+    comes_earlier(events, started, done)
+    prove history.remembers(started)
+    stroke =
+      history.strokes.first_where(one => one.0 == notes[at].start and one.2 == seat.key) else return
+    released = release(channel, stroke.1, stroke.2)
+    prove events[..done].has(released) and events.has(released) and may_follow(event, released)
+    other = note_of(released, notes, seats)
+    prove belongs_to(released, notes, seats, other)
+    prove seats[other] == seat and other != at
+  }
+}
+
+proof fn rule_1_can_be_obeyed(notes: [Note], seats: [Seat?], events: [Event]) {
+  claim if keeps_rule_1(notes, seats, events) { can_be_obeyed(events) }
+
+  if not keeps_rule_1(notes, seats, events) { return }
+  prove every done in 0..events.size {
+    every history: History {
+      if history.has_keys_of(events[..done], events[done].channel) { history.accepts(events[done]) }
+    }
+  } by {
+    next_is_accepted(history, notes, seats, events, done)
+  }
+}
+
+// A stroke that began with one note's start and ran on to another's end would overlap the first's.
+proof fn stroke_is_a_note(
+  history: History,
+  notes: [Note],
+  seats: [Seat?],
+  events: [Event],
+  channel: Channel,
+  stroke: Stroke,
+) {
+  require keeps_rule_1(notes, seats, events),
+    history.has_keys_of(events, channel),
+    history.strokes.has(stroke)
+  claim any at in 0..notes.size { is_stroke_of(stroke, notes, seats, channel, at) }
+
+  pressed = press(channel, stroke.0, stroke.2, stroke.3)
+  released = release(channel, stroke.1, stroke.2)
+  first = note_of(pressed, notes, seats)
+  second = note_of(released, notes, seats)
+  prove events.has(pressed) and events.has(released)
+  prove belongs_to(pressed, notes, seats, first) and belongs_to(released, notes, seats, second)
+  seat = seats[first] else return
+  prove seats[second] == seat
+  prove first == second or notes[first].end <= notes[second].start
+  prove events.has(end_of(notes[first], seat))
+  prove history.remembers(end_of(notes[first], seat))
+  prove every other in history.strokes { other == stroke or is_apart(other, stroke) }
+  prove is_stroke_of(stroke, notes, seats, channel, first)
+}
+
+proof fn no_key_is_left_down(
+  history: History,
+  notes: [Note],
+  seats: [Seat?],
+  events: [Event],
+  channel: Channel,
+  key: Key,
+) {
+  require keeps_rule_1(notes, seats, events), history.has_keys_of(events, channel)
+  claim history.held.get(key) is none
+
+  down = history.held.get(key) else return
+  pressed = press(channel, down.0, key, down.1)
+  prove events.has(pressed)
+  at = note_of(pressed, notes, seats)
+  prove belongs_to(pressed, notes, seats, at)
+  seat = seats[at] else return
+  prove events.has(end_of(notes[at], seat))
+  prove history.remembers(end_of(notes[at], seat))
+}
+
+proof fn note_is_a_stroke(
+  history: History,
+  notes: [Note],
+  seats: [Seat?],
+  events: [Event],
+  channel: Channel,
+  at: Int,
+  seat: Seat,
+) {
+  require keeps_rule_1(notes, seats, events), history.has_keys_of(events, channel)
+  require 0 <= at < notes.size, seats[at] == seat, seat.channel == channel
+  claim history.strokes.has((notes[at].start, notes[at].end, seat.key, notes[at].velocity))
+
+  prove events.has(end_of(notes[at], seat))
+  prove history.remembers(end_of(notes[at], seat))
+
+  stroke =
+    history.strokes.first_where(one => one.1 == notes[at].end and one.2 == seat.key) else return
+  stroke_is_a_note(history, notes, seats, events, channel, stroke)
+  prove is_stroke_of(stroke, notes, seats, channel, at)
+}
+
+proof fn apart_strokes_differ(strokes: [Stroke]) {
+  require are_apart(strokes), every stroke in strokes { stroke.0 < stroke.1 }
+  decreases strokes.size
+  claim every stroke: Stroke { strokes.count_of(stroke) == Int(strokes.has(stroke)) }
+
+  last = strokes.last() else return
+  apart_strokes_differ(strokes[..strokes.size - 1])
+  prove not strokes[..strokes.size - 1].has(last)
+}
+
+proof fn right_strokes_match(
+  history: History,
+  notes: [Note],
+  seats: [Seat?],
+  events: [Event],
+  channel: Channel,
+) {
+  require history.has_keys_of(events, channel)
+  claim if keeps_rule_1(notes, seats, events) { history.strikes_just(notes, seats, channel) }
+
+  if not keeps_rule_1(notes, seats, events) { return }
+  prove every key: Key { history.held.get(key) is none } by {
+    no_key_is_left_down(history, notes, seats, events, channel, key)
+  }
+
+  prove history.held.is_empty() by {
+    if history.held.entry_list().first() is some(entry) {
+      prove history.held.get(entry.key) is not none
+    }
+  }
+
+  expected = strokes_on(notes, seats, channel, notes.size)
+  prove every stroke in history.strokes { expected.has(stroke) } by {
+    stroke_is_a_note(history, notes, seats, events, channel, stroke)
+  }
+
+  prove every at in 0..notes.size {
+    if seats[at] is some(seat) and seat.channel == channel {
+      history.strokes.has((notes[at].start, notes[at].end, seat.key, notes[at].velocity))
+    }
+  } by {
+    if seats[at] is some(taken) {
+      note_is_a_stroke(history, notes, seats, events, channel, at, taken)
+    }
+  }
+
+  prove every stroke in expected { history.strokes.has(stroke) }
+  strokes_are_as_far_apart(notes, seats, channel, notes.size)
+  apart_strokes_differ(history.strokes)
+  apart_strokes_differ(expected)
+  prove is_permutation(history.strokes, expected)
+}
