@@ -9,6 +9,13 @@ pub type Action = off(Key) | bend(Setting) | volume(Setting) | on(Key, Velocity)
 
 pub type Control = bend | volume
 
+pub fn Control.turn_to(self, setting: Setting) -> Action {
+  match self {
+    :bend => :bend(setting)
+    :volume => :volume(setting)
+  }
+}
+
 pub data Event { tick: Tick, channel: Channel, action: Action }
 
 // Within a tick, keys are let go first so that they can be struck again, and are struck last so

@@ -2,10 +2,14 @@
 part proofs/playback
 
 import ./audit { is_faithful }
-import ./events { Action, Event, place_in_tick }
-import ./fidelity { is_true_to_score }
-import ./holds { Hold, can_be_followed, follow, start_in_order }
-import ./knob { Demand, Setting }
+import ./curve { Value }
+import ./events { Control, Event, place_in_tick }
+import ./fidelity {
+  are_in_playing_order, is_true_to_score, is_written, keeps_keys_apart, keeps_pitch, keeps_volume,
+  moves_key, setting_at, setting_of, strikes_each_once, start_of, end_of,
+}
+import ./holds { Hold, are_in_order, can_be_followed, cover, follow, start_in_order }
+import ./knob { Demand, Knob, Setting }
 import ./pitch { Key, cent }
 import ./planner { plan }
 import ./score { Note, are_in_order_of_starts, level }
@@ -23,20 +27,61 @@ pub fn perform(synth: Synth, notes: [Note]) -> Playback {
   require are_in_order_of_starts(notes)
   claim is_true_to_score(synth, notes, result.seats, result.events)
 
-  seats = plan(synth, notes)
+  // The report is made from these holds, so it's about what's heard.
+  claim every channel, holds in result.bends { are_heard(result.events, channel, :bend, holds) }
+
+  // `play` is proved to pass the audit. It's still run, in case a build was made without proofs.
+  playback = play(synth, notes, plan(synth, notes))
+  if not is_faithful(synth, notes, playback.seats, playback.events) {
+    panic("the events don't match the score")
+  }
+
+  playback
+}
+
+fn play(synth: Synth, notes: [Note], take seats: List<Seat?>) -> Playback {
+  require seats.size == notes.size
+  proved require are_in_order_of_starts(notes) and is_playable(synth, notes, seats)
+  claim result.seats == old seats and is_true_to_score(synth, notes, result.seats, result.events)
+  claim result.bends.size == synth.channel_count
+  claim every channel, holds in result.bends { are_heard(result.events, channel, :bend, holds) }
+
+  proof seats_keep_keys_apart(synth, notes, seats)
   var events = key_events(notes, seats), bends = List<List<Hold>>()
+  spec var volumes = List<List<Hold>>()
   for channel in 0..synth.channel_count {
+    invariant bends.size == channel and are_complete(synth, notes, seats, events, bends, volumes)
+
     demands = demands_on(synth, notes, seats, channel)
     bend_holds = follow(synth.bend(), bend_stride, demands.bends)
     volume_holds = follow(volume, volume_stride, demands.volumes)
-    add_turns(edit events, channel, bend_holds, setting => :bend(setting))
-    add_turns(edit events, channel, volume_holds, setting => :volume(setting))
+    bend_turns = turns(channel, :bend, bend_holds)
+    volume_turns = turns(channel, :volume, volume_holds)
+    proof holds_suit(bend_holds, synth.bend(), bend_stride, demands.bends)
+    proof holds_suit(volume_holds, volume, volume_stride, demands.volumes)
+    proof one_more_channel(
+      synth, notes, seats, events, bends, volumes, bend_holds, volume_holds, bend_turns,
+      volume_turns,
+    )
+    events.append(bend_turns)
+    events.append(volume_turns)
     bends.push(bend_holds)
+    spec volumes = volumes + [volume_holds]
   }
 
+  spec unsorted = events
   events.sort_by_int(event => 3 * event.tick + place_in_tick(event.action))
-  if not is_faithful(synth, notes, seats, events) { panic("the events don't match the score") }
+  proof sorting_finishes_them(synth, notes, seats, unsorted, events, bends, volumes)
   Playback { seats, bends, events }
+}
+
+// At each tick of each hold, the events have given the control its setting.
+pub spec fn are_heard(events: [Event], channel: Int, control: Control, holds: [Hold]) -> Bool {
+  every hold in holds {
+    every tick in hold.from..hold.until {
+      setting_at(events, channel, control, tick) == hold.setting
+    }
+  }
 }
 
 // What the notes of one channel want, in order.
@@ -46,10 +91,12 @@ fn demands_on(synth: Synth, notes: [Note], seats: [Seat?], channel: Channel) -> 
   require seats.size == notes.size
   proved require are_in_order_of_starts(notes) and is_playable(synth, notes, seats)
   claim can_be_followed(synth.bend(), result.bends) and can_be_followed(volume, result.volumes)
+  claim result.include(notes, seats, channel, notes.size)
 
   var demands = Demands {}
   for index, note in notes {
     invariant demands.are_from(notes, seats, channel, index)
+    invariant demands.include(notes, seats, channel, index)
     invariant start_in_order(demands.bends) and start_in_order(demands.volumes)
 
     if seats[index] is some(seat) and seat.channel == channel {
@@ -64,9 +111,17 @@ fn demands_on(synth: Synth, notes: [Note], seats: [Seat?], channel: Channel) -> 
 
 fn key_events(notes: [Note], seats: [Seat?]) -> List<Event> {
   require seats.size == notes.size
+  claim every event in result { moves_key(event) }
+  claim if keeps_keys_apart(notes, seats) { strikes_each_once(notes, seats, result) }
 
   var events = List<Event>()
   for index, note in notes {
+    invariant every event in events { moves_key(event) }
+    invariant if keeps_keys_apart(notes, seats) {
+      strikes_each_once(notes[..index], seats[..index], events)
+    }
+
+    proof one_more_note(notes, seats, events, index)
     seat = seats[index] else continue
     channel = seat.channel
     events.push(Event { tick: note.start, channel, action: :on(seat.key, note.velocity) })
@@ -77,14 +132,18 @@ fn key_events(notes: [Note], seats: [Seat?]) -> List<Event> {
 }
 
 // The first setting is always sent, since the last piece may have left the knob anywhere.
-fn add_turns(
-  edit events: List<Event>,
-  channel: Channel,
-  holds: [Hold],
-  turn: fn(Setting) -> Action,
-) {
+fn turns(channel: Channel, control: Control, holds: [Hold]) -> List<Event> {
+  proved require are_in_order(holds)
+  claim are_turns_for(result, channel, control, holds)
+
+  var events = List<Event>()
   for index, hold in holds {
+    invariant are_turns_so_far(events, channel, control, holds, index)
+
+    proof one_more_hold(events, channel, control, holds, index)
     if index > 0 and holds[index - 1].setting == hold.setting { continue }
-    events.push(Event { tick: hold.from, channel, action: turn(hold.setting) })
+    events.push(Event { tick: hold.from, channel, action: control.turn_to(hold.setting) })
   }
+
+  events
 }

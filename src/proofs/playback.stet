@@ -20,6 +20,14 @@ spec fn Demands.are_from(self, notes: [Note], seats: [Seat?], channel: Int, done
     }
 }
 
+spec fn Demands.include(self, notes: [Note], seats: [Seat?], channel: Int, done: Int) -> Bool {
+  done <= min(notes.size, seats.size) and every at in 0..done {
+    if seats[at] is some(seat) and seat.channel == channel {
+      @bends.has(bend_demand(notes[at], seat.key)) and @volumes.has(volume_demand(notes[at]))
+    }
+  }
+}
+
 proof fn channel_can_share(synth: Synth, notes: [Note], seats: [Seat?], channel: Int) {
   require is_playable(synth, notes, seats)
   claim every a in 0..notes.size {
@@ -48,4 +56,353 @@ proof fn suits_itself(synth: Synth, note: Note, key: Key) {
   claim synth.reconciles(note, key, note, key)
 
   volume_is_in_range(note)
+}
+
+// However the events are ordered within a tick, the control has this setting at the end of it.
+spec fn sets(events: [Event], channel: Int, control: Control, tick: Int, setting: Setting) -> Bool {
+  any turn in events {
+    turn.tick <= tick
+      and setting_of(turn, channel, control) == setting
+      and lasts(events, channel, control, turn.tick, tick, setting)
+  }
+}
+
+spec fn lasts(
+  events: [Event],
+  channel: Int,
+  control: Control,
+  from: Int,
+  to: Int,
+  setting: Setting,
+) -> Bool {
+  every event in events {
+    if from <= event.tick <= to and setting_of(event, channel, control) is some(other) {
+      other == setting
+    }
+  }
+}
+
+spec fn plays(events: [Event], channel: Int, control: Control, holds: [Hold]) -> Bool {
+  opaque
+  every hold in holds {
+    every tick in hold.from..hold.until { sets(events, channel, control, tick, hold.setting) }
+  }
+}
+
+spec fn has_turns_of(events: [Event], others: [Event], channel: Int, control: Control) -> Bool {
+  every event in others {
+    setting_of(event, channel, control) is none or events.has(event)
+  }
+}
+
+proof fn only_turns_matter(
+  before: [Event],
+  after: [Event],
+  channel: Int,
+  control: Control,
+  holds: [Hold],
+) {
+  require plays(before, channel, control, holds)
+  require has_turns_of(before, after, channel, control),
+    has_turns_of(after, before, channel, control)
+  claim plays(after, channel, control, holds)
+
+  prove every hold in holds {
+    every tick in hold.from..hold.until { sets(after, channel, control, tick, hold.setting) }
+  } by {
+    prove sets(before, channel, control, tick, hold.setting)
+    turn = before.first_where(
+      one => one.tick <= tick
+        and setting_of(one, channel, control) == hold.setting
+        and lasts(before, channel, control, one.tick, tick, hold.setting)
+    )
+    if turn is some(found) {
+      prove after.has(found) and lasts(after, channel, control, found.tick, tick, hold.setting)
+    }
+  }
+}
+
+proof fn sorted_events_set_it(
+  events: [Event],
+  channel: Int,
+  control: Control,
+  tick: Int,
+  setting: Setting,
+) {
+  require are_in_playing_order(events), sets(events, channel, control, tick, setting)
+  decreases events.size
+  claim setting_at(events, channel, control, tick) == setting
+
+  last = events.last() else return
+  if last.tick > tick or setting_of(last, channel, control) is none {
+    sorted_events_set_it(events[..events.size - 1], channel, control, tick, setting)
+  }
+}
+
+// Each tick of the note is in a hold whose setting suits it.
+spec fn suit(holds: [Hold], knob: Knob, demand: Demand) -> Bool {
+  opaque
+  every tick in demand.curve.from()..demand.curve.until() {
+    any hold in holds {
+      hold.from <= tick < hold.until and knob.suits(hold.setting, demand.at(tick))
+    }
+  }
+}
+
+proof fn holds_suit(holds: [Hold], knob: Knob, stride: Value, demands: [Demand]) {
+  require every demand in demands { cover(holds, demand.curve.from(), demand.curve.until()) }
+  require every hold in holds { hold.serves(knob, stride, demands) }
+  claim every demand in demands { suit(holds, knob, demand) }
+}
+
+spec fn suit_channel(
+  synth: Synth,
+  notes: [Note],
+  seats: [Seat?],
+  channel: Int,
+  bends: [Hold],
+  volumes: [Hold],
+) -> Bool {
+  seats.size == notes.size and every at, note in notes {
+    if seats[at] is some(seat) and seat.channel == channel {
+      suit(bends, synth.bend(), bend_demand(note, seat.key))
+        and suit(volumes, volume, volume_demand(note))
+    }
+  }
+}
+
+proof fn holds_are_heard(events: [Event], channel: Int, control: Control, holds: [Hold]) {
+  require are_in_playing_order(events), plays(events, channel, control, holds)
+  claim are_heard(events, channel, control, holds)
+
+  prove every hold in holds {
+    every tick in hold.from..hold.until {
+      setting_at(events, channel, control, tick) == hold.setting
+    }
+  } by {
+    sorted_events_set_it(events, channel, control, tick, hold.setting)
+  }
+}
+
+proof fn note_is_followed(
+  synth: Synth,
+  note: Note,
+  seat: Seat,
+  events: [Event],
+  bends: [Hold],
+  volumes: [Hold],
+) {
+  require are_heard(events, seat.channel, :bend, bends),
+    suit(bends, synth.bend(), bend_demand(note, seat.key))
+  require are_heard(events, seat.channel, :volume, volumes),
+    suit(volumes, volume, volume_demand(note))
+  claim keeps_pitch(synth, note, seat, events) and keeps_volume(note, seat, events)
+}
+
+proof fn seats_keep_keys_apart(synth: Synth, notes: [Note], seats: [Seat?]) {
+  require is_playable(synth, notes, seats)
+  claim keeps_keys_apart(notes, seats)
+
+  prove every late in 0..notes.size {
+    every early in 0..late {
+      if seats[early] is not none and seats[early] == seats[late] {
+        notes[early].end <= notes[late].start or notes[late].end <= notes[early].start
+      }
+    }
+  } by {
+    if seats[late] is some(seat) and notes[early].overlaps(notes[late]) {
+      prove key_beside(notes, seats, notes[late], seat.channel, early) == seat.key
+      prove synth.can_share(notes[late], seat.key, notes[early], seat.key)
+    }
+  }
+}
+
+// In any order, these events keep rule 1, and play these holds on each of the first channels.
+spec fn are_complete(
+  synth: Synth,
+  notes: [Note],
+  seats: [Seat?],
+  events: [Event],
+  bends: [List<Hold>],
+  volumes: [List<Hold>],
+) -> Bool {
+  opaque
+  bends.size == volumes.size
+    and strikes_each_once(notes, seats, events)
+    and (every event in events { moves_key(event) or event.channel < bends.size })
+    and every channel in 0..bends.size {
+      plays(events, channel, :bend, bends[channel])
+        and plays(events, channel, :volume, volumes[channel])
+        and suit_channel(synth, notes, seats, channel, bends[channel], volumes[channel])
+    }
+}
+
+spec fn are_turns_for(events: [Event], channel: Int, control: Control, holds: [Hold]) -> Bool {
+  (every event in events { setting_of(event, channel, control) is not none })
+    and plays(events, channel, control, holds)
+}
+
+// The first `done` holds are played, and the latest turn has the setting of the latest of those.
+spec fn are_turns_so_far(
+  events: [Event],
+  channel: Int,
+  control: Control,
+  holds: [Hold],
+  done: Int,
+) -> Bool {
+  0 <= done <= holds.size
+    and are_turns_for(events, channel, control, holds[..done])
+    and if done == 0 {
+      events.is_empty()
+    } else {
+      (every event in events { event.tick <= holds[done - 1].from })
+        and sets(events, channel, control, holds[done - 1].from, holds[done - 1].setting)
+    }
+}
+
+proof fn one_more_hold(
+  events: [Event],
+  channel: Channel,
+  control: Control,
+  holds: [Hold],
+  done: Int,
+) {
+  require are_in_order(holds),
+    are_turns_so_far(events, channel, control, holds, done),
+    done < holds.size
+
+  spec hold = holds[done]
+  spec turn = Event { tick: hold.from, channel, action: control.turn_to(hold.setting) }
+  spec after = if done > 0 and holds[done - 1].setting == hold.setting {
+    events
+  } else {
+    events + [turn]
+  }
+
+  claim are_turns_so_far(after, channel, control, holds, done + 1)
+
+  prove setting_of(turn, channel, control) == hold.setting
+  prove every tick in hold.from..hold.until { sets(after, channel, control, tick, hold.setting) }
+  prove every earlier in holds[..done] {
+    every tick in earlier.from..earlier.until {
+      sets(after, channel, control, tick, earlier.setting)
+    }
+  } by {
+    prove tick < hold.from and sets(events, channel, control, tick, earlier.setting)
+  }
+}
+
+proof fn one_more_note(notes: [Note], seats: [Seat?], events: [Event], done: Int) {
+  require seats.size == notes.size, 0 <= done < notes.size
+
+  spec note = notes[done]
+  spec after = if seats[done] is some(seat) {
+    events + [start_of(note, seat)] + [end_of(note, seat)]
+  } else {
+    events
+  }
+
+  claim if keeps_keys_apart(notes, seats)
+      and strikes_each_once(notes[..done], seats[..done], events) {
+    strikes_each_once(notes[..done + 1], seats[..done + 1], after)
+  }
+
+  if not (keeps_keys_apart(notes, seats)
+      and strikes_each_once(notes[..done], seats[..done], events)) {
+    return
+  }
+
+  prove every event in events {
+    not moves_key(event) or is_written(event, notes[..done + 1], seats[..done + 1])
+  }
+
+  if seats[done] is some(taken) {
+    prove not events.has(start_of(note, taken)) and not events.has(end_of(note, taken))
+    prove is_written(start_of(note, taken), notes[..done + 1], seats[..done + 1])
+    prove is_written(end_of(note, taken), notes[..done + 1], seats[..done + 1])
+  }
+}
+
+proof fn turns_strike_nothing(notes: [Note], seats: [Seat?], events: [Event], added: [Event]) {
+  require strikes_each_once(notes, seats, events), every event in added { not moves_key(event) }
+  claim strikes_each_once(notes, seats, events + added)
+}
+
+proof fn one_more_channel(
+  synth: Synth,
+  notes: [Note],
+  seats: [Seat?],
+  events: [Event],
+  bends: [List<Hold>],
+  volumes: [List<Hold>],
+  bend_holds: List<Hold>,
+  volume_holds: List<Hold>,
+  bend_turns: [Event],
+  volume_turns: [Event],
+) {
+  require are_complete(synth, notes, seats, events, bends, volumes)
+  require are_turns_for(bend_turns, bends.size, :bend, bend_holds),
+    are_turns_for(volume_turns, bends.size, :volume, volume_holds)
+  require suit_channel(synth, notes, seats, bends.size, bend_holds, volume_holds)
+  claim are_complete(
+    synth,
+    notes,
+    seats,
+    events + bend_turns + volume_turns,
+    bends + [bend_holds],
+    volumes + [volume_holds],
+  )
+
+  all = events + bend_turns + volume_turns
+  turns_strike_nothing(notes, seats, events, bend_turns)
+  turns_strike_nothing(notes, seats, events + bend_turns, volume_turns)
+  only_turns_matter(bend_turns, all, bends.size, :bend, bend_holds)
+  only_turns_matter(volume_turns, all, bends.size, :volume, volume_holds)
+  prove every channel in 0..bends.size {
+    plays(all, channel, :bend, bends[channel]) and plays(all, channel, :volume, volumes[channel])
+  } by {
+    only_turns_matter(events, all, channel, :bend, bends[channel])
+    only_turns_matter(events, all, channel, :volume, volumes[channel])
+  }
+}
+
+proof fn sorting_finishes_them(
+  synth: Synth,
+  notes: [Note],
+  seats: [Seat?],
+  unsorted: [Event],
+  events: [Event],
+  bends: [List<Hold>],
+  volumes: [List<Hold>],
+) {
+  require is_playable(synth, notes, seats), keeps_keys_apart(notes, seats)
+  require are_complete(synth, notes, seats, unsorted, bends, volumes),
+    bends.size == synth.channel_count
+  require is_permutation(events, unsorted), are_in_playing_order(events)
+  claim is_true_to_score(synth, notes, seats, events)
+  claim every channel, holds in bends { are_heard(events, channel, :bend, holds) }
+
+  permutation_has_same_items(events, unsorted)
+  prove every event in events { events.count_of(event) == unsorted.count_of(event) }
+  prove strikes_each_once(notes, seats, events)
+  prove every event in events { event.channel < synth.channel_count }
+  prove every channel in 0..bends.size {
+    are_heard(events, channel, :bend, bends[channel])
+      and are_heard(events, channel, :volume, volumes[channel])
+  } by {
+    only_turns_matter(unsorted, events, channel, :bend, bends[channel])
+    only_turns_matter(unsorted, events, channel, :volume, volumes[channel])
+    holds_are_heard(events, channel, :bend, bends[channel])
+    holds_are_heard(events, channel, :volume, volumes[channel])
+  }
+
+  prove every at, note in notes {
+    if seats[at] is some(seat) {
+      keeps_pitch(synth, note, seat, events) and keeps_volume(note, seat, events)
+    }
+  } by {
+    if seats[at] is some(taken) {
+      note_is_followed(synth, note, taken, events, bends[taken.channel], volumes[taken.channel])
+    }
+  }
 }
