@@ -1,7 +1,7 @@
 // Works out how to turn one channel's knob, so that it follows the notes that were seated there.
 part proofs/holds
 
-import ./curve { Band, Tick, Value }
+import ./curve { Band, Tick, Value, max_score_tick }
 import ./knob { Amount, Demand, Knob, Setting }
 
 // A stretch of time with one setting. No note starts, falls silent or turns a corner inside it.
@@ -12,6 +12,7 @@ pub data Hold { from: Tick, until: Tick, setting: Setting } where from < until
 pub fn follow(knob: Knob, stride: Value, demands: [Demand]) -> List<Hold> {
   proved require can_be_followed(knob, demands)
   claim never panics
+  claim terminates
   claim are_in_order(result)
   claim every demand in demands { cover(result, demand.curve.from(), demand.curve.until()) }
   claim every hold in result { hold.serves(knob, stride, demands) }
@@ -19,6 +20,7 @@ pub fn follow(knob: Knob, stride: Value, demands: [Demand]) -> List<Hold> {
   var holds = List<Hold>(), sounding = List<Demand>(), started = 0, tick: Tick = 0
   while started < demands.size or not sounding.is_empty() {
     invariant have_started(demands, started, sounding, tick)
+    decreases 2 * max_score_tick - tick
     invariant are_in_order(holds)
     invariant every hold in holds { hold.until <= tick and hold.serves(knob, stride, demands) }
     invariant every demand in demands {

@@ -5,15 +5,18 @@
 part proofs/planner
 
 import ./pitch { Key }
-import ./score { Note }
+import ./score { Note, are_in_order_of_starts }
 import ./seating {
   fits, has_free_seat, has_no_room, has_room, is_free, is_in_tune, is_playable, key_beside,
 }
 import ./synth { Seat, Synth, sharing_is_mutual }
 import ./timeline { Timeline }
 
-// Returns each note's seat, or none if it's dropped. The notes are in order of their starts.
+// Returns each note's seat, or none if it's dropped.
 pub fn plan(synth: Synth, notes: [Note]) -> List<Seat?> {
+  require are_in_order_of_starts(notes)
+  claim never panics except ["deep recursion"]
+
   // Each note's key reaches its whole slide, and the notes on a channel can share it two by two.
   claim is_playable(synth, notes, result)
 
@@ -104,6 +107,7 @@ fn Planner.serve(edit self, is_essential: Bool) {
 
 // Seats a note without moving any other, if there's room.
 fn Planner.try_seat(edit self, index: Size) -> Bool {
+  require index < @notes.size
   claim if result { @seats[index] is not none } else { @seats == old @seats }
   claim every at in 0..@notes.size { at == index or @seats[at] == (old @seats)[at] }
   claim if is_ordinary(@notes, index) { keeps_essentials(@notes, old @seats, @seats) }
@@ -172,6 +176,7 @@ fn Planner.try_vacancy(edit self, index: Size, vacancy: Vacancy) -> Bool {
 
 // Stops at the first note that has no room.
 fn Planner.try_seating_all(edit self, indexes: [Size]) -> Bool {
+  proved require every index in indexes { index < @notes.size }
   claim every at in 0..@notes.size { indexes.has(at) or @seats[at] == (old @seats)[at] }
   claim if result {
     every index in indexes { @seats[index] is not none }
@@ -242,6 +247,7 @@ fn Planner.vacancy(self, note: Note, seat: Seat, neighbors: [Neighbor]) -> Vacan
 // The best seat is the one with the least strain. Among those, a channel that's already in use
 // comes before an empty one, and a low one before a high one, which keeps whole channels free.
 fn Planner.best_seat(self, index: Size) -> Seat? {
+  require index < @notes.size
   claim if result is some(seat) { fits(@synth, @notes, @seats, index, seat) }
   claim if result is none and @is_turn_of(@notes[index].is_essential) {
     has_no_room(@synth, @notes, @seats, @notes[index])
@@ -292,6 +298,7 @@ fn Planner.best_seat(self, index: Size) -> Seat? {
 
 // The worst strain between a note and a channel's notes, or none if it can't share with them all.
 fn Planner.strain_among(self, note: Note, key: Key, neighbors: [Neighbor]) -> Int? {
+  proved require every neighbor in neighbors { neighbor.index < @notes.size }
   claim if result is not none and @synth.can_play(note, key) {
     every neighbor in neighbors {
       if @synth.can_play(@notes[neighbor.index], neighbor.key) {
@@ -301,8 +308,7 @@ fn Planner.strain_among(self, note: Note, key: Key, neighbors: [Neighbor]) -> In
   }
 
   claim if every neighbor in neighbors {
-    neighbor.index < @notes.size
-      and @synth.has_room_for(note, key, @notes[neighbor.index], neighbor.key)
+    @synth.has_room_for(note, key, @notes[neighbor.index], neighbor.key)
   } {
     result is not none
   }
@@ -348,6 +354,8 @@ fn Planner.neighbors_by_channel(self, note: Note) -> List<List<Neighbor>> {
 }
 
 fn Planner.seat_of(self, index: Size) -> Seat {
+  proved require index < @seats.size and @seats[index] is not none
+
   @seats[index] else panic("the timeline only holds seated notes")
 }
 
@@ -371,6 +379,7 @@ fn Planner.seat(edit self, index: Size, seat: Seat) {
 }
 
 fn Planner.unseat(edit self, index: Size) {
+  require index < @notes.size
   claim @seats == (old @seats).with_item_at(index, none)
 
   @seats[index] = none
@@ -378,6 +387,7 @@ fn Planner.unseat(edit self, index: Size) {
 }
 
 fn Planner.unseat_all(edit self, indexes: [Size]) {
+  proved require every index in indexes { index < @notes.size }
   claim every at in 0..@notes.size {
     @seats[at] == if indexes.has(at) { none } else { (old @seats)[at] }
   }

@@ -25,6 +25,8 @@ pub data Playback { seats: List<Seat?>, bends: List<List<Hold>>, events: List<Ev
 
 pub fn perform(synth: Synth, notes: [Note]) -> Playback {
   require are_in_order_of_starts(notes)
+  claim never panics except ["deep recursion"]
+  claim terminates
   claim is_true_to_score(synth, notes, result.seats, result.events)
 
   // The report is made from these holds, so it's about what's heard.

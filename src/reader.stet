@@ -2,7 +2,7 @@
 import ./bars { Bars, Count }
 import ./curve { Curve, Point, Tick, Value, max_score_tick }
 import ./pitch
-import ./score { Note, Score, highest_level, level }
+import ./score { Note, Score, are_in_order_of_starts, highest_level, level }
 
 const default_resolution = 480
 const default_velocity = 80
@@ -38,6 +38,8 @@ pub fn Reader.add_list(edit self, name: Str, list: [u8]) {
 }
 
 pub fn Reader.finish(take self) -> Score {
+  claim are_in_order_of_starts(result.notes)
+
   resolution = @resolution else default_resolution
   var notes = take @notes
   notes.sort_by_int(note => note.start)

@@ -65,7 +65,11 @@ pub fn Timeline.add(edit self, note: Size, until: Tick) {
   }
 }
 
-pub fn Timeline.remove(edit self, note: Size) { @add(note, 0) }
+pub fn Timeline.remove(edit self, note: Size) {
+  require note < @starts.size
+
+  @add(note, 0)
+}
 
 // Returns the notes that sound at some tick of `from..until`, in order.
 pub fn Timeline.sounding(self, from: Tick, until: Tick) -> List<Size> {
