@@ -57,8 +57,6 @@ fn is_in_order(events: [Event]) -> Bool {
   claim result == are_in_playing_order(events)
 
   for index in 1..events.size {
-    invariant are_in_playing_order(events[..min(index, events.size)])
-
     before = events[index - 1]
     after = events[index]
     if (before.tick, place_in_tick(before.action)) > (after.tick, place_in_tick(after.action)) {
@@ -105,12 +103,9 @@ fn replay(channel_count: ChannelCount, events: [Event]) -> List<History>? {
       history.has_turns_of(events[..done], number) and history.has_keys_of(events[..done], number)
     }
 
-    invariant every earlier in events[..done] { earlier.channel < channel_count }
-
     spec before = channels
     edit channel = try channels.get(event.channel)
     if not channel.obey(event) { return none }
-    prove events[..done + 1] == events[..done] + [event]
     prove every number, history in channels {
       history.has_turns_of(events[..done] + [event], number)
         and history.has_keys_of(events[..done] + [event], number)
@@ -199,9 +194,7 @@ fn stays_close(curve: Curve, base: Value, step: Value, turns: [Turn], tolerance:
 
     played = base + turns[index].setting * step
     band = Band { low: played - tolerance, high: played + tolerance }
-    prove every tick in from..until { last_setting(turns, tick) == turns[index].setting }
     left_at = curve.leaves(band, from, until)
-    prove left_at == until or not is_close_at(curve, base, step, turns, tolerance, left_at)
     if left_at < until { return false }
   }
 

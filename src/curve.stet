@@ -156,8 +156,6 @@ pub fn Curve.lead_over(self, other: Curve) -> Band {
   var tick = max(@from(), other.from())
   var low = @at(tick) - other.at(tick), high = low
   while tick < until {
-    invariant @ever_leads_by(other, low) and @ever_leads_by(other, high)
-
     mine = @ramp_at(tick)
     theirs = other.ramp_at(tick)
     stop = min(mine.to.tick, theirs.to.tick)
@@ -167,7 +165,6 @@ pub fn Curve.lead_over(self, other: Curve) -> Band {
     high = max(high, max(first, last))
     proof follows_ramp(self, tick)
     proof follows_ramp(other, tick)
-    prove first == @at(tick) - other.at(tick) and last == @at(stop - 1) - other.at(stop - 1)
     prove every between in tick..stop {
       low - 1 <= mine.at(between) - theirs.at(between) <= high + 1
     } by {

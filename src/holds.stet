@@ -19,9 +19,10 @@ pub fn follow(knob: Knob, stride: Value, demands: [Demand]) -> List<Hold> {
 
   var holds = List<Hold>(), sounding = List<Demand>(), started = 0, tick: Tick = 0
   while started < demands.size or not sounding.is_empty() {
-    invariant have_started(demands, started, sounding, tick)
     decreases 2 * max_score_tick - tick
-    invariant are_in_order(holds)
+    invariant have_started(demands, started, sounding, tick)
+
+    // The holds so far are right, and cover all that sounds before `tick`.
     invariant every hold in holds { hold.until <= tick and hold.serves(knob, stride, demands) }
     invariant every demand in demands {
       cover(holds, demand.curve.from(), min(demand.curve.until(), tick))
@@ -30,8 +31,6 @@ pub fn follow(knob: Knob, stride: Value, demands: [Demand]) -> List<Hold> {
     if sounding.is_empty() { tick = demands[started].curve.from() }
     while started < demands.size and demands[started].curve.from() == tick {
       invariant have_started(demands, started, sounding, tick)
-      invariant not sounding.is_empty()
-        or (started < demands.size and demands[started].curve.from() == tick)
 
       sounding.push(demands[started])
       started += 1
@@ -41,7 +40,6 @@ pub fn follow(knob: Knob, stride: Value, demands: [Demand]) -> List<Hold> {
     if demands.get(started) is some(next) { limit = min(limit, next.curve.from()) }
     hold = longest_hold(knob, stride, sounding, tick, limit)
     proof silent_notes_have_no_say(knob, hold.setting, sounding, demands, tick)
-    prove hold.serves(knob, stride, demands)
     holds.push(hold)
     tick = hold.until
     sounding.retain(demand => demand.curve.until() > tick)

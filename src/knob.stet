@@ -101,8 +101,6 @@ pub fn Knob.strain(self, a: Demand, b: Demand) -> Int? {
       if yields(a, b) { b_wants } else { a_wants },
       if yields(b, a) { a_wants } else { b_wants },
     )
-    prove @reconciles(a, b, max(a.curve.from(), b.curve.from()))
-      == (@suits(setting, a_wants) and @suits(setting, b_wants))
     if not (@suits(setting, a_wants) and @suits(setting, b_wants)) { return none }
     return (a_wants - b_wants).abs()
   }

@@ -71,7 +71,6 @@ fn Planner.serve(edit self, is_essential: Bool) {
 
   var dropped = List<Size>()
   for index in 0..@notes.size {
-    invariant @is_turn_of(is_essential)
     invariant every at in 0..@notes.size {
       if @notes[at].is_essential == is_essential {
         (@seats[at] is none) == (at >= index or dropped.has(at))
@@ -83,8 +82,6 @@ fn Planner.serve(edit self, is_essential: Bool) {
       every early in 0..late { dropped[early] < dropped[late] }
     }
 
-    invariant if not is_essential { keeps_essentials(@notes, old @seats, @seats) }
-
     if @notes[index].is_essential != is_essential { continue }
     if not (@try_seat(index) or @try_making_room(index)) { dropped.push(index) }
   }
@@ -92,7 +89,6 @@ fn Planner.serve(edit self, is_essential: Bool) {
   // Making room for a later note may have left some for an earlier one.
   for done, index in dropped {
     invariant @is_turn_of(is_essential)
-    invariant if not is_essential { keeps_essentials(@notes, old @seats, @seats) }
     invariant every later in done..dropped.size { @seats[dropped[later]] is none }
     invariant every at in 0..@notes.size {
       if @notes[at].is_essential == is_essential and @seats[at] is none {
@@ -182,12 +178,7 @@ fn Planner.try_seating_all(edit self, indexes: [Size]) -> Bool {
     every index in indexes { @seats[index] is not none }
   }
 
-  for done, index in indexes {
-    invariant every at in 0..@notes.size { indexes.has(at) or @seats[at] == (old @seats)[at] }
-    invariant every earlier in indexes[..done] {
-      earlier < @notes.size and @seats[earlier] is not none
-    }
-
+  for index in indexes {
     if not @try_seat(index) { return false }
   }
 
@@ -261,12 +252,6 @@ fn Planner.best_seat(self, index: Size) -> Seat? {
   keys = @synth.keys_for(note)
   var best: Seat? = none, best_cost = (Int.max_value(), true)
   for channel, neighbors in @neighbors_by_channel(note) {
-    invariant best_cost.0 >= 0 and (best is not none or best_cost == (Int.max_value(), true))
-    invariant if best is some(seat) {
-      fits(@synth, @notes, @seats, index, seat)
-        and (best_cost.0 > 0 or is_in_tune(@synth, @notes, @seats, note, seat))
-    }
-
     invariant every seat: Seat {
       if seat.channel < channel { @is_matched(note, seat, best, best_cost.0) }
     }

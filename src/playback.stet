@@ -52,6 +52,7 @@ fn play(synth: Synth, notes: [Note], take seats: List<Seat?>) -> Playback {
   var events = key_events(notes, seats), bends = List<List<Hold>>()
   spec var volumes = List<List<Hold>>()
   for channel in 0..synth.channel_count {
+    // Each channel's turns leave the earlier ones' as they were.
     invariant bends.size == channel and are_complete(synth, notes, seats, events, bends, volumes)
 
     demands = demands_on(synth, notes, seats, channel)
@@ -98,7 +99,6 @@ fn demands_on(synth: Synth, notes: [Note], seats: [Seat?], channel: Channel) -> 
   var demands = Demands {}
   for index, note in notes {
     invariant demands.are_from(notes, seats, channel, index)
-    invariant demands.include(notes, seats, channel, index)
     invariant start_in_order(demands.bends) and start_in_order(demands.volumes)
 
     if seats[index] is some(seat) and seat.channel == channel {
@@ -118,7 +118,6 @@ fn key_events(notes: [Note], seats: [Seat?]) -> List<Event> {
 
   var events = List<Event>()
   for index, note in notes {
-    invariant every event in events { moves_key(event) }
     invariant if keeps_keys_apart(notes, seats) {
       strikes_each_once(notes[..index], seats[..index], events)
     }
@@ -142,7 +141,6 @@ fn turns(channel: Channel, control: Control, holds: [Hold]) -> List<Event> {
   for index, hold in holds {
     invariant are_turns_so_far(events, channel, control, holds, index)
 
-    proof one_more_hold(events, channel, control, holds, index)
     if index > 0 and holds[index - 1].setting == hold.setting { continue }
     events.push(Event { tick: hold.from, channel, action: control.turn_to(hold.setting) })
   }

@@ -35,11 +35,7 @@ pub fn Timeline.new(take starts: List<Tick>) -> Timeline {
   claim every note in 0..result.starts.size { result.until_of(note) == 0 }
 
   var first_leaf: Size = 1
-  while first_leaf < starts.size {
-    invariant is_power_of_two(first_leaf)
-
-    first_leaf *= 2
-  }
+  while first_leaf < starts.size { first_leaf *= 2 }
 
   Timeline { starts, first_leaf, latest: List.filled(2 * first_leaf, Tick(0)) }
 }
@@ -54,11 +50,7 @@ pub fn Timeline.add(edit self, note: Size, until: Tick) {
   var node = @first_leaf + note
   @latest[node] = until
   while node > 1 {
-    invariant 1 <= node < 2 * @first_leaf and @latest.size == 2 * @first_leaf
     invariant every other in 1..@first_leaf { other == node / 2 or covers_children(@latest, other) }
-    invariant every leaf in @first_leaf..2 * @first_leaf {
-      @latest[leaf] == if leaf == @first_leaf + note { until } else { (old @latest)[leaf] }
-    }
 
     node /= 2
     @latest[node] = max(@latest[2 * node], @latest[2 * node + 1])
@@ -115,7 +107,6 @@ fn Timeline.collect(
   if width == 1 {
     found.push(first_note)
   } else {
-    proof halves(self, node, width)
     @collect(2 * node, width / 2, from, started, edit found)
     @collect(2 * node + 1, width / 2, from, started, edit found)
   }

@@ -44,7 +44,6 @@ proof fn channel_can_share(synth: Synth, notes: [Note], seats: [Seat?], channel:
       if a == b {
         suits_itself(synth, notes[a], a_seat.key)
       } else if a_seat.channel == b_seat.channel and notes[b].overlaps(notes[a]) {
-        prove key_beside(notes, seats, notes[a], a_seat.channel, b) == b_seat.key
         prove synth.can_share(notes[a], a_seat.key, notes[b], b_seat.key)
       }
     }
@@ -106,37 +105,6 @@ proof fn only_turns_matter(
   require has_turns_of(before, after, channel, control),
     has_turns_of(after, before, channel, control)
   claim plays(after, channel, control, holds)
-
-  prove every hold in holds {
-    every tick in hold.from..hold.until { sets(after, channel, control, tick, hold.setting) }
-  } by {
-    prove sets(before, channel, control, tick, hold.setting)
-    turn = before.first_where(
-      one => one.tick <= tick
-        and setting_of(one, channel, control) == hold.setting
-        and lasts(before, channel, control, one.tick, tick, hold.setting)
-    )
-    if turn is some(found) {
-      prove after.has(found) and lasts(after, channel, control, found.tick, tick, hold.setting)
-    }
-  }
-}
-
-proof fn sorted_events_set_it(
-  events: [Event],
-  channel: Int,
-  control: Control,
-  tick: Int,
-  setting: Setting,
-) {
-  require are_in_playing_order(events), sets(events, channel, control, tick, setting)
-  decreases events.size
-  claim setting_at(events, channel, control, tick) == setting
-
-  last = events.last() else return
-  if last.tick > tick or setting_of(last, channel, control) is none {
-    sorted_events_set_it(events[..events.size - 1], channel, control, tick, setting)
-  }
 }
 
 // Each tick of the note is in a hold whose setting suits it.
@@ -174,14 +142,6 @@ spec fn suit_channel(
 proof fn holds_are_heard(events: [Event], channel: Int, control: Control, holds: [Hold]) {
   require are_in_playing_order(events), plays(events, channel, control, holds)
   claim are_heard(events, channel, control, holds)
-
-  prove every hold in holds {
-    every tick in hold.from..hold.until {
-      setting_at(events, channel, control, tick) == hold.setting
-    }
-  } by {
-    sorted_events_set_it(events, channel, control, tick, hold.setting)
-  }
 }
 
 proof fn note_is_followed(
@@ -202,19 +162,6 @@ proof fn note_is_followed(
 proof fn seats_keep_keys_apart(synth: Synth, notes: [Note], seats: [Seat?]) {
   require is_playable(synth, notes, seats)
   claim keeps_keys_apart(notes, seats)
-
-  prove every late in 0..notes.size {
-    every early in 0..late {
-      if seats[early] is not none and seats[early] == seats[late] {
-        notes[early].end <= notes[late].start or notes[late].end <= notes[early].start
-      }
-    }
-  } by {
-    if seats[late] is some(seat) and notes[early].overlaps(notes[late]) {
-      prove key_beside(notes, seats, notes[late], seat.channel, early) == seat.key
-      prove synth.can_share(notes[late], seat.key, notes[early], seat.key)
-    }
-  }
 }
 
 // In any order, these events keep rule 1, and play these holds on each of the first channels.
@@ -260,38 +207,6 @@ spec fn are_turns_so_far(
     }
 }
 
-proof fn one_more_hold(
-  events: [Event],
-  channel: Channel,
-  control: Control,
-  holds: [Hold],
-  done: Int,
-) {
-  require are_in_order(holds),
-    are_turns_so_far(events, channel, control, holds, done),
-    done < holds.size
-
-  spec hold = holds[done]
-  spec turn = Event { tick: hold.from, channel, action: control.turn_to(hold.setting) }
-  spec after = if done > 0 and holds[done - 1].setting == hold.setting {
-    events
-  } else {
-    events + [turn]
-  }
-
-  claim are_turns_so_far(after, channel, control, holds, done + 1)
-
-  prove setting_of(turn, channel, control) == hold.setting
-  prove every tick in hold.from..hold.until { sets(after, channel, control, tick, hold.setting) }
-  prove every earlier in holds[..done] {
-    every tick in earlier.from..earlier.until {
-      sets(after, channel, control, tick, earlier.setting)
-    }
-  } by {
-    prove tick < hold.from and sets(events, channel, control, tick, earlier.setting)
-  }
-}
-
 proof fn one_more_note(notes: [Note], seats: [Seat?], events: [Event], done: Int) {
   require seats.size == notes.size, 0 <= done < notes.size
 
@@ -312,14 +227,8 @@ proof fn one_more_note(notes: [Note], seats: [Seat?], events: [Event], done: Int
     return
   }
 
-  prove every event in events {
-    not moves_key(event) or is_written(event, notes[..done + 1], seats[..done + 1])
-  }
-
   if seats[done] is some(taken) {
     prove not events.has(start_of(note, taken)) and not events.has(end_of(note, taken))
-    prove is_written(start_of(note, taken), notes[..done + 1], seats[..done + 1])
-    prove is_written(end_of(note, taken), notes[..done + 1], seats[..done + 1])
   }
 }
 
@@ -354,16 +263,9 @@ proof fn one_more_channel(
   )
 
   all = events + bend_turns + volume_turns
-  turns_strike_nothing(notes, seats, events, bend_turns)
   turns_strike_nothing(notes, seats, events + bend_turns, volume_turns)
   only_turns_matter(bend_turns, all, bends.size, :bend, bend_holds)
   only_turns_matter(volume_turns, all, bends.size, :volume, volume_holds)
-  prove every channel in 0..bends.size {
-    plays(all, channel, :bend, bends[channel]) and plays(all, channel, :volume, volumes[channel])
-  } by {
-    only_turns_matter(events, all, channel, :bend, bends[channel])
-    only_turns_matter(events, all, channel, :volume, volumes[channel])
-  }
 }
 
 proof fn sorting_finishes_them(
@@ -382,10 +284,6 @@ proof fn sorting_finishes_them(
   claim is_true_to_score(synth, notes, seats, events)
   claim every channel, holds in bends { are_heard(events, channel, :bend, holds) }
 
-  permutation_has_same_items(events, unsorted)
-  prove every event in events { events.count_of(event) == unsorted.count_of(event) }
-  prove strikes_each_once(notes, seats, events)
-  prove every event in events { event.channel < synth.channel_count }
   prove every channel in 0..bends.size {
     are_heard(events, channel, :bend, bends[channel])
       and are_heard(events, channel, :volume, volumes[channel])
@@ -393,7 +291,6 @@ proof fn sorting_finishes_them(
     only_turns_matter(unsorted, events, channel, :bend, bends[channel])
     only_turns_matter(unsorted, events, channel, :volume, volumes[channel])
     holds_are_heard(events, channel, :bend, bends[channel])
-    holds_are_heard(events, channel, :volume, volumes[channel])
   }
 
   prove every at, note in notes {

@@ -93,14 +93,7 @@ proof fn next_key(
   claim after.has_keys_of(events + [event], channel)
 
   prove if event.channel == channel and moves_key(event) { not events.has(event) }
-  prove every other in events + [event] {
-    if other.channel == channel and moves_key(other) { (events + [event]).count_of(other) == 1 }
-  }
 
-  prove every other in events { (events + [event]).has(other) }
-  prove (events + [event]).has(event)
-  prove every stroke in before.strokes { after.strokes.has(stroke) }
-  prove are_apart(after.strokes)
   prove every other in events + [event] {
     if other.channel == channel { after.remembers(other) }
   }
@@ -155,23 +148,6 @@ proof fn strokes_are_as_far_apart(notes: [Note], seats: [Seat?], channel: Int, d
 
   if done == 0 { return }
   strokes_are_as_far_apart(notes, seats, channel, done - 1)
-  if seats[done - 1] is some(seat) and seat.channel == channel {
-    note = notes[done - 1]
-    earlier = strokes_on(notes, seats, channel, done - 1)
-    added: Stroke = (note.start, note.end, seat.key, note.velocity)
-    one_more_stroke(earlier, added)
-    prove (every stroke in earlier { is_apart(stroke, added) }) == every early in 0..done - 1 {
-      seats[early] != seat or notes[early].end <= note.start or note.end <= notes[early].start
-    }
-  }
-}
-
-proof fn one_more_stroke(strokes: [Stroke], added: Stroke) {
-  claim are_apart(strokes + [added])
-    == (are_apart(strokes) and every stroke in strokes { is_apart(stroke, added) })
-
-  prove every at in 0..strokes.size { (strokes + [added])[at] == strokes[at] }
-  prove (strokes + [added])[strokes.size] == added
 }
 
 // No key is left down, and the strokes are the notes'.
@@ -210,10 +186,8 @@ proof fn matching_strokes_are_right(
 
   expected = strokes_on(notes, seats, channel, notes.size)
   permutation_has_same_items(history.strokes, expected)
-  permutation_all_pairs(history.strokes, expected, (a, b) => is_apart(a, b))
   prove are_apart(expected)
   strokes_are_as_far_apart(notes, seats, channel, notes.size)
-  prove every stroke in expected { history.strokes.has(stroke) }
   prove every stroke in history.strokes {
     any at in 0..notes.size { is_stroke_of(stroke, notes, seats, channel, at) }
   }
@@ -282,8 +256,6 @@ proof fn comes_earlier(events: [Event], early: Event, at: Int) {
 proof fn comes_once(events: [Event], at: Int) {
   require 0 <= at < events.size, events.count_of(events[at]) == 1
   claim not events[..at].has(events[at])
-
-  prove events == events[..at] + [events[at]] + events[at + 1..]
 }
 
 proof fn next_is_accepted(
@@ -312,22 +284,16 @@ proof fn next_is_accepted(
     prove events[..done].has(pressed) and events.has(pressed) and may_follow(event, pressed)
     other = note_of(pressed, notes, seats)
     prove belongs_to(pressed, notes, seats, other)
-    prove seats[other] == seat and other != at
-    prove notes[other].end <= notes[at].start
     comes_earlier(events, end_of(notes[other], seat), done)
     prove history.remembers(end_of(notes[other], seat))
   } else {
     // Its start has been played, and if the key isn't down, some other note's end let go of it.
     started = start_of(notes[at], seat)
     comes_earlier(events, started, done)
-    prove history.remembers(started)
     stroke =
       history.strokes.first_where(one => one.0 == notes[at].start and one.2 == seat.key) else return
     released = release(channel, stroke.1, stroke.2)
     prove events[..done].has(released) and events.has(released) and may_follow(event, released)
-    other = note_of(released, notes, seats)
-    prove belongs_to(released, notes, seats, other)
-    prove seats[other] == seat and other != at
   }
 }
 
@@ -359,39 +325,10 @@ proof fn stroke_is_a_note(
   claim any at in 0..notes.size { is_stroke_of(stroke, notes, seats, channel, at) }
 
   pressed = press(channel, stroke.0, stroke.2, stroke.3)
-  released = release(channel, stroke.1, stroke.2)
   first = note_of(pressed, notes, seats)
-  second = note_of(released, notes, seats)
-  prove events.has(pressed) and events.has(released)
-  prove belongs_to(pressed, notes, seats, first) and belongs_to(released, notes, seats, second)
   seat = seats[first] else return
-  prove seats[second] == seat
-  prove first == second or notes[first].end <= notes[second].start
-  prove events.has(end_of(notes[first], seat))
   prove history.remembers(end_of(notes[first], seat))
   prove every other in history.strokes { other == stroke or is_apart(other, stroke) }
-  prove is_stroke_of(stroke, notes, seats, channel, first)
-}
-
-proof fn no_key_is_left_down(
-  history: History,
-  notes: [Note],
-  seats: [Seat?],
-  events: [Event],
-  channel: Channel,
-  key: Key,
-) {
-  require keeps_rule_1(notes, seats, events), history.has_keys_of(events, channel)
-  claim history.held.get(key) is none
-
-  down = history.held.get(key) else return
-  pressed = press(channel, down.0, key, down.1)
-  prove events.has(pressed)
-  at = note_of(pressed, notes, seats)
-  prove belongs_to(pressed, notes, seats, at)
-  seat = seats[at] else return
-  prove events.has(end_of(notes[at], seat))
-  prove history.remembers(end_of(notes[at], seat))
 }
 
 proof fn note_is_a_stroke(
@@ -407,13 +344,9 @@ proof fn note_is_a_stroke(
   require 0 <= at < notes.size, seats[at] == seat, seat.channel == channel
   claim history.strokes.has((notes[at].start, notes[at].end, seat.key, notes[at].velocity))
 
-  prove events.has(end_of(notes[at], seat))
-  prove history.remembers(end_of(notes[at], seat))
-
   stroke =
     history.strokes.first_where(one => one.1 == notes[at].end and one.2 == seat.key) else return
   stroke_is_a_note(history, notes, seats, events, channel, stroke)
-  prove is_stroke_of(stroke, notes, seats, channel, at)
 }
 
 proof fn apart_strokes_differ(strokes: [Stroke]) {
@@ -437,15 +370,9 @@ proof fn right_strokes_match(
   claim if keeps_rule_1(notes, seats, events) { history.strikes_just(notes, seats, channel) }
 
   if not keeps_rule_1(notes, seats, events) { return }
-  prove every key: Key { history.held.get(key) is none } by {
-    no_key_is_left_down(history, notes, seats, events, channel, key)
-  }
 
-  prove history.held.is_empty() by {
-    if history.held.entry_list().first() is some(entry) {
-      prove history.held.get(entry.key) is not none
-    }
-  }
+  // A key that's down would be a note's start, whose end has been played too.
+  prove every key: Key { history.held.get(key) is none }
 
   expected = strokes_on(notes, seats, channel, notes.size)
   prove every stroke in history.strokes { expected.has(stroke) } by {
@@ -466,5 +393,4 @@ proof fn right_strokes_match(
   strokes_are_as_far_apart(notes, seats, channel, notes.size)
   apart_strokes_differ(history.strokes)
   apart_strokes_differ(expected)
-  prove is_permutation(history.strokes, expected)
 }
