@@ -13,7 +13,7 @@ import ./knob { Demand, Knob, Setting }
 import ./pitch { Key, cent }
 import ./planner { plan }
 import ./score { Note, are_in_order_of_starts, level }
-import ./seating { is_playable, key_beside }
+import ./seating { has_no_room, is_playable, key_beside }
 import ./synth { Channel, Seat, Synth, bend_demand, volume, volume_demand, volume_is_in_range }
 
 // How far a slide or a swell moves before its channel follows.
@@ -28,6 +28,11 @@ pub fn perform(synth: Synth, notes: [Note]) -> Playback {
   claim never panics except ["deep recursion"]
   claim terminates
   claim is_true_to_score(synth, notes, result.seats, result.events)
+
+  // Dropping every note would be true to the score too, so only those with no room may be.
+  claim every index, note in notes {
+    result.seats[index] is not none or has_no_room(synth, notes, result.seats, note)
+  }
 
   // The report is made from these holds, so it's about what's heard.
   claim every channel, holds in result.bends { are_heard(result.events, channel, :bend, holds) }

@@ -18,6 +18,17 @@ pub data Sacrifice { note: Size, bars: BarRange, loss: Loss }
 
 // Returns what was sacrificed, in order of bars.
 pub fn sacrifices(synth: Synth, score: Score, playback: Playback) -> List<Sacrifice> {
+  // Each dropped note is there, with the bars in which it would have been held.
+  claim every index, note in score.notes {
+    if playback.seats.get(index) is some(seat) and seat is none {
+      any sacrifice in result {
+        sacrifice.note == index
+          and sacrifice.loss is not :detuned(_)
+          and sacrifice.bars == score.bars.covering(note.start, note.end)
+      }
+    }
+  }
+
   var found = List<Sacrifice>()
   for index, note in score.notes {
     if playback.seats[index] is some(seat) {

@@ -15,7 +15,12 @@ pub type BendRange = Int where 1 <= it <= 127
 
 const bend_steps_each_way = 8192
 
-pub fn bend_step(range: BendRange) -> Value { range * (semitone / bend_steps_each_way) }
+pub fn bend_step(range: BendRange) -> Value {
+  // A bend of 8192 is exactly the whole range.
+  claim result * 8192 == range * semitone
+
+  range * (semitone / bend_steps_each_way)
+}
 
 // The tolerance has to be at least a step of the bend, or even a note by itself might miss it.
 pub data Synth { channel_count: ChannelCount, bend_range: BendRange, tolerance: Value }
