@@ -63,23 +63,33 @@ After the lines `resolution TICKS` and `bend-range SEMITONES`, which the player 
 All the essential voices are placed first, and then the others around them. Each note, in order of starts, takes the first of these that it can:
 
 1. A channel whose notes want the same bend and volume, or else a free one.
-2. The channel with the nearest bend, if everyone stays within the tolerance. Notes meet in the middle, except that an essential note never gives way to an ordinary one.
+2. The channel with the nearest bend, if everyone stays within the tolerance. Notes meet in the middle, except that an essential note never gives way to an ordinary one, which has to be within the tolerance of each essential note there.
 3. A channel whose notes can move to others.
 
 Otherwise it's dropped whole. This is a greedy search, so a crowded passage may lose a note that some other arrangement would keep. A higher tolerance, shorter tails or fewer essential voices all make room.
 
 ## How far it can be trusted
 
-**Proved**, for every input:
-- Two notes that are allowed to share never hold the same key at once. At every tick of both, tails included, the bend and the volume that they'd be given suit them both, provided that each is within the control's range. The keys offered to a note keep all of its slide within the bend's range.
-- If a channel's notes can share two by two, the setting that's chosen for the group suits them all. If its essential notes all want the same setting, that's the one chosen.
+**Proved**, for every score that has been read, and every choice of options:
+- Every exported note has one start and one end, at its written ticks, and nothing else is played. No other note takes its key while it's held.
+- Every exported note stays within the tolerance, and less than one level from its swell, at every tick until its tail has faded.
+- Choosing the events always finishes and never panics, given enough memory and stack.
+- A note is only dropped if no channel has room for it, on any key that reaches its slide. An essential note is never dropped for an ordinary one that's in its way. "Room" means that it could share with each note there, taken two by two. Steady notes may go right to the tolerance, and those that slide or swell have to leave the margin that NOTES.md gives. NOTES.md also has the one case in which two by two is stricter than it need be.
+- If a channel is free when a note is placed, no other note is moved for it, and it only joins notes that want the same bend to within half a step. A note that's placed later may still detune it.
 - Placing the ordinary notes never moves or drops an essential one.
-- Given a control's changes in order, the check below compares it with a note at every tick, however long the slide.
+- While an essential note sounds, only the essential notes choose its channel's bend. Given the same channels and keys, the other notes can only change when a slide takes its steps. That changes the bend by less than one of those steps plus one of the bend's own, and not at all while no essential note there slides.
+- Each dropped note is on the list that the report is printed from, and the bends that the report looks at are the ones that the events play.
 
-**Checked on every run**, by replaying the events before any is written. If this ever failed, the program would stop with no output.
-- Every exported note has one start and one end, at its written ticks, and nothing else is played.
-- Every exported note stays within the tolerance, and less than one level from its swell, until its tail has faded.
+The proofs start from the notes as they were read, and stop at the list of events, before it's printed. src/fidelity.stet and src/seating.stet define their terms.
 
-**Only tested:** reading note lists, printing events, bar numbers and the report; that notes which could share are allowed to; that no note is dropped while a channel has room; and that essential voices fare just as they would alone. Generated scores are played tick by tick on a separate model of the synthesizer, and compared with what was written and reported.
+**Also checked on every run:** the events are replayed against the score before any is written, and the program would stop with no output if they broke either of the first two rules. That check is proved to accept just the events that keep them.
+
+**Only tested:**
+- Reading note lists and options, printing the events, and the exit codes.
+- Bar numbers, finding where a note is out of tune, and the report's text.
+- That essential voices get the very channels and keys that they would alone, and that a slide's step is one cent.
+- How much a crowded score sacrifices. One of 96,000 notes may drop and detune no more than it does today. Nothing shows that the planner's choice is the best one.
+
+Generated scores are played tick by tick on a separate model of the synthesizer, and compared with what was written and reported. They have up to sixteen channels, changing meters, pitches all over the keyboard and any bend range. Another model works out from the written notes whether a dropped one had room, and whether a channel was free.
 
 A score of 100,000 notes takes about a second. Time grows with the number of notes that sound at once, and memory with the number of events.
