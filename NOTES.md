@@ -4,7 +4,7 @@
 SPEC.md is a brief, so these are decisions that the owner may want to change.
 - **Should rule 5 count the room between two essential notes that meet in the middle?** Here it doesn't, so read strictly the rule is broken in this one case. With one channel, an essential C4 and an essential E4+8 set it 4 cents sharp. That would suit an ordinary G4+8, but the note is dropped, since it's 8 cents from the C4. It only happens where the essential voices already share a channel out of tune. Mending it means giving up the design in which notes are only compared two by two.
 - **May a note be played beyond the tolerance rather than be dropped?** Here it may not. The tolerance holds for every note that's played, and a student who prefers a sour note to a missing one raises it.
-- **May an essential note be bent a little, to save an ordinary note?** Here it may not. Essential voices take the channels that they need to be in tune, and the others fit around them. That has a price: in a crowded test score, marking 3 of 24 voices essential raised the dropped notes from 0.7% to 2.1%.
+- **May an essential note be bent a little, to save an ordinary note?** Here it may not. Essential voices take the channels that they need to be in tune, and the others fit around them. That has a price: in a crowded test score, marking 3 of 24 voices essential raised the dropped notes from 0.6% to 2.1%.
 - **May volume be compromised too?** The brief only speaks of sacrificing tuning and notes, so it isn't.
 - **What's the playback system like?** It's taken to be like MIDI: 128 keys, a 14-bit bend, 128 volume levels, and a key that can be struck again while its last note fades. All sixteen channels are taken to play one pitched sound, so there are no instruments and no drum channel.
 
@@ -20,7 +20,7 @@ SPEC.md is a brief, so these are decisions that the owner may want to change.
 - A slide's bend is sent again each time that it has moved a cent, or sooner if the tolerance needs it. Those steps and the bend's own rounding aren't reported as sacrifices. Any other detuning is, even in a tail.
 - A dropped note is reported for the bars in which it would have been held, and not for its tail.
 - Moving notes share only with a margin for rounding, of about one step of the bend, so two slides that are exactly at the tolerance's limit don't.
-- If either of two notes swells, they share only while they're less than a level apart, or half a level if just one is essential. Otherwise their levels have to be equal.
+- If either of two notes swells, they share only while they stay a little less than a level apart, or half that if just one is essential. Otherwise their levels have to be equal.
 - A note by itself takes the key nearest its first pitch that reaches its whole slide, and the lower of two that are equally near.
 - Of ordinary notes that start together, or essential ones, the one written first is placed first.
 - A channel's bend and volume are always sent before its first note, and aren't reset at the end.

@@ -77,7 +77,7 @@ Otherwise it's dropped whole. This is a greedy search, so a crowded passage may 
 - A note is only dropped if no channel has room for it, on any key that reaches its slide. An essential note is never dropped for an ordinary one that's in its way. "Room" means that it could share with each note there, taken two by two. Steady notes may go right to the tolerance, and those that slide or swell have to leave the margin that NOTES.md gives. NOTES.md also has the one case in which two by two is stricter than it need be.
 - If a channel is free when a note is placed, no other note is moved for it, and it only joins notes that want the same bend to within half a step. A note that's placed later may still detune it.
 - Placing the ordinary notes never moves or drops an essential one.
-- While an essential note sounds, only the essential notes choose its channel's bend. Given the same channels and keys, the other notes can only change when a slide takes its steps. That changes the bend by less than one of those steps plus one of the bend's own, and not at all while no essential note there slides.
+- While an essential note sounds, only the essential notes choose its channel's bend. Given the same channels and keys, the other notes can only change when a slide takes its steps. That changes the bend by less than one of those steps plus one of the bend's own, and not at all while no essential note there slides. This is proved of the part that follows one channel's notes, and tested of whole scores.
 - Each dropped note is on the list that the report is printed from, and the bends that the report looks at are the ones that the events play.
 
 The proofs start from the notes as they were read, and stop at the list of events, before it's printed. src/fidelity.stet and src/seating.stet define their terms.
