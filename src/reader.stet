@@ -138,6 +138,8 @@ fn Reader.add_note(edit self, edit words: Words, source: Str) {
   }
 
   silent_at = end + voice.tail
+
+  // allow(slow-guard): it goes once through the swell's points, which were just read.
   @notes.push(Note {
     voice: name,
     is_essential: voice.is_essential,
