@@ -91,6 +91,13 @@ test "an empty score has no events" with scenarios {
   })
 }
 
+test "a list whose lines end with CR isn't lost in its first comment" with scenarios {
+  with_tool(() => {
+    expect run_command("", input: "# Solo\rvoice v\rnote v 0 9 C4\r").stderr
+      == "Exported 1 of 1 note.\nNothing was sacrificed.\n"
+  })
+}
+
 test "a mistake in a list gives its line, and no events" with scenarios {
   with_tool(() => {
     expect run_command("flute -", input: "\nnote oboe 0 1 C4") == CommandResult {
