@@ -48,6 +48,33 @@ test "lists may repeat each other's declarations, and come from Windows" {
   expect reader.finish().notes.map(note => note.source) == ["a:8", "b:8", "a:7", "b:7"]
 }
 
+// Each way that Unicode has to end a line.
+table LineBreak | text: Str  | is_usual: Bool {
+  lf            | "\n"       | true
+  cr_lf         | "\r\n"     | true
+  cr            | "\r"       | true
+  vertical_tab  | "\u{b}"    | false
+  form_feed     | "\u{c}"    | false
+  next_line     | "\u{85}"   | false
+  new_line      | "\u{2028}" | false
+  new_paragraph | "\u{2029}" | false
+}
+
+test "however its lines end, a list is read whole or refused" (lines: List<(Bool, LineBreak)>) {
+  var list = "voice v\n", sources = List<Text>()
+  for index, (has_comment, line_break) in lines {
+    list.add("note v {index} 1 C4{if has_comment { " # a remark" } else { "" }}{line_break.text}")
+    sources.push("list:{index + 2}")
+  }
+
+  score = read(list) catch _ {
+    expect lines.any(((_, line_break)) => not line_break.is_usual)
+    return
+  }
+
+  expect score.notes.map(note => note.source) == sources
+}
+
 test "declarations that disagree are refused" {
   expect complaint_about("voice v essential") == `the voice "v" was already declared differently`
   expect complaint_about("resolution 96")
