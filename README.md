@@ -45,6 +45,7 @@ It exits with 0 if it wrote the events and the report, even with sacrifices, 1 f
 | `voice NAME [essential] [tail TICKS]` | Comes before the voice's notes. The tail is how long a note goes on fading after its end, and is an eighth note if it's left out. |
 | `note VOICE START LENGTH PITCH [velocity N] [slide OFFSET:PITCH ...] [swell OFFSET:LEVEL ...]` | Times are in ticks, and notes may come in any order. Velocity is 1 to 127, and 80 if it's left out. |
 
+- A list is UTF-8, and its lines end with LF, CR LF or CR. Any other line break within a line is a mistake, even in a comment.
 - A line's parts come in the order shown. A `#` at the start of a word begins a comment.
 - A pitch is a name with optional cents (`C4`, `F#3+50`, `Bb2-13.69`), a key number (`60.5`) or a frequency (`440Hz`), from C-1 to G9. Middle C is `C4` and key 60.
 - An offset counts ticks from the note's start, up to its length. Slides and swells run in straight lines between their points, and keep their last value through the tail. A slide begins at the note's pitch, and a swell at its first level. Levels are 0 to 127, and a note with no swell is at 127.

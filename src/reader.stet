@@ -10,6 +10,13 @@ const default_velocity = 80
 // A quarter note can't be longer than this, since a bar of four has to fit in a score.
 const max_resolution = max_score_tick / 4
 
+const line_ends = ascii_set("\n\r")
+
+// Some editors start a new line at these and some don't, so it's unclear where a comment would end.
+fn is_unusual_line_break(char: Char) -> Bool {
+  char is '\u{b}' | '\u{c}' | '\u{85}' | '\u{2028}' | '\u{2029}'
+}
+
 // Something wrong with one line. `source` is its FILE:LINE.
 pub data Mistake { source: Text, message: Text }
 
@@ -30,7 +37,8 @@ pub fn Reader.new() -> Reader { Reader {} }
 // Adds one note list to the score. Its name is for messages.
 pub fn Reader.add_list(edit self, name: Str, list: [u8]) {
   var line_number = 0
-  for line in (list.strip_prefix("\u{feff}") else list).split('\n') {
+  body = (list.strip_prefix("\u{feff}") else list).replace("\r\n", "\n")
+  for line in body.split_in(line_ends) {
     line_number += 1
     source = "{name}:{line_number}"
     @add_line(line, source) catch complaint { fail Mistake { source, message: complaint.message } }
@@ -48,6 +56,10 @@ pub fn Reader.finish(take self) -> Score {
 
 fn Reader.add_line(edit self, line: [u8], source: Str) {
   text = line.utf8() else fail Complaint { message: "the line isn't UTF-8" }
+  if text.trim().chars.any(is_unusual_line_break) {
+    fail Complaint { message: "the line contains a line break that isn't LF, CR LF or CR" }
+  }
+
   var words = Words(text)
   keyword = words.next() else return
   if keyword == "resolution" {

@@ -75,6 +75,10 @@ test "however its lines end, a list is read whole or refused" (lines: List<(Bool
   expect score.notes.map(note => note.source) == sources
 }
 
+test "a form feed may stand between pages" {
+  expect read("voice v\n\u{c}\nnote v 0 1 C4").notes.map(note => note.source) == ["list:3"]
+}
+
 test "declarations that disagree are refused" {
   expect complaint_about("voice v essential") == `the voice "v" was already declared differently`
   expect complaint_about("resolution 96")
@@ -85,6 +89,7 @@ test "declarations that disagree are refused" {
 test "a mistake says what was expected" {
   for (line, message) in [
     ("rest v", `expected resolution, meter, voice or note, but found "rest"`),
+    ("# a\u{2028}voice w", "the line contains a line break that isn't LF, CR LF or CR"),
     ("meter 3", `expected a meter such as 3/4, but found "3"`),
     ("meter 3/0", `expected a beat's unit from 1 to 4294967295, but found "0"`),
     ("meter 1/7", "a bar of 1/7 isn't a whole number of ticks"),
