@@ -65,7 +65,7 @@ All the essential voices are placed first, and then the others around them. Each
 
 1. A channel whose notes want the same bend and volume, or else a free one.
 2. The channel with the nearest bend, if everyone stays within the tolerance. Notes meet in the middle, except that an essential note never gives way to an ordinary one, which has to be within the tolerance of each essential note there.
-3. A channel whose notes can move to others.
+3. A channel whose notes can move to others. No note is asked to move more than 32 times, which keeps a long drone from slowing the search.
 
 Otherwise it's dropped whole. This is a greedy search, so a crowded passage may lose a note that some other arrangement would keep. A higher tolerance, shorter tails or fewer essential voices all make room.
 
@@ -93,4 +93,4 @@ The proofs start from the notes as they were read, and stop at the list of event
 
 Generated scores are played tick by tick on a separate model of the synthesizer, and compared with what was written and reported. They have up to sixteen channels, changing meters, pitches all over the keyboard and any bend range. Another model works out from the written notes whether a dropped one had room, and whether a channel was free.
 
-A score of 100,000 notes takes about a second. Time grows with the number of notes that sound at once, and memory with the number of events.
+A score of 100,000 notes takes about a second, or five with a bend range of 48. Time grows with the number of notes times the number that sound at once, tails included, and memory with the number of events.

@@ -12,6 +12,10 @@ import ./seating {
 import ./synth { Seat, Synth, sharing_is_mutual }
 import ./timeline { Timeline }
 
+// Looking for a seat takes time by a note's length, so a drone can't look again for each short note
+// that it's in the way of. This is enough that the crowded scores in test/ lose nothing by it.
+const max_tries_to_move = 32
+
 // Returns each note's seat, or none if it's dropped.
 pub fn plan(synth: Synth, notes: [Note]) -> List<Seat?> {
   require are_in_order_of_starts(notes)
@@ -29,6 +33,7 @@ pub fn plan(synth: Synth, notes: [Note]) -> List<Seat?> {
     synth,
     notes,
     seats: notes.map(_ => none),
+    tries_to_move: notes.map(_ => 0),
     timeline: Timeline(notes.map(note => note.start)),
   }
 
@@ -38,8 +43,15 @@ pub fn plan(synth: Synth, notes: [Note]) -> List<Seat?> {
   planner.seats
 }
 
-type Planner { synth: Synth, notes: [Note], seats: List<Seat?>, timeline: Timeline }
+type Planner {
+  synth: Synth,
+  notes: [Note],
+  seats: List<Seat?>,
+  tries_to_move: List<Int>,
+  timeline: Timeline,
+}
   claim @seats.size == @notes.size and @timeline.starts.size == @notes.size
+  claim @tries_to_move.size == @notes.size
   claim is_playable(@synth, @notes, @seats)
   // The timeline has just the seated notes.
   claim every at in 0..@notes.size {
@@ -170,7 +182,7 @@ fn Planner.try_vacancy(edit self, index: Size, vacancy: Vacancy) -> Bool {
   false
 }
 
-// Stops at the first note that has no room.
+// Stops at the first note that has no room, or has used up its tries.
 fn Planner.try_seating_all(edit self, indexes: [Size]) -> Bool {
   proved require every index in indexes { index < @notes.size }
   claim every at in 0..@notes.size { indexes.has(at) or @seats[at] == (old @seats)[at] }
@@ -179,6 +191,8 @@ fn Planner.try_seating_all(edit self, indexes: [Size]) -> Bool {
   }
 
   for index in indexes {
+    if @tries_to_move[index] >= max_tries_to_move { return false }
+    @tries_to_move[index] += 1
     if not @try_seat(index) { return false }
   }
 

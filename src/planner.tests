@@ -44,6 +44,16 @@ test "if the notes in the way can't all move, none does" {
   expect seating(2, notes) == "0:60 0:64 1:64 -"
 }
 
+test "a note tries to move only so many times" {
+  // No move makes room for a swell, but the last note fits if the drone takes another key.
+  for (swells, seat) in [(31, "0:69"), (32, "-")] {
+    notes = ["pad 0 100 C4"]
+      + List.filled_by(swells, start => "pad {start} 1 E4 swell 0:9")
+      + ["pad 99 20 G4 slide 5:G4 20:B4"]
+    expect seating(1, notes.map(note => note[..])).ends_with(seat)
+  }
+}
+
 test "a cluster of every cent fits in sixteen channels" {
   notes = List.filled_by(100, cents => "pad 0 9 {12 + cents}.{(cents * 37 % 100).zero_pad(2)}")
   expect not seating(16, notes.map(note => note[..])).has('-')
