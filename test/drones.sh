@@ -22,6 +22,18 @@ awk 'BEGIN {
 }' > score
 expect_quick "vibratos"
 
+# Sixteen drones are written out point by point, as a program might, but never move.
+awk 'BEGIN {
+  print "voice drone\nvoice melody"
+  for (key = 60; key < 76; key++) {
+    printf "note drone 0 12000000 %d slide", key
+    for (at = 1; at <= 40000; at++) printf " %d:%d", 300 * at, key
+    print " swell 0:" key
+  }
+  for (at = 0; at < 100000; at++) print "note melody", 120 * at, 120, 40 + at % 12
+}' > score
+expect_quick "level slides"
+
 # Writes a score in which that many drones, each at its own level, are held under 100,000 notes. Few
 # of those can join one. A drone is steady, or has 500 points in its slide or its swell.
 write_score() {
