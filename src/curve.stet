@@ -39,8 +39,9 @@ pub fn Ramp.at(self, tick: Tick) -> Value {
 }
 
 // Straight lines between points. It's in force from its first point until just before its last.
-pub type Curve { pub readonly points: List<Point> }
+pub type Curve { pub readonly points: List<Point>, moves: Bool }
   where points.size >= 2, every i in 1..points.size { points[i - 1].tick < points[i].tick }
+  claim @moves == any point in @points { point.value != @points[0].value }
 
 // Makes a curve through the points, which stays level from `from` to the first of them, and from
 // the last of them to `until`.
@@ -51,7 +52,8 @@ pub fn Curve.new(from: Tick, until: Tick, take points: List<Point>) -> Curve {
   last = points[points.size - 1]
   if first.tick > from { points.insert(0, Point { tick: from, value: first.value }) }
   if last.tick < until { points.push(Point { tick: until, value: last.value }) }
-  Curve { points }
+  moves = points.any(point => point.value != first.value)
+  Curve { points, moves }
 }
 
 pub fn Curve.from(self) -> Tick { @points[0].tick }
@@ -84,8 +86,7 @@ pub fn Curve.steady_value(self) -> Value? {
     every tick in @from()..@until() { @at(tick) == steady }
   }
 
-  value = @points[0].value
-  if @points.all(point => point.value == value) { value } else { none }
+  if @moves { none } else { @points[0].value }
 }
 
 // The lowest and highest values that it's written to reach.
