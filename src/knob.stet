@@ -1,5 +1,7 @@
 // A control that acts on a whole channel, such as its bend or its volume, and the rule for which
 // notes can live with one setting of it.
+part proofs/knob
+
 import ./curve { Band, Curve, Tick, Value }
 
 pub type Setting = Int where -8192 <= it <= 8191

@@ -1,6 +1,8 @@
 // The playback system, and which notes can share one of its channels.
 import ./curve { Tick, Value }
-import ./knob { Demand, Knob, stay_within }
+import ./knob {
+  Demand, Knob, Setting, near_notes_have_room, stay_within, suited_notes_are_reconciled,
+}
 import ./pitch { Key, highest_key, semitone }
 import ./score { Note, highest_level, level }
 
@@ -116,6 +118,69 @@ pub spec fn Synth.has_room_for(self, a: Note, a_key: Key, b: Note, b_key: Key) -
     and @bend().has_room_for(bend_demand(a, a_key), bend_demand(b, b_key))
     and volume.has_room_for(volume_demand(a), volume_demand(b))
 }
+
+// The knobs above set both what the planner allows and what `has_room_for` asks of it. So this says
+// what room is without them, from the tolerance that was given and the size of a level.
+pub proof fn room_reaches_the_tolerance(
+  synth: Synth,
+  a: Note,
+  a_key: Key,
+  b: Note,
+  b_key: Key,
+  bend: Setting,
+) {
+  spec from = max(a.start, b.start)
+  spec until = min(a.silent_at(), b.silent_at())
+  spec step = bend_step(synth.bend_range)
+
+  // A gap counts double if just one of the notes is essential, since that one doesn't give way.
+  spec weight = if a.is_essential == b.is_essential { 1 } else { 2 }
+
+  require synth.can_play(a, a_key), synth.can_play(b, b_key), not hold_one_key(a, a_key, b, b_key)
+  require every tick in from..until {
+    weight * (a.volume.at(tick) - b.volume.at(tick)).abs() <= level * 99 / 100
+  }
+
+  // Any two notes have room if they leave a step of the bend, and a little for rounding.
+  claim if every tick in from..until {
+    weight * (bend_for(a, a_key, tick) - bend_for(b, b_key, tick)).abs() + step + 3
+      <= 2 * synth.tolerance
+  } {
+    synth.has_room_for(a, a_key, b, b_key)
+  } by {
+    near_notes_have_room(synth.bend(), bend_demand(a, a_key), bend_demand(b, b_key))
+  }
+
+  // Steady ones have room if a bend suits them both. An essential one allows only its nearest.
+  claim if a.pitch.is_steady() and b.pitch.is_steady() and every tick in from..until {
+    (bend_for(a, a_key, tick) - bend * step).abs() <= synth.tolerance
+      and (bend_for(b, b_key, tick) - bend * step).abs() <= synth.tolerance
+      and (weight == 1
+        or (b.is_essential and 2 * (bend_for(b, b_key, tick) - bend * step).abs() < step))
+  } {
+    synth.has_room_for(a, a_key, b, b_key)
+  } by {
+    prove every tick: Tick {
+      synth.bend().reconciles(bend_demand(a, a_key), bend_demand(b, b_key), tick)
+    } by {
+      if from <= tick < until {
+        suited_notes_are_reconciled(
+          synth.bend(),
+          bend_demand(a, a_key),
+          bend_demand(b, b_key),
+          bend,
+          tick,
+        )
+      }
+    }
+  }
+
+  volume_is_in_range(a)
+  volume_is_in_range(b)
+  near_notes_have_room(volume, volume_demand(a), volume_demand(b))
+}
+
+spec fn bend_for(note: Note, key: Key, tick: Tick) -> Int { note.pitch.at(tick) - key * semitone }
 
 // The bends that the two notes want are never more than half a step apart.
 pub spec fn Synth.are_in_tune(self, a: Note, a_key: Key, b: Note, b_key: Key) -> Bool {
