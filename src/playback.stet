@@ -36,6 +36,7 @@ pub fn perform(synth: Synth, notes: [Note]) -> Playback {
 
   // The report is made from these holds, so it's about what's heard.
   claim every channel, holds in result.bends { are_heard(result.events, channel, :bend, holds) }
+  claim cover_each_note(result.bends, notes, result.seats)
 
   // `play` is proved to pass the audit. It's still run, in case a build was made without proofs.
   playback = play(synth, notes, plan(synth, notes))
@@ -51,6 +52,7 @@ fn play(synth: Synth, notes: [Note], take seats: List<Seat?>) -> Playback {
   proved require are_in_order_of_starts(notes) and is_playable(synth, notes, seats)
   claim result.seats == old seats and is_true_to_score(synth, notes, result.seats, result.events)
   claim result.bends.size == synth.channel_count
+    and cover_each_note(result.bends, notes, result.seats)
   claim every channel, holds in result.bends { are_heard(result.events, channel, :bend, holds) }
 
   proof seats_keep_keys_apart(synth, notes, seats)
@@ -88,6 +90,15 @@ pub spec fn are_heard(events: [Event], channel: Int, control: Control, holds: [H
   every hold in holds {
     every tick in hold.from..hold.until {
       setting_at(events, channel, control, tick) == hold.setting
+    }
+  }
+}
+
+// Each tick of each seated note is in one of its channel's holds.
+pub spec fn cover_each_note(bends: [List<Hold>], notes: [Note], seats: [Seat?]) -> Bool {
+  seats.size == notes.size and every at, note in notes {
+    if seats[at] is some(seat) {
+      seat.channel < bends.size and cover(bends[seat.channel], note.start, note.silent_at())
     }
   }
 }

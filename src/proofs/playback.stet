@@ -283,6 +283,7 @@ proof fn sorting_finishes_them(
   require is_permutation(events, unsorted), are_in_playing_order(events)
   claim is_true_to_score(synth, notes, seats, events)
   claim every channel, holds in bends { are_heard(events, channel, :bend, holds) }
+  claim cover_each_note(bends, notes, seats)
 
   prove every channel in 0..bends.size {
     are_heard(events, channel, :bend, bends[channel])
