@@ -16,6 +16,18 @@ pub spec fn are_in_playing_order(events: [Event]) -> Bool {
   }
 }
 
+// No knob turns at a tick once a key has been struck at it, so a note begins with the bend and the
+// volume that `setting_at` gives for its start.
+pub spec fn turns_before_striking(events: [Event]) -> Bool {
+  every late in 0..events.size {
+    every early in 0..late {
+      if events[early].action is :on(_, _) and not moves_key(events[late]) {
+        events[early].tick < events[late].tick
+      }
+    }
+  }
+}
+
 // The setting that an event gives to this control of this channel, if it's that kind of event.
 pub spec fn setting_of(event: Event, channel: Int, control: Control) -> Setting? {
   match event.action {

@@ -6,7 +6,7 @@ import ./curve { Value }
 import ./events { Control, Event, place_in_tick }
 import ./fidelity {
   are_in_playing_order, is_true_to_score, is_written, keeps_keys_apart, keeps_pitch, keeps_volume,
-  moves_key, setting_at, setting_of, strikes_each_once, start_of, end_of,
+  moves_key, setting_at, setting_of, strikes_each_once, start_of, end_of, turns_before_striking,
 }
 import ./holds { Hold, are_in_order, can_be_followed, cover, follow, start_in_order }
 import ./knob { Demand, Knob, Setting }
@@ -28,6 +28,7 @@ pub fn perform(synth: Synth, notes: [Note]) -> Playback {
   claim never panics except ["deep recursion"]
   claim terminates
   claim is_true_to_score(synth, notes, result.seats, result.events)
+  claim turns_before_striking(result.events)
 
   // Dropping every note would be true to the score too, so only those with no room may be.
   claim every index, note in notes {
