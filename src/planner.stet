@@ -266,6 +266,7 @@ fn Planner.best_seat(self, index: Size) -> Seat? {
   keys = @synth.keys_for(note)
   var best: Seat? = none, best_cost = (Int.max_value(), true)
   for channel, neighbors in @neighbors_by_channel(note) {
+    // No seat on an earlier channel is better.
     invariant every seat: Seat {
       if seat.channel < channel { @is_matched(note, seat, best, best_cost.0) }
     }

@@ -176,7 +176,7 @@ pub proof fn room_reaches_the_tolerance(
   }
 
   volume_is_in_range(a)
-  volume_is_in_range(b)
+  volume_is_in_range(b)  // Neither note can want a level that the knob lacks.
   near_notes_have_room(volume, volume_demand(a), volume_demand(b))
 }
 

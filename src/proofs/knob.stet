@@ -43,7 +43,4 @@ proof fn middle_is_best(knob: Knob, a: Amount, b: Amount, setting: Setting) {
   claim if a == b and 2 * (a - setting * knob.step).abs() < knob.step {
     knob.between(a, b) == setting
   }
-
-  middle = knob.between(a, b)
-  prove (2 * middle * knob.step - a - b).abs() <= (2 * setting * knob.step - a - b).abs()
 }

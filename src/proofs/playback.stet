@@ -228,6 +228,7 @@ proof fn one_more_note(notes: [Note], seats: [Seat?], events: [Event], done: Int
   }
 
   if seats[done] is some(taken) {
+    // An earlier note with either event would have held this key at the same time.
     prove not events.has(start_of(note, taken)) and not events.has(end_of(note, taken))
   }
 }

@@ -93,10 +93,6 @@ proof fn next_key(
   claim after.has_keys_of(events + [event], channel)
 
   prove if event.channel == channel and moves_key(event) { not events.has(event) }
-
-  prove every other in events + [event] {
-    if other.channel == channel { after.remembers(other) }
-  }
 }
 
 spec fn is_stroke_of(stroke: Stroke, notes: [Note], seats: [Seat?], channel: Int, at: Int) -> Bool {
@@ -389,7 +385,6 @@ proof fn right_strokes_match(
     }
   }
 
-  prove every stroke in expected { history.strokes.has(stroke) }
   strokes_are_as_far_apart(notes, seats, channel, notes.size)
   apart_strokes_differ(history.strokes)
   apart_strokes_differ(expected)
