@@ -40,7 +40,7 @@ It exits with 0 if it wrote the events and the report, even with sacrifices, 1 f
 
 | Line | |
 |-|-|
-| `resolution TICKS` | 480 if it's left out. It has to come before the other lines. |
+| `resolution TICKS` | 480 if it's left out. It has to come before the other lines, and holds for the later files too. |
 | `meter BEATS/UNIT [bar N]` | From bar N on, or from bar 1. It's 4/4 if it's left out. |
 | `voice NAME [essential] [tail TICKS]` | Comes before the voice's notes. The tail is how long a note goes on fading after its end, and is an eighth note if it's left out. |
 | `note VOICE START LENGTH PITCH [velocity N] [slide OFFSET:PITCH ...] [swell OFFSET:LEVEL ...]` | Times are in ticks, and notes may come in any order. Velocity is 1 to 127, and 80 if it's left out. |
@@ -67,19 +67,19 @@ All the essential voices are placed first, and then the others around them. Each
 2. The channel with the nearest bend, if everyone stays within the tolerance. Notes meet in the middle, except that an essential note never gives way to an ordinary one, which has to be within the tolerance of each essential note there.
 3. A channel whose notes can move to others. No note is asked to move more than 32 times, which keeps a long drone from slowing the search.
 
-Otherwise it's dropped whole. This is a greedy search, so a crowded passage may lose a note that some other arrangement would keep. A higher tolerance, shorter tails or fewer essential voices all make room.
+Otherwise it's dropped whole. This is a greedy search, so a crowded passage may lose a note that some other arrangement would keep. With essential voices, that can happen even where there are never more notes than channels. A higher tolerance, shorter tails or fewer essential voices all make room.
 
 ## How far it can be trusted
 
 **Proved**, for every score that has been read, and every choice of options:
 - Every exported note has one start and one end, at its written ticks, and nothing else is played. No other note takes its key while it's held.
-- Every exported note stays within the tolerance, and less than one level from its swell, at every tick until its tail has faded.
+- Every exported note stays within the tolerance, and less than one level from its swell, at every tick until its tail has faded. Its bend and volume are sent before it's struck.
 - Choosing the events always finishes and never panics, given enough memory and stack.
 - A note is only dropped if no channel has room for it, on any key that reaches its slide. An essential note is never dropped for an ordinary one that's in its way. "Room" means that it could share with each note there, taken two by two. Steady notes may go right to the tolerance, and those that slide or swell have to leave the margin that NOTES.md gives. NOTES.md also has the one case in which two by two is stricter than it need be.
 - If a channel is free when a note is placed, no other note is moved for it, and it only joins notes that want the same bend to within half a step. A note that's placed later may still detune it.
 - Placing the ordinary notes never moves or drops an essential one.
 - While an essential note sounds, only the essential notes choose its channel's bend. Given the same channels and keys, the other notes can only change when a slide takes its steps. That changes the bend by less than one of those steps plus one of the bend's own, and not at all while no essential note there slides. This is proved of the part that follows one channel's notes, and tested of whole scores.
-- Each dropped note is on the list that the report is printed from, and the bends that the report looks at are the ones that the events play.
+- Each dropped note is on the list that the report is printed from, and the report is given the bend that the events play at every tick of every exported note.
 
 The proofs start from the notes as they were read, and stop at the list of events, before it's printed. src/fidelity.stet and src/seating.stet define their terms.
 
@@ -90,6 +90,7 @@ The proofs start from the notes as they were read, and stop at the list of event
 - Bar numbers, finding where a note is out of tune, and the report's text.
 - That essential voices get the very channels and keys that they would alone, and that a slide's step is one cent.
 - How much a crowded score sacrifices. One of 96,000 notes may drop and detune no more than it does today. Nothing shows that the planner's choice is the best one.
+- That long notes held under many short ones don't make it slow.
 
 Generated scores are played tick by tick on a separate model of the synthesizer, and compared with what was written and reported. They have up to sixteen channels, changing meters, pitches all over the keyboard and any bend range. Another model works out from the written notes whether a dropped one had room, and whether a channel was free.
 

@@ -43,6 +43,12 @@ test "a swell passes through each level" {
     """
 }
 
+test "swells that share take their steps together" {
+  // By itself, the first would be at 100 until tick 6.
+  expect played(["pad 0 100 C4 swell 0:100 100:110", "pad 4 90 E4 swell 0:101 90:110"])
+    .contains("\n4 1 volume 101\n")
+}
+
 test "a dropped note leaves no event" {
   expect played(["pad 0 10 C4", "pad 5 10 D4+30"]) == played(["pad 0 10 C4"])
 }

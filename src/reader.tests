@@ -79,6 +79,14 @@ test "a form feed may stand between pages" {
   expect read("voice v\n\u{c}\nnote v 0 1 C4").notes.map(note => note.source) == ["list:3"]
 }
 
+// NOTES.md asks about this.
+test "a list with no resolution takes that of an earlier one" {
+  var reader = Reader()
+  reader.add_list("a", "resolution 96")
+  reader.add_list("b", "voice v\nnote v 0 480 C4")
+  expect reader.finish().resolution == 96
+}
+
 test "declarations that disagree are refused" {
   expect complaint_about("voice v essential") == `the voice "v" was already declared differently`
   expect complaint_about("resolution 96")

@@ -47,6 +47,11 @@ test "a dropped note is reported with its reason, for the bars in which it was h
     """
 }
 
+test "a note isn't reported until it's more than a step of the bend out" {
+  expect reported(["lead 0 9 C4", "pad 0 9 E4+0.024"]).ends_with("Nothing was sacrificed.")
+  expect reported(["lead 0 9 C4", "pad 0 9 E4+0.025"]).ends_with("Tuning was sacrificed in bar 1.")
+}
+
 test "slides that move together sacrifice nothing" {
   expect reported(["pad 0 1000 C4 slide 1000:E4", "pad 250 750 G4 slide 750:A#4"])
     == "Exported 2 of 2 notes.\nNothing was sacrificed."
