@@ -2,13 +2,7 @@
 
 ## Open questions
 SPEC.md is a brief, so these are decisions that the owner may want to change.
-- **May an essential note change its channel's number, to save an ordinary note?** Here it may not (rule 4), so a note can be dropped though there are never more notes than channels. The essential notes are placed without looking at the others, and can leave gaps that a long note falls between. In test scores with sixteen swelling notes at every tick, marking a random quarter of them essential dropped 4% of the notes, and marking none dropped none. The alternative is to choose which notes share first and number the channels last. That would change nothing that's heard of the essential voices, but means rewriting the planner and its proofs.
-- **May an ordinary note use the room between two essential notes that meet in the middle?** Here it may not, since it has to fit each of them (rule 5). With one channel, an essential C4 and an essential E4+8 set it 4 cents sharp. That would suit an ordinary G4+8, but the note is dropped, since it's 8 cents from the C4. It only happens where essential notes already share a channel with different bends or swells, and accounted for about 1% of the dropped notes in crowded test scores for up to four channels. The alternative is to compare a note with the channel's setting, which means giving up the design in which notes are only compared two by two.
 - **Should a file with no `resolution` line take that of an earlier file?** Here it does, so that one heading can serve many parts. But a part that was written for the default of 480 then plays at the wrong speed after one that says 96, with no warning, while the other order is refused. The alternative is to refuse both.
-- **May a note be played beyond the tolerance rather than be dropped?** Here it may not. The tolerance holds for every note that's played, and a student who prefers a sour note to a missing one raises it.
-- **May an essential note be bent a little, to save an ordinary note?** Here it may not. Essential voices take the channels that they need to be in tune, and the others fit around them. That has a price: in a crowded test score, marking 3 of 24 voices essential raised the dropped notes from 0.6% to 2.1%.
-- **May volume be compromised too?** The brief only speaks of sacrificing tuning and notes, so it isn't.
-- **What's the playback system like?** It's taken to be like MIDI: 128 keys, a 14-bit bend, 128 volume levels, and a key that can be struck again while its last note fades. All sixteen channels are taken to play one pitched sound, so there are no instruments and no drum channel.
 
 ## Rules that must always hold
 1. Every note that's exported starts once and ends once, at the ticks that I wrote. No other note takes its key while it's held.
@@ -18,7 +12,13 @@ SPEC.md is a brief, so these are decisions that the owner may want to change.
 5. No note is dropped if a channel has room for it beside each of the notes that are there, and no note goes out of tune to share a channel if one is free when it's placed.
 6. Every note that was dropped, or detuned by more than a step of the bend, is reported with its bars. A note that slides may be a cent further out before it is.
 
+The owner has accepted the margins in rules 3, 5 and 6, as they're given here and below, and README.md's limit of 32 moves for a note. None of them may grow.
+
 ## Other rules
+- The playback system is like MIDI: 128 keys, a 14-bit bend, 128 volume levels, and a key that can be struck again while its last note fades. All sixteen channels play one pitched sound, so there are no instruments and no drum channel.
+- An essential note keeps the channel that it would have alone, even where that costs an ordinary note. In 32-bar ensembles with rests that never needed more than sixteen channels, that cost about one note in ten thousand. Such a drop is reported like any other.
+- An ordinary note has to fit each essential note beside it, even where those meet in the middle. With one channel, an essential C4 and an essential E4+8 set it 4 cents sharp. That would suit an ordinary G4+8, but the note is dropped, since it's 8 cents from the C4.
+- No note is saved by playing it beyond the tolerance, by bending an essential note for an ordinary one, or by compromising a volume. It's dropped instead.
 - A slide's bend is sent again each time that it has moved a cent, or sooner if the tolerance needs it. Those steps aren't reported as sacrifices. Nor is an error of up to a step of the bend, even if sharing caused it. That's 0.02 cents by default, and 1.55 with the widest bend range. Any other detuning is, even in a tail.
 - A dropped note is reported for the bars in which it would have been held, and not for its tail.
 - Moving notes share only with a margin for rounding, of about one step of the bend, so two slides that are exactly at the tolerance's limit don't.
