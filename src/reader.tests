@@ -79,6 +79,96 @@ test "a form feed may stand between pages" {
   expect read("voice v\n\u{c}\nnote v 0 1 C4").notes.map(note => note.source) == ["list:3"]
 }
 
+// Each kind of list that the rule for resolutions has to tell apart.
+const kinds_of_list: List<Text> = [
+  "",
+  "# Nothing yet\n\n",
+  "meter 3/4",
+  "\n# Who plays\nvoice v",
+  "note v 0 9 C4",
+  "# resolution 96\nvoice v\nnote v 0 9 C4",
+  "voice v\nresolution 96",
+  "voice v\nresolution 480\nnote v 0 9 C4",
+  "resolution 96",
+  "# The heading\nresolution 96\nmeter 3/4\nvoice v",
+  "resolution 480\nvoice v",
+  "resolution 96\nvoice v\nnote v 0 9 C4\nmeter 3/4",
+  "resolution 480\nvoice v\nnote v 0 9 C4",
+  "resolution 960\nvoice v\nnote v 0 9 C4",
+]
+
+// One kind is empty, so this covers the shorter scores too.
+fn each_order_of_four() -> List<Text> { List.filled_by(4, _ => each(kinds_of_list)) }
+
+// A score's resolution, or the FILE:LINE of its first mistake. A list is named by its position.
+type Outcome = accepted(Int) | refused(Text)
+
+fn outcome_of(lists: [Text]) -> Outcome {
+  var reader = Reader()
+  for index, list in lists {
+    reader.add_list("{index}", list) catch mistake { return :refused(mistake.source) }
+  }
+
+  :accepted(reader.finish().resolution)
+}
+
+// The lines that count, with their numbers.
+fn lines_of(list: Str) -> List<(Int, Text)> {
+  var lines = List<(Int, Text)>()
+  for index, line in list.lines() {
+    if not line.is_blank() and not line.starts_with("#") { lines.push((index + 1, line)) }
+  }
+
+  lines
+}
+
+fn stated_resolution(line: Str) -> Int? { (try line.strip_prefix("resolution ")).to_int() }
+
+// The list's resolution, if it's a heading.
+fn heading_of(list: Str) -> Int? {
+  lines = lines_of(list)
+  if lines.any(((_, line)) => line.starts_with("note ")) { return none }
+  stated_resolution((try lines.first()).1)
+}
+
+// What README.md says of those kinds of list.
+fn expected_outcome(lists: [Text]) -> Outcome {
+  var resolutions = Set<Int>(), has_voice = false
+  for index, list in lists {
+    unstated = lists[..index].filter_map(earlier => heading_of(earlier)).first() else 480
+    for position, (number, line) in lines_of(list) {
+      if stated_resolution(line) is some(stated) {
+        resolutions.add(stated)
+      } else if position == 0 {
+        resolutions.add(unstated)
+      }
+
+      if line.starts_with("voice ") { has_voice = true }
+      if resolutions.size > 1 or (line.starts_with("note ") and not has_voice) {
+        return :refused("{index}:{number}")
+      }
+    }
+  }
+
+  :accepted(resolutions.keys().first() else 480)
+}
+
+test "in any order, lists are accepted or refused just as the rule says" {
+  lists = each_order_of_four()
+  expect outcome_of(lists) == expected_outcome(lists)
+}
+
+test "with no heading before it, a part plays at the speed it has alone, or is refused" {
+  lists = each_order_of_four()
+  :accepted(together) = outcome_of(lists) else return
+  for list in lists {
+    if heading_of(list) is not none { break }
+    if list.contains("note ") and outcome_of([list]) is :accepted(alone) {
+      expect together == alone
+    }
+  }
+}
+
 // NOTES.md asks about this.
 test "a list with no resolution takes that of an earlier one" {
   var reader = Reader()
