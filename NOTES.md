@@ -1,8 +1,7 @@
 # Notes
 
 ## Open questions
-SPEC.md is a brief, so these are decisions that the owner may want to change.
-- **Should a file with no `resolution` line take that of an earlier file?** Here it does, so that one heading can serve many parts. But a part that was written for the default of 480 then plays at the wrong speed after one that says 96, with no warning, while the other order is refused. The alternative is to refuse both.
+None.
 
 ## Rules that must always hold
 1. Every note that's exported starts once and ends once, at the ticks that I wrote. No other note takes its key while it's held.
@@ -11,6 +10,8 @@ SPEC.md is a brief, so these are decisions that the owner may want to change.
 4. My essential voices get the same channels and keys, and lose the same notes, as if the other voices weren't there. No other note pulls them out of tune: it can only change when a slide takes its one-cent steps. So while no essential note on a channel slides, their bend is just what it would be alone, and while one does, it differs by less than a cent plus a step of the bend.
 5. No note is dropped if a channel has room for it beside each of the notes that are there, and no note goes out of tune to share a channel if one is free when it's placed.
 6. Every note that was dropped, or detuned by more than a step of the bend, is reported with its bars. A note that slides may be a cent further out before it is.
+7. With no heading before it, my part plays at the speed that it has alone, or the score is refused, whatever the order of the files.
+8. A refused score writes no events, and tells me which file to mend.
 
 The owner has accepted the margins in rules 3, 5 and 6, as they're given here and below, and README.md's limit of 32 moves for a note. None of them may grow.
 
@@ -28,5 +29,5 @@ The owner has accepted the margins in rules 3, 5 and 6, as they're given here an
 - A channel's bend and volume are always sent before its first note, and aren't reset at the end.
 - A voice, a meter or the resolution may be declared again, as each part's file might, but only if it agrees.
 - A bar has to be a whole number of ticks. No note may end after tick 4,294,967,295, and no tail may be longer than that.
-- Reading stops at the first mistake, and no events are written.
+- Reading stops at the first mistake. So of two files whose resolutions differ, the later one is named, even if it's the earlier one that has no `resolution` line.
 - Control characters in a file's name are shown as escapes in the report.

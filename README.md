@@ -40,7 +40,7 @@ It exits with 0 if it wrote the events and the report, even with sacrifices, 1 f
 
 | Line | |
 |-|-|
-| `resolution TICKS` | 480 if it's left out. It has to come before the other lines, and holds for the later files too. |
+| `resolution TICKS` | Comes before the other lines. If it's left out, it's an earlier heading's, or else 480, as "Several files" says. |
 | `meter BEATS/UNIT [bar N]` | From bar N on, or from bar 1. It's 4/4 if it's left out. |
 | `voice NAME [essential] [tail TICKS]` | Comes before the voice's notes. The tail is how long a note goes on fading after its end, and is an eighth note if it's left out. |
 | `note VOICE START LENGTH PITCH [velocity N] [slide OFFSET:PITCH ...] [swell OFFSET:LEVEL ...]` | Times are in ticks, and notes may come in any order. Velocity is 1 to 127, and 80 if it's left out. |
@@ -49,6 +49,16 @@ It exits with 0 if it wrote the events and the report, even with sacrifices, 1 f
 - A line's parts come in the order shown. A `#` at the start of a word begins a comment.
 - A pitch is a name with optional cents (`C4`, `F#3+50`, `Bb2-13.69`), a key number (`60.5`) or a frequency (`440Hz`), from C-1 to G9. Middle C is `C4` and key 60.
 - An offset counts ticks from the note's start, up to its length. Slides and swells run in straight lines between their points, and keep their last value through the tail. A slide begins at the note's pitch, and a swell at its first level. Levels are 0 to 127, and a note with no swell is at 127.
+
+### Several files
+
+A score has one resolution, and ticks are never rescaled, so files whose resolutions differ are refused. In these rules, blank lines and comments don't count as lines, and `-` is a file like the others.
+
+- A *heading* is a file that begins with a `resolution` line and has no notes. A file that doesn't begin with a `resolution` line takes a heading's, if one comes anywhere before it. So one heading can serve many parts.
+- With no heading before it, such a file is at 480, as it is alone, whether it has notes, voices or only meters. If the score's resolution is already something else, that's a mistake. The message gives the file, its first line and both resolutions. Mend it with a `resolution` line at its top, or a heading before it.
+- A file with no lines is never refused, and sets nothing.
+
+Parts that were joined into one file before the command sees them, as by `cat flute.notes cello.notes | tmp/main`, can't be told apart. One with no `resolution` line then takes that of the part above it, with no warning, so give them as separate files.
 
 ## Events
 
@@ -87,6 +97,7 @@ The proofs start from the notes as they were read, and stop at the list of event
 
 **Only tested:**
 - Reading note lists and options, printing the events, and the exit codes.
+- That a part with no heading before it keeps its speed or is refused, and which file is named. Every order of up to four files is tried, out of fourteen kinds.
 - Bar numbers, finding where a note is out of tune, and the report's text.
 - That essential voices get the very channels and keys that they would alone, and that a slide's step is one cent.
 - How much a crowded score sacrifices. One of 96,000 notes may drop and detune no more than it does today. Nothing shows that the planner's choice is the best one.

@@ -27,6 +27,7 @@ data Voice { is_essential: Bool, tail: Tick }
 // What has been read so far, from any number of note lists.
 pub type Reader {
   resolution: Count? = none,  // The first line that isn't blank fixes it.
+  has_heading: Bool = false,  // A list has begun with a `resolution` line, and had no notes.
   meters: Map<Count, Count> = Map(),
   voices: Map<Text, Voice> = Map(),
   notes: List<Note> = [],
@@ -36,13 +37,18 @@ pub fn Reader.new() -> Reader { Reader {} }
 
 // Adds one note list to the score. Its name is for messages.
 pub fn Reader.add_list(edit self, name: Str, list: [u8]) {
-  var line_number = 0
+  var line_number = 0, first_keyword: Text? = none
+  earlier_notes = @notes.size
   body = (list.strip_prefix("\u{feff}") else list).replace("\r\n", "\n")
   for line in body.split_in(line_ends) {
     line_number += 1
     source = "{name}:{line_number}"
-    @add_line(line, source) catch complaint { fail Mistake { source, message: complaint.message } }
+    @add_line(line, source, edit first_keyword) catch complaint {
+      fail Mistake { source, message: complaint.message }
+    }
   }
+
+  if first_keyword == "resolution" and @notes.size == earlier_notes { @has_heading = true }
 }
 
 pub fn Reader.finish(take self) -> Score {
@@ -54,7 +60,8 @@ pub fn Reader.finish(take self) -> Score {
   Score { resolution, bars: Bars(4 * resolution, @meters), notes }
 }
 
-fn Reader.add_line(edit self, line: [u8], source: Str) {
+// `first_keyword` is that of the list's first line, not counting blank lines and comments.
+fn Reader.add_line(edit self, line: [u8], source: Str, edit first_keyword: Text?) {
   text = line.utf8() else fail Complaint { message: "the line isn't UTF-8" }
   if text.trim().chars.any(is_unusual_line_break) {
     fail Complaint { message: "the line contains a line break that isn't LF, CR LF or CR" }
@@ -62,6 +69,11 @@ fn Reader.add_line(edit self, line: [u8], source: Str) {
 
   var words = Words(text)
   keyword = words.next() else return
+  if first_keyword is none {
+    first_keyword = keyword
+    if keyword != "resolution" { @check_unstated_resolution() }
+  }
+
   if keyword == "resolution" {
     @set_resolution(edit words)
   } else {
@@ -76,6 +88,17 @@ fn Reader.add_line(edit self, line: [u8], source: Str) {
   }
 
   if words.next() is some(extra) { fail Complaint { message: "unexpected \"{extra}\"" } }
+}
+
+// A list that doesn't begin with a `resolution` line takes a heading's, which is the score's too.
+// With no heading before it, it's at the default, as it is alone.
+fn Reader.check_unstated_resolution(self) {
+  if not @has_heading and @resolution is some(fixed) and fixed != default_resolution {
+    fail Complaint {
+      message: "this file's resolution is {default_resolution} by default, but the score's is "
+        + "already {fixed}, so the file needs a `resolution` line or a heading before it",
+    }
+  }
 }
 
 // resolution TICKS

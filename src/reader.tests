@@ -169,8 +169,7 @@ test "with no heading before it, a part plays at the speed it has alone, or is r
   }
 }
 
-// NOTES.md asks about this.
-test "a list with no resolution takes that of an earlier one" {
+test "a list with no resolution takes that of an earlier heading" {
   var reader = Reader()
   reader.add_list("a", "resolution 96")
   reader.add_list("b", "voice v\nnote v 0 480 C4")
