@@ -93,6 +93,8 @@ Otherwise it's dropped whole. This is a greedy search, so a crowded passage may 
 
 The proofs start from the notes as they were read, and stop at the list of events, before it's printed. src/fidelity.stet and src/seating.stet define their terms.
 
+It's also proved that no events are written once the reader has refused a file. Finding the mistake is only tested.
+
 **Also checked on every run:** the events are replayed against the score before any is written, and the program would stop with no output if they broke either of the first two rules. That check is proved to accept just the events that keep them.
 
 **Only tested:**

@@ -48,6 +48,9 @@ fn synth_for(options: Options) -> Synth {
 }
 
 fn read_score(files: [cli.FileOrDash]) -> Score {
+  // A mistake in any list refuses the whole score.
+  claim if succeeds { Reader.add_list never failed }
+
   var reader = Reader()
   if files.is_empty() { reader.add_list("-", io.read_stdin()) }
   for file in files {
@@ -72,6 +75,10 @@ fn print_report(lines: [Text]) {
 }
 
 fn main() -> u8 {
+  // A score that's refused writes no events. The two cli calls are let off for `--help`.
+  claim before io.with_stdout(_) { read_score returned _ }
+  claim never uses Stdout except [io.with_stdout, cli.read, cli.report]
+
   options = cli.read<Options>("microscore") catch e { return cli.report(e) }
   synth = synth_for(options) catch e { return cli.report(e) }
   score = read_score(options.files) catch e {
