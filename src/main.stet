@@ -8,7 +8,7 @@ import io
 import system
 import ./pitch { cent, cents_text }
 import ./playback { perform }
-import ./reader { Mistake, Reader }
+import ./reader { Keep, Mistake, Reader }
 import ./report
 import ./score { Score }
 import ./synth { BendRange, ChannelCount, Synth, bend_step }
@@ -25,13 +25,15 @@ data Options {
   tolerance: Tolerance = 5,     // how far a note may be from its written pitch
   bend_range: BendRange = 2,    // how far the synthesizer bends each way
   channels: ChannelCount = 16,  // use only the first N channels
+  keep: Keep?,                  // let a tail be cut after this many ticks, to save a note
 }
 
 Options is cli.Cli {
   files as "FILE",
   tolerance as "-t --tolerance CENTS",
   bend_range as "-b --bend-range SEMITONES",
-  channels as "-c --channels N"
+  channels as "-c --channels N",
+  keep as "-k --keep TICKS"
 }
 
 fn synth_for(options: Options) -> Synth {
@@ -47,11 +49,11 @@ fn synth_for(options: Options) -> Synth {
   Synth { channel_count: options.channels, bend_range: options.bend_range, tolerance }
 }
 
-fn read_score(files: [cli.FileOrDash]) -> Score {
+fn read_score(files: [cli.FileOrDash], keep: Keep?) -> Score {
   // A mistake in any list refuses the whole score.
   claim if succeeds { Reader.add_list never failed }
 
-  var reader = Reader()
+  var reader = Reader(keep)
   if files.is_empty() { reader.add_list("-", io.read_stdin()) }
   for file in files {
     reader.add_list(file.text(), io.reader_or_stdin(file.path()).read_all())
@@ -81,7 +83,7 @@ fn main() -> u8 {
 
   options = cli.read<Options>("microscore") catch e { return cli.report(e) }
   synth = synth_for(options) catch e { return cli.report(e) }
-  score = read_score(options.files) catch e {
+  score = read_score(options.files, options.keep) catch e {
     return match e {
       Mistake(mistake) => report_error(1, "{mistake.source}: {mistake.message}")
       io.Error(reason) => report_error(2, "{reason}")

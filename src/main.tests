@@ -107,6 +107,19 @@ test "a mistake in a list gives its line, and no events" with scenarios {
   })
 }
 
+test "a keep that's longer than the tail is a mistake" with scenarios {
+  with_tool(() => {
+    write_file(
+      "harp.notes",
+      "# The tail is an eighth note, 240 ticks\nvoice harp keep 241\nnote harp 0 480 C4\n",
+    )
+    expect run_command("harp.notes") == CommandResult {
+      exit_code: 1,
+      stderr: "microscore: harp.notes:2: expected a keep from 0 to 240, but found \"241\"\n",
+    }
+  })
+}
+
 // Runs a test's commands on a machine with some parts that are each one bar long, and a heading.
 fn with_parts(scene: fn()) {
   with_tool(() => {
@@ -206,6 +219,8 @@ test "a wrong option or a missing file exits with 2" with scenarios {
       expect run_command("{options} flute").exit_code == 2
     }
 
+    expect ["-1", "x", "4294967296"].all(keep => run_command("-k {keep} flute").exit_code == 2)
+    expect run_command("--keep 4294967295 flute").exit_code == 0
     expect run_command("-t 0 flute").stderr.contains("at least 0.03 cents")
     expect run_command("-t 0.03 flute").exit_code == 0
     expect run_command("--help").stdout.contains("usage")

@@ -22,10 +22,14 @@ pub data Mistake { source: Text, message: Text }
 
 type Complaint { message: Text }
 
-data Voice { is_essential: Bool, tail: Tick }
+// How many ticks of a tail have to be heard.
+pub type Keep = Int where 0 <= it <= max_score_tick
+
+data Voice { is_essential: Bool, tail: Tick, keep: Keep? }
 
 // What has been read so far, from any number of note lists.
 pub type Reader {
+  keep: Keep?,                // This serves each voice that has none of its own.
   resolution: Count? = none,  // The first line that isn't blank fixes it.
   has_heading: Bool = false,  // A list has begun with a `resolution` line, and had no notes.
   meters: Map<Count, Count> = Map(),
@@ -33,7 +37,7 @@ pub type Reader {
   notes: List<Note> = [],
 }
 
-pub fn Reader.new() -> Reader { Reader {} }
+pub fn Reader.new(keep: Keep? = none) -> Reader { Reader { keep } }
 
 // Adds one note list to the score. Its name is for messages.
 pub fn Reader.add_list(edit self, name: Str, list: [u8]) {
@@ -130,7 +134,7 @@ fn Reader.add_meter(edit self, edit words: Words, resolution: Count) {
   }
 }
 
-// voice NAME [essential] [tail TICKS]
+// voice NAME [essential] [tail TICKS] [keep TICKS]
 fn Reader.add_voice(edit self, edit words: Words, resolution: Count) {
   name = words.word("a voice's name")
   if name.chars.any(char => char.is_unsafe_to_print()) {
@@ -139,7 +143,8 @@ fn Reader.add_voice(edit self, edit words: Words, resolution: Count) {
 
   is_essential = words.skip("essential")
   tail = if words.skip("tail") { words.number("a tail", 0, max_score_tick) } else { resolution / 2 }
-  voice = Voice { is_essential, tail }
+  keep: Keep? = if words.skip("keep") { words.number("a keep", 0, tail) } else { none }
+  voice = Voice { is_essential, tail, keep }
   if @voices.get_or_insert(name, voice) != voice {
     fail Complaint { message: "the voice \"{name}\" was already declared differently" }
   }
@@ -173,6 +178,7 @@ fn Reader.add_note(edit self, edit words: Words, source: Str) {
   }
 
   silent_at = end + voice.tail
+  keep = voice.keep else @keep else voice.tail
 
   // allow(slow-guard): it goes once through the swell's points, which were just read.
   @notes.push(Note {
@@ -180,6 +186,7 @@ fn Reader.add_note(edit self, edit words: Words, source: Str) {
     is_essential: voice.is_essential,
     start,
     end,
+    kept_until: end + min(keep, voice.tail),
     velocity,
     pitch: Curve(start, silent_at, slide),
     volume: Curve(start, silent_at, swell),

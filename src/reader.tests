@@ -17,7 +17,7 @@ const every_feature = """
   meter 3/4
   meter 7/8 bar 3
 
-  voice horn essential tail 30
+  voice horn essential tail 30 keep 20
   voice pad
   note pad 50 10 60.5
   note horn 20 100 C#4+10 velocity 99 slide 50:C#4+10 100:D4 swell 10:20 60:120
@@ -33,6 +33,29 @@ test "a note has its voice's marks, and its curves run on through its tail" {
 
   expect (pad.silent_at(), pad.velocity, pad.volume.at(50)) == (110, 80, 127 * level)
   expect not pad.is_essential
+}
+
+// The ticks of its tail that a note of this voice has to keep.
+fn kept_by(voice: Str, option: Keep?) -> Int {
+  var reader = Reader(option)
+  reader.add_list("list", "voice v {voice}\nnote v 5 10 C4")
+  reader.finish().notes[0].kept_until - 15
+}
+
+test kept_by {
+  "tail 960", none          => 960
+  "tail 960 keep 120", none => 120
+  "tail 960 keep 120", 0    => 120
+  "tail 960 keep 0", 500    => 0
+  "tail 960", 500           => 500
+  "tail 960", 4_294_967_295 => 960
+  "essential keep 240", 0   => 240
+}
+
+test "a voice that's declared again gives the same keep, or none both times" {
+  expect complaint_about("voice w keep 9\nvoice w tail 240 keep 9") == "none"
+  expect complaint_about("voice w keep 240\nvoice w {each("", "keep 239")}")
+    == `the voice "w" was already declared differently`
 }
 
 test "meters set the bars, which are otherwise 4/4 with 480 ticks to a quarter" {
@@ -192,6 +215,8 @@ test "a mistake says what was expected" {
     ("meter 1/7", "a bar of 1/7 isn't a whole number of ticks"),
     ("meter 4294967295/1", "a bar of 4294967295/1 is longer than 4294967295 ticks"),
     ("voice w esential", `unexpected "esential"`),
+    ("voice w keep 241", `expected a keep from 0 to 240, but found "241"`),
+    ("voice w keep 5 tail 9", `unexpected "tail"`),
     ("voice \u{1b}", "a voice's name can't contain control characters"),
     ("note w 0 1 C4", `the voice "w" hasn't been declared`),
     ("note v 0 1", "expected a pitch, but the line ended"),

@@ -9,13 +9,14 @@ pub const highest_level = 127
 
 pub type Velocity = Int where 1 <= it <= 127
 
-// Both curves cover all the time that the note sounds: from its start, past its end, until its tail
-// has faded.
+// Both curves cover all the time that the note can sound: from its start, past its end, until its
+// tail has faded.
 pub data Note {
   voice: Text,
   is_essential: Bool,
   start: Tick,
   end: Tick,
+  kept_until: Tick,  // Its tail may be cut at this tick or later.
   velocity: Velocity,
   pitch: Curve,
   volume: Curve,
@@ -23,7 +24,7 @@ pub data Note {
   source: Text,  // FILE:LINE
 }
   where start == pitch.from() and start == volume.from(),
-    start < end <= pitch.until(),
+    start < end <= kept_until <= pitch.until(),
     pitch.until() == volume.until(),
     every point in volume.points { point.value <= highest_level * level }
 
