@@ -143,23 +143,21 @@ fn Ramp.leaves(self, band: Band, from: Tick, until: Tick) -> Tick {
   from + (until - from).partition_point(offset => band.has(@at(from + offset)))
 }
 
-// Returns bounds on how far this curve is above the other while both are in force. They're within
-// a unit of the true ones, and take time by the number of points and not of ticks.
-pub fn Curve.lead_over(self, other: Curve) -> Band {
-  require @from() < other.until(), other.from() < @until()
-  claim every both in max(@from(), other.from())..min(@until(), other.until()) {
-    result.has(@at(both) - other.at(both))
-  }
+// Returns bounds on how far this curve is above the other, from when both are in force to `until`.
+// They're within a unit of the true ones, and take time by the number of points and not of ticks.
+pub fn Curve.lead_over(self, other: Curve, until: Tick) -> Band {
+  require max(@from(), other.from()) < until <= min(@until(), other.until())
+  claim every both in max(@from(), other.from())..until { result.has(@at(both) - other.at(both)) }
 
-  claim @ever_leads_by(other, result.low + 1) and @ever_leads_by(other, result.high - 1)
+  claim @ever_leads_by(other, result.low + 1, until)
+    and @ever_leads_by(other, result.high - 1, until)
 
-  until = min(@until(), other.until())
   var tick = max(@from(), other.from())
   var low = @at(tick) - other.at(tick), high = low
   while tick < until {
     mine = @ramp_at(tick)
     theirs = other.ramp_at(tick)
-    stop = min(mine.to.tick, theirs.to.tick)
+    stop = min(min(mine.to.tick, theirs.to.tick), until)
     first = mine.at(tick) - theirs.at(tick)
     last = mine.at(stop - 1) - theirs.at(stop - 1)
     low = min(low, min(first, last))
@@ -180,8 +178,8 @@ pub fn Curve.lead_over(self, other: Curve) -> Band {
   Band { low: low - 1, high: high + 1 }
 }
 
-pub spec fn Curve.ever_leads_by(self, other: Curve, lead: Int) -> Bool {
-  any both in max(@from(), other.from())..min(@until(), other.until()) {
+pub spec fn Curve.ever_leads_by(self, other: Curve, lead: Int, until: Int) -> Bool {
+  any both in max(@from(), other.from())..min(until, min(@until(), other.until())) {
     @at(both) - other.at(both) == lead
   }
 }

@@ -35,15 +35,20 @@ test "leaves finds the first tick outside a band" (sketch: Sketch, low: Small, w
   expect curve.leaves(Band { low, high: low + width }, curve.from(), curve.until()) == tick
 }
 
-test "lead_over bounds the difference at every tick, and closely" (first: Sketch, second: Sketch) {
+test "lead_over bounds the difference at every tick, and closely" (
+  first: Sketch,
+  second: Sketch,
+  cut: Small,
+) {
   a = first.curve()
   b = second.curve()
+  from = max(a.from(), b.from())
+  whole = min(a.until(), b.until())
+  until = each(whole, min(from + 1 + cut, whole))
   var leads = List<Int>()
-  for tick in max(a.from(), b.from())..min(a.until(), b.until()) {
-    leads.push(a.at(tick) - b.at(tick))
-  }
+  for tick in from..until { leads.push(a.at(tick) - b.at(tick)) }
 
-  band = a.lead_over(b)
+  band = a.lead_over(b, until)
   expect leads.all(lead => band.has(lead))
   expect leads.any(lead => lead <= band.low + 1) and leads.any(lead => lead >= band.high - 1)
 }

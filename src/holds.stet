@@ -14,7 +14,7 @@ pub fn follow(knob: Knob, stride: Value, demands: [Demand]) -> List<Hold> {
   claim never panics
   claim terminates
   claim are_in_order(result)
-  claim every demand in demands { cover(result, demand.curve.from(), demand.curve.until()) }
+  claim every demand in demands { cover(result, demand.curve.from(), demand.until) }
   claim every hold in result { hold.serves(knob, stride, demands) }
 
   var holds = List<Hold>(), sounding = List<Demand>(), started = 0, tick: Tick = 0
@@ -24,9 +24,7 @@ pub fn follow(knob: Knob, stride: Value, demands: [Demand]) -> List<Hold> {
 
     // The holds so far are right, and cover all that sounds before `tick`.
     invariant every hold in holds { hold.until <= tick and hold.serves(knob, stride, demands) }
-    invariant every demand in demands {
-      cover(holds, demand.curve.from(), min(demand.curve.until(), tick))
-    }
+    invariant every demand in demands { cover(holds, demand.curve.from(), min(demand.until, tick)) }
 
     if sounding.is_empty() { tick = demands[started].curve.from() }
     while started < demands.size and demands[started].curve.from() == tick {
@@ -36,13 +34,13 @@ pub fn follow(knob: Knob, stride: Value, demands: [Demand]) -> List<Hold> {
       started += 1
     }
 
-    var limit = sounding[0].curve.until()
+    var limit = sounding[0].until
     if demands.get(started) is some(next) { limit = min(limit, next.curve.from()) }
     hold = longest_hold(knob, stride, sounding, tick, limit)
     proof silent_notes_have_no_say(knob, hold.setting, sounding, demands, tick)
     holds.push(hold)
     tick = hold.until
-    sounding.retain(demand => demand.curve.until() > tick)
+    sounding.retain(demand => demand.until > tick)
   }
 
   holds
@@ -124,7 +122,7 @@ fn content_until(
   from: Tick,
   until: Tick,
 ) -> Tick {
-  require demand.curve.from() <= from < demand.curve.until(), from < until
+  require demand.curve.from() <= from < demand.until, from < until
   claim result <= until and is_content(knob, stride, setting, demand, from, result)
   claim if knob.suits(setting, demand.at(from)) { result > from }
 
@@ -136,7 +134,7 @@ fn content_until(
     high: min(played + knob.tolerance, value + stride),
   }
 
-  demand.curve.leaves(band, from, min(until, ramp.to.tick))
+  demand.curve.leaves(band, from, min(min(until, demand.until), ramp.to.tick))
 }
 
 // They're in order of their starts, and every two can share the knob.
@@ -174,7 +172,7 @@ pub spec fn Hold.serves(self, knob: Knob, stride: Int, demands: [Demand]) -> Boo
     if demand.sounds_at(@from) {
       is_content(knob, stride, @setting, demand, @from, @until)
     } else {
-      demand.curve.until() <= @from or @until <= demand.curve.from()
+      demand.until <= @from or @until <= demand.curve.from()
     }
   }
 }
@@ -188,7 +186,7 @@ pub spec fn is_content(
   from: Tick,
   until: Tick,
 ) -> Bool {
-  demand.sounds_at(from) and until <= demand.curve.until() and every tick in from..until {
+  demand.sounds_at(from) and until <= demand.until and every tick in from..until {
     knob.suits(setting, demand.at(tick)) and (demand.at(tick) - demand.at(from)).abs() <= stride
   }
 }

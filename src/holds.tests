@@ -7,7 +7,7 @@ fn line(from: Tick, until: Tick, first: Value, last: Value) -> Curve {
 }
 
 fn demand(curve: Curve, is_essential: Bool = false) -> Demand {
-  Demand { curve, base: 0, is_essential }
+  Demand { curve, until: curve.until(), base: 0, is_essential }
 }
 
 fn shown(holds: [Hold]) -> Text {
@@ -20,6 +20,13 @@ test "the knob meets equals in the middle, and goes back when one falls silent" 
   c = line(50, 60, 900, 900)
   expect shown(follow(dial, 20, [demand(a), demand(b), demand(c)]))
     == "0..10=10 10..20=14 20..30=10 50..60=90"
+}
+
+test "a note has no say once it's been cut" {
+  a = line(0, 30, 100, 100)
+  b = line(10, 40, 180, 180)
+  expect shown(follow(dial, 20, [demand(a), Demand { ..demand(b), until: 20 }]))
+    == "0..10=10 10..20=14 20..30=10"
 }
 
 test "the knob stays with an essential note" {

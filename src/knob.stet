@@ -13,10 +13,12 @@ pub type Amount = Int where -1_000_000_000 <= it <= 1_000_000_000
 pub data Knob { step: Value, lowest: Setting, highest: Setting, tolerance: Value }
   where step >= 1, lowest <= highest, step <= 2 * tolerance
 
-// What one note wants over time: its curve, less the part that its key supplies.
-pub data Demand { curve: read Curve, base: Value, is_essential: Bool }
+// What one note wants over time: its curve, less the part that its key supplies. It's heard until
+// the curve ends, or sooner if its tail is cut.
+pub data Demand { curve: read Curve, until: Tick, base: Value, is_essential: Bool }
+  where curve.from() < until <= curve.until()
 
-pub spec fn Demand.sounds_at(self, tick: Int) -> Bool { @curve.from() <= tick < @curve.until() }
+pub spec fn Demand.sounds_at(self, tick: Int) -> Bool { @curve.from() <= tick < @until }
 
 pub fn Demand.at(self, tick: Tick) -> Amount {
   require @curve.from() <= tick < @curve.until()
@@ -30,7 +32,7 @@ pub spec fn Knob.has_in_range(self, wanted: Int) -> Bool {
 }
 
 pub spec fn Knob.can_reach(self, demand: Demand) -> Bool {
-  every tick in demand.curve.from()..demand.curve.until() { @has_in_range(demand.at(tick)) }
+  every tick in demand.curve.from()..demand.until { @has_in_range(demand.at(tick)) }
 }
 
 pub fn Knob.suits(self, setting: Setting, wanted: Amount) -> Bool {
@@ -68,7 +70,7 @@ pub spec fn Knob.reconciles(self, a: Demand, b: Demand, tick: Tick) -> Bool {
 }
 
 pub spec fn stay_within(a: Demand, b: Demand, gap: Int) -> Bool {
-  every tick in max(a.curve.from(), b.curve.from())..min(a.curve.until(), b.curve.until()) {
+  every tick in max(a.curve.from(), b.curve.from())..min(a.until, b.until) {
     (a.at(tick) - b.at(tick)).abs() <= gap
   }
 }
@@ -88,7 +90,7 @@ pub spec fn Knob.has_room_for(self, a: Demand, b: Demand) -> Bool {
 // If two notes that sound together can share the knob, returns about how far apart they get.
 // Equals meet in the middle, but an essential note doesn't move for an ordinary one.
 pub fn Knob.strain(self, a: Demand, b: Demand) -> Int? {
-  require a.curve.from() < b.curve.until(), b.curve.from() < a.curve.until()
+  require a.curve.from() < b.until, b.curve.from() < a.until
   claim if result is not none and @can_reach(a) and @can_reach(b) {
     every tick: Tick { @reconciles(a, b, tick) }
   }
@@ -108,12 +110,12 @@ pub fn Knob.strain(self, a: Demand, b: Demand) -> Int? {
   }
 
   // A moving note passes between the settings, so leave room for the worst rounding.
-  lead = a.curve.lead_over(b.curve)
+  lead = a.curve.lead_over(b.curve, min(a.until, b.until))
   shift = b.base - a.base
   gap = max(lead.high + shift, -(lead.low + shift))
   slack = 2 * @tolerance - @step
   if gap > (if a.is_essential == b.is_essential { slack } else { slack / 2 }) { return none }
-  prove every tick in max(a.curve.from(), b.curve.from())..min(a.curve.until(), b.curve.until()) {
+  prove every tick in max(a.curve.from(), b.curve.from())..min(a.until, b.until) {
     if @can_reach(a) and @can_reach(b) { @reconciles(a, b, tick) }
   } by {
     rounding_fits(self, a.at(tick), b.at(tick))

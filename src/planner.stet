@@ -1,15 +1,15 @@
 // Gives each note a channel and a key, or leaves it out.
 //
-// A note keeps its seat from its start until its tail has faded. Notes that can share a knob two by
-// two can all share it together, so a seat is only ever compared with each neighbor in turn.
+// A note keeps its seat from its start until its tail has faded or been cut. Notes that can share a
+// knob two by two can all share it together, so a seat is only ever compared with each neighbor in
+// turn.
 part proofs/planner
 
-import ./pitch { Key }
 import ./score { Note, are_in_order_of_starts }
 import ./seating {
-  fits, has_free_seat, has_no_room, has_room, is_free, is_in_tune, is_playable, key_beside,
+  fits, has_free_seat, has_no_room, has_room, is_free, is_in_tune, is_playable, seat_beside,
 }
-import ./synth { Seat, Synth, sharing_is_mutual }
+import ./synth { Seat, Synth, apart_notes_can_share, sharing_is_mutual }
 import ./timeline { Timeline }
 
 // Looking for a seat takes time by a note's length, so a drone can't look again for each short note
@@ -56,11 +56,12 @@ type Planner {
   // The timeline has just the seated notes.
   claim every at in 0..@notes.size {
     @timeline.starts[at] == @notes[at].start
-      and @timeline.until_of(at) == if @seats[at] is none { 0 } else { @notes[at].silent_at() }
+      and @timeline.until_of(at)
+        == if @seats[at] is some(seat) { seat.until(@notes[at]) } else { 0 }
   }
 
 // A seated note that sounds at the same time as another.
-data Neighbor { index: Size, key: Key }
+data Neighbor { index: Size, seat: Seat }
 
 // A seat, and the notes that would have to leave it.
 data Vacancy { seat: Seat, blockers: List<Size> }
@@ -221,6 +222,7 @@ fn Planner.vacancies(self, note: Note) -> List<Vacancy> {
 fn Planner.vacancy(self, note: Note, seat: Seat, neighbors: [Neighbor]) -> Vacancy? {
   spec is_offered = seat.channel < @synth.channel_count
     and @synth.can_play(note, seat.key)
+    and seat.cut is none
     and @are_neighbors(note, seat.channel, neighbors)
   claim if result is some(vacancy) and is_offered {
     is_vacancy(@synth, @notes, @seats, note, vacancy)
@@ -237,11 +239,11 @@ fn Planner.vacancy(self, note: Note, seat: Seat, neighbors: [Neighbor]) -> Vacan
     invariant every earlier in neighbors[..done] {
       not is_offered
         or blockers.has(earlier.index)
-        or @synth.can_share(note, seat.key, @notes[earlier.index], earlier.key)
+        or @synth.can_share(note, seat, @notes[earlier.index], earlier.seat)
     }
 
     other = @notes[neighbor.index]
-    if @synth.strain(note, seat.key, other, neighbor.key) is not none { continue }
+    if @synth.strain(note, seat, other, neighbor.seat) is not none { continue }
     if other.is_essential and not note.is_essential { return none }
     blockers.push(neighbor.index)
   }
@@ -284,10 +286,11 @@ fn Planner.best_seat(self, index: Size) -> Seat? {
         }
       }
 
-      strain = @strain_among(note, key, neighbors) else continue
+      offered = Seat { channel, key }
+      strain = @strain_among(note, offered, neighbors) else continue
       cost = (strain, neighbors.is_empty())
       if cost < best_cost {
-        best = Seat { channel, key }
+        best = offered
         best_cost = cost
       }
     }
@@ -297,18 +300,18 @@ fn Planner.best_seat(self, index: Size) -> Seat? {
 }
 
 // The worst strain between a note and a channel's notes, or none if it can't share with them all.
-fn Planner.strain_among(self, note: Note, key: Key, neighbors: [Neighbor]) -> Int? {
+fn Planner.strain_among(self, note: Note, seat: Seat, neighbors: [Neighbor]) -> Int? {
   proved require every neighbor in neighbors { neighbor.index < @notes.size }
-  claim if result is not none and @synth.can_play(note, key) {
+  claim if result is not none and @synth.can_play(note, seat.key) {
     every neighbor in neighbors {
-      if @synth.can_play(@notes[neighbor.index], neighbor.key) {
-        @synth.can_share(note, key, @notes[neighbor.index], neighbor.key)
+      if @synth.can_play(@notes[neighbor.index], neighbor.seat.key) {
+        @synth.can_share(note, seat, @notes[neighbor.index], neighbor.seat)
       }
     }
   }
 
   claim if every neighbor in neighbors {
-    @synth.has_room_for(note, key, @notes[neighbor.index], neighbor.key)
+    @synth.has_room_for(note, seat, @notes[neighbor.index], neighbor.seat)
   } {
     result is not none
   }
@@ -316,13 +319,13 @@ fn Planner.strain_among(self, note: Note, key: Key, neighbors: [Neighbor]) -> In
   claim if result is some(amount) { amount >= 0 and (amount == 0 or not neighbors.is_empty()) }
   claim if result == 0 {
     every neighbor in neighbors {
-      @synth.are_in_tune(note, key, @notes[neighbor.index], neighbor.key)
+      @synth.are_in_tune(note, seat, @notes[neighbor.index], neighbor.seat)
     }
   }
 
   var worst = 0
   for neighbor in neighbors {
-    worst = max(worst, try @synth.strain(note, key, @notes[neighbor.index], neighbor.key))
+    worst = max(worst, try @synth.strain(note, seat, @notes[neighbor.index], neighbor.seat))
   }
 
   worst
@@ -337,17 +340,17 @@ fn Planner.neighbors_by_channel(self, note: Note) -> List<List<Neighbor>> {
   for done, index in sounding {
     invariant every channel, neighbors in by_channel {
       every neighbor in neighbors {
-        key_beside(@notes, @seats, note, channel, neighbor.index) == neighbor.key
+        seat_beside(@notes, @seats, note, channel, neighbor.index) == neighbor.seat
       }
     }
 
     invariant every earlier in sounding[..done] {
       @seats[earlier] is some(taken)
-        and by_channel[taken.channel].has(Neighbor { index: earlier, key: taken.key })
+        and by_channel[taken.channel].has(Neighbor { index: earlier, seat: taken })
     }
 
     seat = @seat_of(index)
-    by_channel[seat.channel].push(Neighbor { index, key: seat.key })
+    by_channel[seat.channel].push(Neighbor { index, seat })
   }
 
   by_channel
@@ -364,18 +367,18 @@ fn Planner.seat(edit self, index: Size, seat: Seat) {
   claim @seats == (old @seats).with_item_at(index, seat)
 
   prove every at in 0..@notes.size {
-    if @seats[at] is some(taken) {
-      @synth.can_share(@notes[index], seat.key, @notes[at], taken.key)
-        == @synth.can_share(@notes[at], taken.key, @notes[index], seat.key)
+    if at != index and @seats[at] is some(taken) and taken.channel == seat.channel {
+      @synth.can_share(@notes[at], taken, @notes[index], seat)
     }
   } by {
     if @seats[at] is some(taken) {
-      sharing_is_mutual(@synth, @notes[index], seat.key, @notes[at], taken.key)
+      apart_notes_can_share(@synth, @notes[index], seat, @notes[at], taken)
+      sharing_is_mutual(@synth, @notes[index], seat, @notes[at], taken)
     }
   }
 
   @seats[index] = seat
-  @timeline.add(index, @notes[index].silent_at())
+  @timeline.add(index, seat.until(@notes[index]))
 }
 
 fn Planner.unseat(edit self, index: Size) {

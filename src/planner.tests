@@ -119,7 +119,7 @@ fn is_accepted(synth: Synth, notes: [Note], seats: [Seat?], index: Size, seat: S
     taken = seats[other] else continue
     if other == index or taken.channel != seat.channel { continue }
     if notes[index].is_essential and not note.is_essential { continue }
-    if synth.strain(notes[index], seat.key, note, taken.key) is none { return false }
+    if synth.strain(notes[index], seat, note, taken) is none { return false }
   }
 
   true

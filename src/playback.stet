@@ -10,11 +10,14 @@ import ./fidelity {
 }
 import ./holds { Hold, are_in_order, can_be_followed, cover, follow, start_in_order }
 import ./knob { Demand, Knob, Setting }
-import ./pitch { Key, cent }
+import ./pitch { cent }
 import ./planner { plan }
 import ./score { Note, are_in_order_of_starts, level }
-import ./seating { has_no_room, is_playable, key_beside }
-import ./synth { Channel, Seat, Synth, bend_demand, volume, volume_demand, volume_is_in_range }
+import ./seating { has_no_room, is_playable }
+import ./synth {
+  Channel, Seat, Synth, apart_notes_can_share, bend_demand, volume, volume_demand,
+  volume_is_in_range,
+}
 
 // How far a slide or a swell moves before its channel follows.
 const bend_stride = cent
@@ -95,11 +98,11 @@ pub spec fn are_heard(events: [Event], channel: Int, control: Control, holds: [H
   }
 }
 
-// Each tick of each seated note is in one of its channel's holds.
+// Each tick at which a seated note is heard is in one of its channel's holds.
 pub spec fn cover_each_note(bends: [List<Hold>], notes: [Note], seats: [Seat?]) -> Bool {
   seats.size == notes.size and every at, note in notes {
     if seats[at] is some(seat) {
-      seat.channel < bends.size and cover(bends[seat.channel], note.start, note.silent_at())
+      seat.channel < bends.size and cover(bends[seat.channel], note.start, seat.until(note))
     }
   }
 }
@@ -119,8 +122,8 @@ fn demands_on(synth: Synth, notes: [Note], seats: [Seat?], channel: Channel) -> 
     invariant start_in_order(demands.bends) and start_in_order(demands.volumes)
 
     if seats[index] is some(seat) and seat.channel == channel {
-      demands.bends.push(bend_demand(note, seat.key))
-      demands.volumes.push(volume_demand(note))
+      demands.bends.push(bend_demand(note, seat))
+      demands.volumes.push(volume_demand(note, seat))
     }
   }
 

@@ -33,7 +33,7 @@ pub fn sacrifices(synth: Synth, score: Score, playback: Playback) -> List<Sacrif
   for index, note in score.notes {
     if playback.seats[index] is some(seat) {
       holds = playback.bends[seat.channel]
-      for run in detunings(synth.bend(), bend_demand(note, seat.key), holds, score.bars) {
+      for run in detunings(synth.bend(), bend_demand(note, seat), holds, score.bars) {
         found.push(Sacrifice { note: index, bars: run.bars, loss: :detuned(run.worst_error) })
       }
     } else {
@@ -60,7 +60,7 @@ fn detunings(bend: Knob, demand: Demand, holds: [Hold], bars: Bars) -> List<Detu
   var runs = List<Detuning>()
   first = holds.partition_point(hold => hold.from < demand.curve.from())
   for hold in holds[first..] {
-    if hold.from >= demand.curve.until() { break }
+    if hold.from >= demand.until { break }
 
     played = hold.setting * bend.step
     first_error = played - demand.at(hold.from)

@@ -30,9 +30,8 @@ pub data Note {
 
 pub fn Note.silent_at(self) -> Tick { @pitch.until() }
 
-pub spec fn Note.overlaps(self, other: Note) -> Bool {
-  @start < other.silent_at() and other.start < @silent_at()
-}
+// A silence at this tick would stop some of the tail, and nothing that has to be heard.
+pub fn Note.may_be_cut_at(self, tick: Tick) -> Bool { @kept_until <= tick < @silent_at() }
 
 pub fn are_in_order_of_starts(notes: [Note]) -> Bool {
   claim result == every late in 0..notes.size {

@@ -1,15 +1,15 @@
 // What has to be true of the seats that notes are given. These are only for claims.
-import ./pitch { Key }
 import ./score { Note }
 import ./synth { Seat, Synth }
 
-// The key of the note at `at`, if it's on this channel and sounds at some tick of `note`.
-pub spec fn key_beside(notes: [Note], seats: [Seat?], note: Note, channel: Int, at: Int) -> Key? {
+// The seat of the note at `at`, if it's on this channel and is heard at some tick of `note`.
+pub spec fn seat_beside(notes: [Note], seats: [Seat?], note: Note, channel: Int, at: Int) -> Seat? {
   if 0 <= at < min(notes.size, seats.size)
       and seats[at] is some(seat)
       and seat.channel == channel
-      and notes[at].overlaps(note) {
-    seat.key
+      and notes[at].start < note.silent_at()
+      and note.start < seat.until(notes[at]) {
+    seat
   } else {
     none
   }
@@ -20,9 +20,10 @@ pub spec fn fits(synth: Synth, notes: [Note], seats: [Seat?], index: Int, seat: 
   0 <= index < notes.size
     and seat.channel < synth.channel_count
     and synth.can_play(notes[index], seat.key)
+    and seat.spares(notes[index])
     and every at in 0..notes.size {
-      if at != index and key_beside(notes, seats, notes[index], seat.channel, at) is some(key) {
-        synth.can_share(notes[index], seat.key, notes[at], key)
+      if at != index and seat_beside(notes, seats, notes[index], seat.channel, at) is some(taken) {
+        synth.can_share(notes[index], seat, notes[at], taken)
       }
     }
 }
@@ -33,14 +34,16 @@ pub spec fn is_playable(synth: Synth, notes: [Note], seats: [Seat?]) -> Bool {
   }
 }
 
-// The note would fit in this seat. An ordinary note doesn't count as in an essential one's way.
+// The note would fit in this seat, uncut. An ordinary note doesn't count as in an essential one's
+// way.
 pub spec fn has_room(synth: Synth, notes: [Note], seats: [Seat?], note: Note, seat: Seat) -> Bool {
   seat.channel < synth.channel_count
+    and seat.cut is none
     and synth.is_near(note, seat.key)
     and every at in 0..notes.size {
-      if key_beside(notes, seats, note, seat.channel, at) is some(key)
+      if seat_beside(notes, seats, note, seat.channel, at) is some(taken)
           and (notes[at].is_essential or not note.is_essential) {
-        synth.has_room_for(note, seat.key, notes[at], key)
+        synth.has_room_for(note, seat, notes[at], taken)
       }
     }
 }
@@ -52,8 +55,9 @@ pub spec fn has_no_room(synth: Synth, notes: [Note], seats: [Seat?], note: Note)
 // The seat's key reaches the note's slide, and its channel is silent for all of the note's life.
 pub spec fn is_free(synth: Synth, notes: [Note], seats: [Seat?], note: Note, seat: Seat) -> Bool {
   seat.channel < synth.channel_count
+    and seat.cut is none
     and synth.is_near(note, seat.key)
-    and every at in 0..notes.size { key_beside(notes, seats, note, seat.channel, at) is none }
+    and every at in 0..notes.size { seat_beside(notes, seats, note, seat.channel, at) is none }
 }
 
 pub spec fn has_free_seat(synth: Synth, notes: [Note], seats: [Seat?], note: Note) -> Bool {
@@ -69,8 +73,8 @@ pub spec fn is_in_tune(
   seat: Seat,
 ) -> Bool {
   every at in 0..notes.size {
-    if key_beside(notes, seats, note, seat.channel, at) is some(key) {
-      synth.are_in_tune(note, seat.key, notes[at], key)
+    if seat_beside(notes, seats, note, seat.channel, at) is some(taken) {
+      synth.are_in_tune(note, seat, notes[at], taken)
     }
   }
 }

@@ -1,14 +1,20 @@
 import ./helpers { note_of, synth_of }
 
 // Whether any pair of keys lets the two notes share a channel.
-fn can_share(first: Str, second: Str, tolerance_cents: Int = 5) -> Bool {
+fn can_share(
+  first: Str,
+  second: Str,
+  tolerance_cents: Int = 5,
+  cuts: (Tick?, Tick?) = (none, none),
+) -> Bool {
   synth = synth_of(tolerance_cents: tolerance_cents)
   a = note_of(first)
   b = note_of(second)
-  a_key = synth.keys_for(a)[0]
-  synth.keys_for(b).any(b_key => {
-    expect synth.strain(a, a_key, b, b_key) == synth.strain(b, b_key, a, a_key)
-    synth.strain(a, a_key, b, b_key) is not none
+  a_seat = Seat { channel: 0, key: synth.keys_for(a)[0], cut: cuts.0 }
+  synth.keys_for(b).any(key => {
+    b_seat = Seat { channel: 0, key, cut: cuts.1 }
+    expect synth.strain(a, a_seat, b, b_seat) == synth.strain(b, b_seat, a, a_seat)
+    synth.strain(a, a_seat, b, b_seat) is not none
   })
 }
 
@@ -57,4 +63,20 @@ test "slides and swells share only while they move together" {
   expect not can_share("pad 0 100 C4 slide 100:D4", "pad 0 100 E4 slide 50:F4+20 100:F#4")
   expect can_share("pad 0 100 C4 swell 0:0 100:100", "pad 50 50 E4 swell 0:50 50:100")
   expect not can_share("pad 0 100 C4 swell 0:0 100:100", "pad 0 100 E4 swell 0:0 100:102")
+}
+
+test "a tail that's been cut is in nobody's way" {
+  expect can_share("ring 0 10 C4", "pad 15 5 E4+50", cuts: (15, none))
+  expect not can_share("ring 0 10 C4", "pad 15 5 E4+50", cuts: (16, none))
+
+  // The swell takes its last step at the tick of the silence.
+  swell = "ring 0 10 E4 swell 9:127 10:60"
+  expect can_share("ring 0 10 C4", swell, cuts: (10, 10))
+  expect not can_share("ring 0 10 C4", swell, cuts: (11, 11))
+}
+
+test "a silence can't cut one note and spare another" {
+  expect not can_share("ring 0 10 C4", "ring 0 10 E4", cuts: (15, each(none, 14, 16)))
+  expect can_share("ring 0 10 C4", "ring 0 10 E4", cuts: (15, 15))
+  expect can_share("ring 0 10 C4", "pad 0 15 E4", cuts: (15, none))
 }

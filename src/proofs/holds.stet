@@ -7,7 +7,7 @@ spec fn have_started(demands: [Demand], started: Int, sounding: [Demand], tick: 
     and (every demand in sounding { demand.sounds_at(tick) and demands.has(demand) })
     and every at, demand in demands {
       if at < started {
-        demand.curve.until() <= tick or sounding.has(demand)
+        demand.until <= tick or sounding.has(demand)
       } else {
         tick <= demand.curve.from()
       }

@@ -33,10 +33,11 @@ spec fn is_vacancy(
 ) -> Bool {
   vacancy.seat.channel < synth.channel_count
     and synth.can_play(note, vacancy.seat.key)
+    and vacancy.seat.cut is none
     and (every blocker in vacancy.blockers { blocker < seats.size and seats[blocker] is not none })
     and every at in 0..notes.size {
-      if key_beside(notes, seats, note, vacancy.seat.channel, at) is some(key) {
-        vacancy.blockers.has(at) or synth.can_share(note, vacancy.seat.key, notes[at], key)
+      if seat_beside(notes, seats, note, vacancy.seat.channel, at) is some(taken) {
+        vacancy.blockers.has(at) or synth.can_share(note, vacancy.seat, notes[at], taken)
       }
     }
 }
@@ -44,10 +45,10 @@ spec fn is_vacancy(
 // Just the notes on this channel that sound at some tick of this one.
 spec fn Planner.are_neighbors(self, note: Note, channel: Int, neighbors: [Neighbor]) -> Bool {
   (every neighbor in neighbors {
-    key_beside(@notes, @seats, note, channel, neighbor.index) == neighbor.key
+    seat_beside(@notes, @seats, note, channel, neighbor.index) == neighbor.seat
   })
     and every at in 0..@notes.size {
-      key_beside(@notes, @seats, note, channel, at) is none
+      seat_beside(@notes, @seats, note, channel, at) is none
         or any neighbor in neighbors { neighbor.index == at }
     }
 }

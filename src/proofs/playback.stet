@@ -8,14 +8,14 @@ spec fn Demands.are_from(self, notes: [Note], seats: [Seat?], channel: Int, done
       any at in 0..done {
         seats[at] is some(seat)
           and seat.channel == channel
-          and identical(demand, bend_demand(notes[at], seat.key))
+          and identical(demand, bend_demand(notes[at], seat))
       }
     })
     and every demand in @volumes {
       any at in 0..done {
         seats[at] is some(seat)
           and seat.channel == channel
-          and identical(demand, volume_demand(notes[at]))
+          and identical(demand, volume_demand(notes[at], seat))
       }
     }
 }
@@ -23,7 +23,7 @@ spec fn Demands.are_from(self, notes: [Note], seats: [Seat?], channel: Int, done
 spec fn Demands.include(self, notes: [Note], seats: [Seat?], channel: Int, done: Int) -> Bool {
   done <= min(notes.size, seats.size) and every at in 0..done {
     if seats[at] is some(seat) and seat.channel == channel {
-      @bends.has(bend_demand(notes[at], seat.key)) and @volumes.has(volume_demand(notes[at]))
+      @bends.has(bend_demand(notes[at], seat)) and @volumes.has(volume_demand(notes[at], seat))
     }
   }
 }
@@ -36,25 +36,26 @@ proof fn channel_can_share(synth: Synth, notes: [Note], seats: [Seat?], channel:
           and seats[b] is some(b_seat)
           and a_seat.channel == channel
           and b_seat.channel == channel {
-        synth.reconciles(notes[a], a_seat.key, notes[b], b_seat.key)
+        synth.reconciles(notes[a], a_seat, notes[b], b_seat)
       }
     }
   } by {
     if seats[a] is some(a_seat) and seats[b] is some(b_seat) {
       if a == b {
-        suits_itself(synth, notes[a], a_seat.key)
-      } else if a_seat.channel == b_seat.channel and notes[b].overlaps(notes[a]) {
-        prove synth.can_share(notes[a], a_seat.key, notes[b], b_seat.key)
+        suits_itself(synth, notes[a], a_seat)
+      } else if a_seat.channel == b_seat.channel {
+        apart_notes_can_share(synth, notes[a], a_seat, notes[b], b_seat)
+        prove synth.can_share(notes[a], a_seat, notes[b], b_seat)
       }
     }
   }
 }
 
-proof fn suits_itself(synth: Synth, note: Note, key: Key) {
-  require synth.can_play(note, key)
-  claim synth.reconciles(note, key, note, key)
+proof fn suits_itself(synth: Synth, note: Note, seat: Seat) {
+  require synth.can_play(note, seat.key)
+  claim synth.reconciles(note, seat, note, seat)
 
-  volume_is_in_range(note)
+  volume_is_in_range(note, seat)
 }
 
 // However the events are ordered within a tick, the control has this setting at the end of it.
@@ -110,7 +111,7 @@ proof fn only_turns_matter(
 // Each tick of the note is in a hold whose setting suits it.
 spec fn suit(holds: [Hold], knob: Knob, demand: Demand) -> Bool {
   opaque
-  every tick in demand.curve.from()..demand.curve.until() {
+  every tick in demand.curve.from()..demand.until {
     any hold in holds {
       hold.from <= tick < hold.until and knob.suits(hold.setting, demand.at(tick))
     }
@@ -118,7 +119,7 @@ spec fn suit(holds: [Hold], knob: Knob, demand: Demand) -> Bool {
 }
 
 proof fn holds_suit(holds: [Hold], knob: Knob, stride: Value, demands: [Demand]) {
-  require every demand in demands { cover(holds, demand.curve.from(), demand.curve.until()) }
+  require every demand in demands { cover(holds, demand.curve.from(), demand.until) }
   require every hold in holds { hold.serves(knob, stride, demands) }
   claim every demand in demands { suit(holds, knob, demand) }
 }
@@ -133,8 +134,8 @@ spec fn suit_channel(
 ) -> Bool {
   seats.size == notes.size and every at, note in notes {
     if seats[at] is some(seat) and seat.channel == channel {
-      suit(bends, synth.bend(), bend_demand(note, seat.key))
-        and suit(volumes, volume, volume_demand(note))
+      suit(bends, synth.bend(), bend_demand(note, seat))
+        and suit(volumes, volume, volume_demand(note, seat))
     }
   }
 }
@@ -153,9 +154,9 @@ proof fn note_is_followed(
   volumes: [Hold],
 ) {
   require are_heard(events, seat.channel, :bend, bends),
-    suit(bends, synth.bend(), bend_demand(note, seat.key))
+    suit(bends, synth.bend(), bend_demand(note, seat))
   require are_heard(events, seat.channel, :volume, volumes),
-    suit(volumes, volume, volume_demand(note))
+    suit(volumes, volume, volume_demand(note, seat))
   claim keeps_pitch(synth, note, seat, events) and keeps_volume(note, seat, events)
 }
 
