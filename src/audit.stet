@@ -7,19 +7,20 @@ import ./events { Control, Event, place_in_tick }
 import ./fidelity {
   are_in_playing_order, follows_each_note, keeps_pitch, keeps_volume, may_follow, setting_at,
   setting_of, is_true_to_score, keeps_keys_apart, strikes_each_once, moves_key, start_of, end_of,
-  is_written,
+  is_written, is_same_key, cuts_each_as_seated, is_cut_as_seated, silence_at,
 }
 import ./knob { Setting }
 import ./pitch { Key, semitone }
 import ./score { Note, Velocity, level }
-import ./synth { Channel, ChannelCount, Seat, Synth, bend_step }
+import ./synth { Channel, ChannelCount, Seat, Synth, bend_step, max_channels }
 
 // Whether the events are in order, and play just the seated notes, each at its own ticks, within
-// the tolerance and at its own volume for as long as it sounds.
+// the tolerance and at its own volume for as long as it sounds, and cut just where its seat says.
 pub fn is_faithful(synth: Synth, notes: [Note], seats: [Seat?], events: [Event]) -> Bool {
   claim result == is_true_to_score(synth, notes, seats, events)
 
   if seats.size != notes.size or not is_in_order(events) { return false }
+  if not has_right_cuts(notes, seats, events) { return false }
 
   proof rule_1_can_be_obeyed(notes, seats, events)
   channels = replay(synth.channel_count, events) else return false
@@ -65,6 +66,30 @@ fn is_in_order(events: [Event]) -> Bool {
   }
 
   true
+}
+
+fn has_right_cuts(notes: [Note], seats: [Seat?], events: [Event]) -> Bool {
+  proved require seats.size == notes.size and are_in_playing_order(events)
+  claim result == cuts_each_as_seated(notes, seats, events)
+
+  var silences = List.filled(max_channels, List<Tick>())
+  for event in events {
+    if event.action is :silence { silences[event.channel].push(event.tick) }
+  }
+
+  for index, note in notes {
+    seat = seats[index] else continue
+    if seat.cut != first_silence_in(note, silences[seat.channel]) { return false }
+    if seat.cut is some(tick) and tick < note.kept_until { return false }
+  }
+
+  true
+}
+
+// The first of these ticks, which are in order, at which a silence would stop the note.
+fn first_silence_in(note: Note, ticks: [Tick]) -> Tick? {
+  next = try ticks.get(ticks.partition_point(tick => tick <= note.start))
+  if next < note.silent_at() { next } else { none }
 }
 
 // A start, an end, a key and a velocity.
@@ -127,6 +152,7 @@ fn History.obey(edit self, event: Event) -> Bool {
 
   tick = event.tick
   match event.action {
+    :silence => {}  // It lets go of no key, and turns no knob.
     :bend(setting) => @bends.push(Turn { tick, setting })
     :volume(setting) => @volumes.push(Turn { tick, setting })
     :on(key, velocity) => {
@@ -160,38 +186,40 @@ fn History.follows(
   claim result == (keeps_pitch(synth, note, seat, events) and keeps_volume(note, seat, events))
 
   step = bend_step(synth.bend_range)
-  stays_close(note.pitch, seat.key * semitone, step, @bends, synth.tolerance)
-    and stays_close(note.volume, 0, level, @volumes, level - 1)
+  until = seat.until(note)
+  stays_close(note.pitch, until, seat.key * semitone, step, @bends, synth.tolerance)
+    and stays_close(note.volume, until, 0, level, @volumes, level - 1)
 }
 
-// Whether the knob has been set by the time that the curve begins, and from then on `base` plus
-// that many steps is within the tolerance of it.
-fn stays_close(curve: Curve, base: Value, step: Value, turns: [Turn], tolerance: Value) -> Bool {
-  proved require are_in_order(turns)
-  claim result == every tick in curve.from()..curve.until() {
-    is_close_at(curve, base, step, turns, tolerance, tick)
-  }
+// Whether the knob has been set by the time that the curve begins, and from then until `end`,
+// `base` plus that many steps is within the tolerance of it.
+fn stays_close(
+  curve: Curve,
+  end: Tick,
+  base: Value,
+  step: Value,
+  turns: [Turn],
+  tolerance: Value,
+) -> Bool {
+  proved require are_in_order(turns) and curve.from() < end <= curve.until()
+  claim result
+    == every tick in curve.from()..end { is_close_at(curve, base, step, turns, tolerance, tick) }
 
   first = turns.partition_point(turn => turn.tick <= curve.from()) - 1
   prove first >= 0 or not is_close_at(curve, base, step, turns, tolerance, curve.from())
   if first < 0 { return false }
 
   for index in first..turns.size {
-    invariant every tick in curve.from()..curve.until() {
+    invariant every tick in curve.from()..end {
       if index == turns.size or tick < turns[index].tick {
         is_close_at(curve, base, step, turns, tolerance, tick)
       }
     }
 
     from = max(turns[index].tick, curve.from())
-    if from >= curve.until() { break }
+    if from >= end { break }
 
-    until = if index + 1 < turns.size {
-      min(turns[index + 1].tick, curve.until())
-    } else {
-      curve.until()
-    }
-
+    until = if index + 1 < turns.size { min(turns[index + 1].tick, end) } else { end }
     played = base + turns[index].setting * step
     band = Band { low: played - tolerance, high: played + tolerance }
     left_at = curve.leaves(band, from, until)

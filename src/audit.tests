@@ -1,10 +1,20 @@
 import ./events { Action }
 import ./helpers { score_of, synth_of }
 
-// One note on the first channel, which is held from 10 to 20 and has faded by 30.
-fn accepts(actions: [(Tick, Action)], note: Str = "ring 10 10 C4+50 swell 0:64") -> Bool {
+// One note on the first channel, which is held from 10 to 20 has to be heard until 25, and
+// has faded by 30.
+fn accepts(
+  actions: [(Tick, Action)],
+  note: Str = "ring 10 10 C4+50 swell 0:64",
+  cut: Tick? = none,
+) -> Bool {
   events = actions.map(((tick, action)) => Event { tick, channel: 0, action })
-  is_faithful(synth_of(1), score_of([note]).notes, [Seat { channel: 0, key: 60 }], events)
+  is_faithful(
+    synth_of(1),
+    score_of([note], keep: 5).notes,
+    [Seat { channel: 0, key: 60, cut }],
+    events,
+  )
 }
 
 const good: List<(Tick, Action)> = [
@@ -54,4 +64,26 @@ test "a slide that its channel doesn't follow is caught between events" {
 
 test "the knobs are turned before the key is struck" {
   expect not accepts([good[0], good[2], good[1], good[3]])
+}
+
+test "a silence may cut only the part of a tail that needn't be kept" {
+  tick = each(11..35)
+  silenced = with_event(if tick < 20 { 3 } else { 4 }, tick, :silence)
+  expect accepts(silenced, cut: tick) == (25 <= tick < 30)
+  expect accepts(silenced) == (tick >= 30)
+}
+
+test "a tail that's said to be cut is silenced just then" {
+  expect not accepts(good, cut: 26)
+  expect not accepts(good + [(each(25, 27), :silence)], cut: 26)
+}
+
+test "a channel may be retuned from the silence on, and no sooner" {
+  expect accepts(good + [(26, :silence), (26, :bend(0)), (26, :volume(0))], cut: 26)
+  expect not accepts(good + [(25, each(:bend(0), :volume(0))), (26, :silence)], cut: 26)
+}
+
+test "a silence comes before the notes that start with it" {
+  expect accepts(with_event(0, 10, :silence))
+  expect not accepts(with_event(3, 10, :silence))
 }

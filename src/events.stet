@@ -5,7 +5,7 @@ import ./pitch { Key }
 import ./score { Velocity }
 import ./synth { Channel }
 
-pub type Action = off(Key) | bend(Setting) | volume(Setting) | on(Key, Velocity)
+pub type Action = off(Key) | silence | bend(Setting) | volume(Setting) | on(Key, Velocity)
 
 pub type Control = bend | volume
 
@@ -19,16 +19,18 @@ pub fn Control.turn_to(self, setting: Setting) -> Action {
 pub data Event { tick: Tick, channel: Channel, action: Action }
 
 // Within a tick, keys are let go first so that they can be struck again, and are struck last so
-// that they start with the right bend and volume.
+// that they escape a silence, and start with the right bend and volume.
 pub table place_in_tick(action: Action) -> u8 {
   :off(_)                => 0
-  :bend(_) or :volume(_) => 1
-  :on(_, _)              => 2
+  :silence               => 1
+  :bend(_) or :volume(_) => 2
+  :on(_, _)              => 3
 }
 
 pub fn Event.line(self) -> Text {
   action = match @action {
     :off(key) => "off {key}"
+    :silence => "silence"
     :bend(setting) => "bend {setting}"
     :volume(setting) => "volume {setting}"
     :on(key, velocity) => "on {key} {velocity}"

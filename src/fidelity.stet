@@ -1,9 +1,10 @@
 // What it means for events to be true to a score. These are only for claims.
+import ./curve { Tick }
 import ./events { Control, Event, place_in_tick }
 import ./knob { Setting }
 import ./pitch { semitone }
 import ./score { Note, level }
-import ./synth { Seat, Synth, bend_step }
+import ./synth { Channel, Seat, Synth, bend_step }
 
 pub spec fn may_follow(late: Event, early: Event) -> Bool {
   early.tick < late.tick
@@ -16,8 +17,8 @@ pub spec fn are_in_playing_order(events: [Event]) -> Bool {
   }
 }
 
-// No knob turns at a tick once a key has been struck at it, so a note begins with the bend and the
-// volume that `setting_at` gives for its start.
+// No knob turns and no silence falls at a tick once a key has been struck at it, so a note is heard
+// from its start, with the bend and the volume that `setting_at` gives for that.
 pub spec fn turns_before_striking(events: [Event]) -> Bool {
   every late in 0..events.size {
     every early in 0..late {
@@ -44,9 +45,9 @@ pub spec fn setting_at(events: [Event], channel: Int, control: Control, tick: In
   setting_at(events[..events.size - 1], channel, control, tick)
 }
 
-// Rule 2. From its start to the end of its tail, the note is within the tolerance of its pitch.
+// Rule 2. For as long as it's heard, the note is within the tolerance of its pitch.
 pub spec fn keeps_pitch(synth: Synth, note: Note, seat: Seat, events: [Event]) -> Bool {
-  every tick in note.start..note.silent_at() {
+  every tick in note.start..seat.until(note) {
     setting_at(events, seat.channel, :bend, tick) is some(bend)
       and (seat.key * semitone + bend * bend_step(synth.bend_range) - note.pitch.at(tick)).abs()
         <= synth.tolerance
@@ -55,7 +56,7 @@ pub spec fn keeps_pitch(synth: Synth, note: Note, seat: Seat, events: [Event]) -
 
 // Rule 3. For all that time, it's less than a level from its own swell.
 pub spec fn keeps_volume(note: Note, seat: Seat, events: [Event]) -> Bool {
-  every tick in note.start..note.silent_at() {
+  every tick in note.start..seat.until(note) {
     setting_at(events, seat.channel, :volume, tick) is some(volume)
       and (volume * level - note.volume.at(tick)).abs() < level
   }
@@ -107,14 +108,41 @@ pub spec fn is_written(event: Event, notes: [Note], seats: [Seat?]) -> Bool {
   }
 }
 
-// The rest of rule 1. No note takes the seat of another while that's held.
+pub spec fn is_same_key(first: Seat?, second: Seat?) -> Bool {
+  first is some(a) and second is some(b) and a.channel == b.channel and a.key == b.key
+}
+
+// The rest of rule 1. No note takes the channel and key of another while that's held.
 pub spec fn keeps_keys_apart(notes: [Note], seats: [Seat?]) -> Bool {
   seats.size == notes.size and every late in 0..notes.size {
     every early in 0..late {
-      if seats[early] is not none and seats[early] == seats[late] {
+      if is_same_key(seats[early], seats[late]) {
         notes[early].end <= notes[late].start or notes[late].end <= notes[early].start
       }
     }
+  }
+}
+
+pub spec fn silence_at(tick: Tick, channel: Channel) -> Event {
+  Event { tick, channel, action: :silence }
+}
+
+// Rule 9. The note is heard for just as long as its seat says. No silence stops it before that, and
+// if it's cut, there's a silence then, in the part of its tail that needn't be kept.
+pub spec fn is_cut_as_seated(note: Note, seat: Seat, events: [Event]) -> Bool {
+  (if seat.cut is some(tick) {
+    note.kept_until <= tick < note.silent_at() and events.has(silence_at(tick, seat.channel))
+  })
+    and every event in events {
+      if event.action is :silence and event.channel == seat.channel {
+        event.tick <= note.start or seat.until(note) <= event.tick
+      }
+    }
+}
+
+pub spec fn cuts_each_as_seated(notes: [Note], seats: [Seat?], events: [Event]) -> Bool {
+  seats.size == notes.size and every at, note in notes {
+    if seats[at] is some(seat) { is_cut_as_seated(note, seat, events) }
   }
 }
 
@@ -124,4 +152,5 @@ pub spec fn is_true_to_score(synth: Synth, notes: [Note], seats: [Seat?], events
     and strikes_each_once(notes, seats, events)
     and keeps_keys_apart(notes, seats)
     and follows_each_note(synth, notes, seats, events)
+    and cuts_each_as_seated(notes, seats, events)
 }

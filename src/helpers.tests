@@ -1,7 +1,7 @@
 // Scores and synthesizers for the tests.
 import ./manuscript { Manuscript, Mark, Meter, Written }
 import ./pitch { cent }
-import ./reader { Reader }
+import ./reader { Keep, Reader }
 import ./score { Note, Score }
 import ./synth { ChannelCount, Synth }
 
@@ -15,8 +15,8 @@ const voices = """
   """
 
 // Reads lines that are each a note without its keyword, as in "pad 0 10 C4".
-pub fn score_of(notes: [Str]) -> Score {
-  var reader = Reader()
+pub fn score_of(notes: [Str], keep: Keep? = none) -> Score {
+  var reader = Reader(keep)
   reader.add_list("voices", voices)
   reader.add_list("notes", notes.map(note => "note {note}").join("\n"))
   reader.finish()

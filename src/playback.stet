@@ -2,11 +2,12 @@
 part proofs/playback
 
 import ./audit { is_faithful }
-import ./curve { Value }
+import ./curve { Tick, Value }
 import ./events { Control, Event, place_in_tick }
 import ./fidelity {
   are_in_playing_order, is_true_to_score, is_written, keeps_keys_apart, keeps_pitch, keeps_volume,
   moves_key, setting_at, setting_of, strikes_each_once, start_of, end_of, turns_before_striking,
+  cuts_each_as_seated, silence_at,
 }
 import ./holds { Hold, are_in_order, can_be_followed, cover, follow, start_in_order }
 import ./knob { Demand, Knob, Setting }
@@ -32,6 +33,17 @@ pub fn perform(synth: Synth, notes: [Note]) -> Playback {
   claim terminates
   claim is_true_to_score(synth, notes, result.seats, result.events)
   claim turns_before_striking(result.events)
+
+  // No silence stops a note that's held, or the part of its tail that has to be kept.
+  claim every index, note in notes {
+    every event in result.events {
+      if event.action is :silence
+          and result.seats[index] is some(seat)
+          and seat.channel == event.channel {
+        event.tick <= note.start or event.tick >= max(note.end, note.kept_until)
+      }
+    }
+  }
 
   // Dropping every note would be true to the score too, so only those with no room may be.
   claim every index, note in notes {
@@ -83,8 +95,9 @@ fn play(synth: Synth, notes: [Note], take seats: List<Seat?>) -> Playback {
     spec volumes = volumes + [volume_holds]
   }
 
+  events.append(silences(seats))
   spec unsorted = events
-  events.sort_by_int(event => 3 * event.tick + place_in_tick(event.action))
+  events.sort_by_int(event => 4 * event.tick + place_in_tick(event.action))
   proof sorting_finishes_them(synth, notes, seats, unsorted, events, bends, volumes)
   Playback { seats, bends, events }
 }
@@ -150,6 +163,18 @@ fn key_events(notes: [Note], seats: [Seat?]) -> List<Event> {
   }
 
   events
+}
+
+// One for each tick and channel at which a tail is cut, with the lowest channel first.
+fn silences(seats: [Seat?]) -> List<Event> {
+  var cuts = List<(Channel, Tick)>()
+  for seat in seats {
+    if seat is some(taken) and taken.cut is some(tick) { cuts.push((taken.channel, tick)) }
+  }
+
+  cuts.sort()
+  cuts.dedup()
+  cuts.map(((channel, tick)) => Event { tick, channel, action: :silence })
 }
 
 // The first setting is always sent, since the last piece may have left the knob anywhere.

@@ -52,3 +52,27 @@ test "swells that share take their steps together" {
 test "a dropped note leaves no event" {
   expect played(["pad 0 10 C4", "pad 5 10 D4+30"]) == played(["pad 0 10 C4"])
 }
+
+test "silences come once each, after the keys are let go and lowest channel first" {
+  notes = ["ring 0 10 C4", "ring 0 5 D4", "ring 0 10 E4", "pad 10 5 F4+50", "pad 10 5 G4+25"]
+  seats: List<Seat?> = [
+    Seat { channel: 1, key: 60, cut: 10 },
+    Seat { channel: 0, key: 62, cut: 10 },
+    Seat { channel: 1, key: 64, cut: 10 },
+    Seat { channel: 0, key: 65 },
+    Seat { channel: 1, key: 67 },
+  ]
+
+  events = play(synth_of(2), score_of(notes, keep: 0).notes, seats).events
+  expect events.filter(event => event.tick == 10).map(event => event.line()).join("") == """
+    10 2 off 60
+    10 2 off 64
+    10 1 silence
+    10 2 silence
+    10 1 bend 2048
+    10 2 bend 1024
+    10 1 on 65 80
+    10 2 on 67 80
+
+    """
+}

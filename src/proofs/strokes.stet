@@ -129,7 +129,7 @@ spec fn strokes_on(notes: [Note], seats: [Seat?], channel: Int, done: Int) -> [S
 spec fn keeps_keys_apart_on(notes: [Note], seats: [Seat?], channel: Int, done: Int) -> Bool {
   done <= min(notes.size, seats.size) and every late in 0..done {
     every early in 0..late {
-      if seats[late] is some(seat) and seat.channel == channel and seats[early] == seat {
+      if seats[late] is some(seat) and seat.channel == channel and is_same_key(seats[early], seat) {
         notes[early].end <= notes[late].start or notes[late].end <= notes[early].start
       }
     }
