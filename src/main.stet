@@ -1,7 +1,7 @@
 // microscore [OPTIONS] [FILE...]
 //
 // Reads note lists, writes playback events to standard output, and says on standard error where
-// tuning or notes were sacrificed.
+// tuning, tails or notes were sacrificed.
 import cli
 import error
 import io

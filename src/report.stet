@@ -1,6 +1,6 @@
-// Tells the student where tuning or notes were sacrificed.
+// Tells the student where tuning, tails or notes were sacrificed.
 import ./bars { BarRange, Bars, merged }
-import ./curve { Band }
+import ./curve { Band, Tick }
 import ./holds { Hold }
 import ./knob { Demand, Knob }
 import ./pitch { cents_text }
@@ -12,6 +12,7 @@ pub type Loss =
   | no_room
   | slide_too_wide(needs: BendRange)
   | detuned(worst_error: Int)  // in pitch units, and positive if it's sharp
+  | cut(heard: Int)            // in ticks of its tail
 
 // `note` is a position in the score's notes.
 pub data Sacrifice { note: Size, bars: BarRange, loss: Loss }
@@ -23,9 +24,26 @@ pub fn sacrifices(synth: Synth, score: Score, playback: Playback) -> List<Sacrif
     if playback.seats.get(index) is some(seat) and seat is none {
       any sacrifice in result {
         sacrifice.note == index
-          and sacrifice.loss is not :detuned(_)
+          and sacrifice.loss is :no_room | :slide_too_wide(_)
           and sacrifice.bars == score.bars.covering(note.start, note.end)
       }
+    }
+  }
+
+  // Each tail that was cut is there, and no other.
+  claim every index, note in score.notes {
+    if playback.seats.get(index) is some(seat) and seat?.cut is some(tick) {
+      any sacrifice in result {
+        sacrifice.note == index and sacrifice.tells_of_cut(note, tick, score.bars)
+      }
+    }
+  }
+
+  claim every sacrifice in result {
+    if sacrifice.loss is :cut(_) {
+      sacrifice.note < min(score.notes.size, playback.seats.size)
+        and playback.seats[sacrifice.note]?.cut is some(tick)
+        and sacrifice.tells_of_cut(score.notes[sacrifice.note], tick, score.bars)
     }
   }
 
@@ -36,6 +54,12 @@ pub fn sacrifices(synth: Synth, score: Score, playback: Playback) -> List<Sacrif
       for run in detunings(synth.bend(), bend_demand(note, seat), holds, score.bars) {
         found.push(Sacrifice { note: index, bars: run.bars, loss: :detuned(run.worst_error) })
       }
+
+      if seat.cut is some(tick) {
+        bar = score.bars.at(tick)
+        bars = BarRange { first: bar, last: bar }
+        found.push(Sacrifice { note: index, bars, loss: :cut(tick - note.end) })
+      }
     } else {
       bars = score.bars.covering(note.start, note.end)
       found.push(Sacrifice { note: index, bars, loss: why_dropped(synth, note) })
@@ -44,6 +68,11 @@ pub fn sacrifices(synth: Synth, score: Score, playback: Playback) -> List<Sacrif
 
   found.sort_by_int(sacrifice => sacrifice.bars.first)
   found
+}
+
+// It gives the bar in which the silence falls, and the ticks of the tail that were heard.
+pub spec fn Sacrifice.tells_of_cut(self, note: Note, tick: Tick, bars: Bars) -> Bool {
+  @loss is :cut(heard) and note.end + heard == tick and @bars.first == @bars.last == bars.at(tick)
 }
 
 fn why_dropped(synth: Synth, note: Note) -> Loss {
@@ -94,13 +123,14 @@ fn worse(a: Int, b: Int) -> Int {
 
 // A line for each sacrifice, and then a summary.
 pub fn lines(score: Score, found: [Sacrifice]) -> List<Text> {
-  var report = List<Text>(), detuned = List<BarRange>(), dropped = List<BarRange>()
+  var report = List<Text>()
+  var detuned = List<BarRange>(), cut = List<BarRange>(), dropped = List<BarRange>()
   for sacrifice in found {
     report.push(sacrifice.line(score.notes[sacrifice.note]))
-    if sacrifice.loss is :detuned(_) {
-      detuned.push(sacrifice.bars)
-    } else {
-      dropped.push(sacrifice.bars)
+    match sacrifice.loss {
+      :detuned(_) => detuned.push(sacrifice.bars)
+      :cut(_) => cut.push(sacrifice.bars)
+      :no_room | :slide_too_wide(_) => dropped.push(sacrifice.bars)
     }
   }
 
@@ -111,6 +141,7 @@ pub fn lines(score: Score, found: [Sacrifice]) -> List<Text> {
     report.push("Tuning was sacrificed in {bars_text(detuned)}.")
   }
 
+  if not cut.is_empty() { report.push("Tails were cut in {bars_text(cut)}.") }
   if not dropped.is_empty() { report.push("Notes were dropped in {bars_text(dropped)}.") }
   report
 }
@@ -121,6 +152,7 @@ fn Sacrifice.line(self, note: Note) -> Text {
     :slide_too_wide(needs) => "was dropped: its slide needs --bend-range {needs}"
     :detuned(error) =>
       "is up to {cents_text(error.abs())} cents {if error > 0 { "sharp" } else { "flat" }}"
+    :cut(heard) => "had its tail cut to {heard} of {note.silent_at() - note.end} ticks"
   }
 
   voice = if note.is_essential { "essential {note.voice}" } else { note.voice }

@@ -1,5 +1,6 @@
 import ./helpers { score_of, synth_of }
 import ./playback { perform }
+import ./synth { Seat }
 
 // The report for one channel, and bars of 1920 ticks.
 fn reported(notes: [Str]) -> Text {
@@ -63,4 +64,26 @@ test "an ordinary note can only change when an essential slide takes its steps" 
     .starts_with("bar 1: essential lead C4 (notes:1) is up to 1.56 cents sharp\n")
   expect reported(duet + ["pad 99 1 G4"])
     .starts_with("bar 1: essential lead C4 (notes:1) is up to 1.98 cents sharp\n")
+}
+
+test "a cut is reported for the bar of its silence, and detuning only until then" {
+  synth = synth_of(1)
+  score = score_of(["ring 0 1917 C4", "pad 3840 9 C4"], keep: 0)
+  playback = Playback {
+    seats: [Seat { channel: 0, key: 60, cut: 1920 }, none],
+    bends: [
+      [Hold { from: 0, until: 1920, setting: 41 }, Hold { from: 1920, until: 1927, setting: 2048 }],
+    ],
+    events: [],
+  }
+
+  expect lines(score, sacrifices(synth, score, playback)).join("\n") == """
+    bar 1: ring C4 (notes:1) is up to 1.00 cents sharp
+    bar 2: ring C4 (notes:1) had its tail cut to 3 of 10 ticks
+    bar 3: pad C4 (notes:2) was dropped: no channel had room
+    Exported 1 of 2 notes.
+    Tuning was sacrificed in bar 1.
+    Tails were cut in bar 2.
+    Notes were dropped in bar 3.
+    """
 }
