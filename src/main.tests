@@ -107,6 +107,233 @@ test "a mistake in a list gives its line, and no events" with scenarios {
   })
 }
 
+// Runs the command on one list, and compares the events after the first two lines, and the report.
+fn expect_converted(options: Str, name: Str, list: Str, events: Str, stderr: Str) {
+  with_tool(() => {
+    write_file(name, list)
+    expect run_command("{options} {name}")
+      == CommandResult { stdout: "resolution 480\nbend-range 2\n{events}", stderr }
+  })
+}
+
+test "a tail is cut to save a note" with scenarios {
+  list = """
+    voice harp tail 960 keep 120
+    note harp 1320 480 C4
+    note harp 1920 480 E4+50
+
+    """
+  events = """
+    1320 1 bend 0
+    1320 1 volume 127
+    1320 1 on 60 80
+    1800 1 off 60
+    1920 1 silence
+    1920 1 bend 2048
+    1920 1 on 64 80
+    2400 1 off 64
+
+    """
+  summary = """
+    bar 2: harp C4 (harp.notes:2) had its tail cut to 120 of 960 ticks
+    Exported 2 of 2 notes.
+    Tails were cut in bar 2.
+
+    """
+  expect_converted("-c 1", "harp.notes", list, events, summary)
+}
+
+test "a held note and a voice's own keep are never cut" with scenarios {
+  list = """
+    voice harp tail 960 keep 120
+    voice organ
+    note harp 0 480 C4
+    note harp 599 480 E4+50
+    note organ 1920 961 C3
+    note harp 2880 480 E4+50
+
+    """
+  events = """
+    0 1 bend 0
+    0 1 volume 127
+    0 1 on 60 80
+    480 1 off 60
+    1920 1 on 48 80
+    2881 1 off 48
+
+    """
+  summary = """
+    bar 1: harp E4+50 (duo.notes:4) was dropped: no channel had room
+    bar 2: harp E4+50 (duo.notes:6) was dropped: no channel had room
+    Exported 2 of 4 notes.
+    Notes were dropped in bars 1-2.
+
+    """
+  expect_converted("-c 1 --keep 0", "duo.notes", list, events, summary)
+}
+
+test "one silence cuts each tail on its channel" with scenarios {
+  list = """
+    voice piano tail 960
+    note piano 0 480 C4
+    note piano 480 480 D4
+    note piano 960 480 E4 swell 0:60
+
+    """
+  events = """
+    0 1 bend 0
+    0 1 volume 127
+    0 1 on 60 80
+    480 1 off 60
+    480 1 on 62 80
+    960 1 off 62
+    960 1 silence
+    960 1 volume 60
+    960 1 on 64 80
+    1440 1 off 64
+
+    """
+  summary = """
+    bar 1: piano C4 (piano.notes:2) had its tail cut to 480 of 960 ticks
+    bar 1: piano D4 (piano.notes:3) had its tail cut to 0 of 960 ticks
+    Exported 3 of 3 notes.
+    Tails were cut in bar 1.
+
+    """
+  expect_converted("-c 1 -k 0", "piano.notes", list, events, summary)
+}
+
+test "a note takes the channel where the least tail is lost" with scenarios {
+  list = """
+    voice harp tail 960
+    note harp 0 480 C4
+    note harp 0 480 G4 velocity 70
+    note harp 480 100 D4+50
+    note harp 1240 480 A4+25
+
+    """
+  events = """
+    0 1 bend 0
+    0 1 volume 127
+    0 1 on 60 80
+    0 1 on 67 70
+    480 1 off 60
+    480 1 off 67
+    480 2 bend 2048
+    480 2 volume 127
+    480 2 on 62 80
+    580 2 off 62
+    1240 2 silence
+    1240 2 bend 1024
+    1240 2 on 69 80
+    1720 2 off 69
+
+    """
+  summary = """
+    bar 1: harp D4+50 (harp.notes:4) had its tail cut to 660 of 960 ticks
+    Exported 4 of 4 notes.
+    Tails were cut in bar 1.
+
+    """
+  expect_converted("-c 2 -k 0", "harp.notes", list, events, summary)
+}
+
+test "an ordinary tail is cut for an essential note, but not the other way round" with scenarios {
+  list = """
+    voice flute essential tail 480
+    voice harp tail 960
+    note harp 0 480 C4+50
+    note flute 720 480 E5
+    note harp 1440 480 D4+50
+
+    """
+  events = """
+    0 1 bend 2048
+    0 1 volume 127
+    0 1 on 60 80
+    480 1 off 60
+    720 1 silence
+    720 1 bend 0
+    720 1 on 76 80
+    1200 1 off 76
+
+    """
+  summary = """
+    bar 1: harp C4+50 (duo.notes:3) had its tail cut to 240 of 960 ticks
+    bar 1: harp D4+50 (duo.notes:5) was dropped: no channel had room
+    Exported 2 of 3 notes.
+    Tails were cut in bar 1.
+    Notes were dropped in bar 1.
+
+    """
+  expect_converted("-c 1 -k 0", "duo.notes", list, events, summary)
+}
+
+test "an essential tail is cut for another, and no note is held through that" with scenarios {
+  list = """
+    voice flute essential tail 480
+    voice cello
+    note flute 0 480 C5 swell 0:100
+    note flute 480 480 D5 swell 0:60
+    note cello 0 960 C3 swell 0:100 479:100 480:60
+
+    """
+  events = """
+    0 1 bend 0
+    0 1 volume 100
+    0 1 on 72 80
+    480 1 off 72
+    480 1 silence
+    480 1 volume 60
+    480 1 on 74 80
+    960 1 off 74
+
+    """
+  summary = """
+    bar 1: essential flute C5 (duo.notes:3) had its tail cut to 0 of 480 ticks
+    bar 1: cello C3 (duo.notes:5) was dropped: no channel had room
+    Exported 2 of 3 notes.
+    Tails were cut in bar 1.
+    Notes were dropped in bar 1.
+
+    """
+  expect_converted("-c 1 -k 0", "duo.notes", list, events, summary)
+}
+
+test "a note may need a silence at its start and another in its tail" with scenarios {
+  list = """
+    voice flute essential
+    voice harp tail 960 keep 240
+    note harp 0 480 C4+50
+    note harp 960 480 D4+25
+    note flute 1920 480 E5
+
+    """
+  events = """
+    0 1 bend 2048
+    0 1 volume 127
+    0 1 on 60 80
+    480 1 off 60
+    960 1 silence
+    960 1 bend 1024
+    960 1 on 62 80
+    1440 1 off 62
+    1920 1 silence
+    1920 1 bend 0
+    1920 1 on 76 80
+    2400 1 off 76
+
+    """
+  summary = """
+    bar 1: harp C4+50 (duo.notes:3) had its tail cut to 480 of 960 ticks
+    bar 2: harp D4+25 (duo.notes:4) had its tail cut to 480 of 960 ticks
+    Exported 3 of 3 notes.
+    Tails were cut in bars 1-2.
+
+    """
+  expect_converted("-c 1", "duo.notes", list, events, summary)
+}
+
 test "a keep that's longer than the tail is a mistake" with scenarios {
   with_tool(() => {
     write_file(

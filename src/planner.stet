@@ -3,13 +3,14 @@
 // A note keeps its seat from its start until its tail has faded or been cut. Notes that can share a
 // knob two by two can all share it together, so a seat is only ever compared with each neighbor in
 // turn.
-part proofs/planner
+part cutting, proofs/planner
 
+import ./curve { Tick }
 import ./score { Note, are_in_order_of_starts }
 import ./seating {
   fits, has_free_seat, has_no_room, has_room, is_free, is_in_tune, is_playable, seat_beside,
 }
-import ./synth { Seat, Synth, apart_notes_can_share, sharing_is_mutual }
+import ./synth { Channel, Seat, Synth, apart_notes_can_share, sharing_is_mutual }
 import ./timeline { Timeline }
 
 // Looking for a seat takes time by a note's length, so a drone can't look again for each short note
@@ -32,6 +33,7 @@ pub fn plan(synth: Synth, notes: [Note]) -> List<Seat?> {
   var planner = Planner {
     synth,
     notes,
+    has_cuttable_tail: notes.any(note => note.kept_until < note.silent_at()),
     seats: notes.map(_ => none),
     tries_to_move: notes.map(_ => 0),
     timeline: Timeline(notes.map(note => note.start)),
@@ -46,6 +48,7 @@ pub fn plan(synth: Synth, notes: [Note]) -> List<Seat?> {
 type Planner {
   synth: Synth,
   notes: [Note],
+  has_cuttable_tail: Bool,  // If not, no time is spent on looking for cuts.
   seats: List<Seat?>,
   tries_to_move: List<Int>,
   timeline: Timeline,
@@ -91,27 +94,41 @@ fn Planner.serve(edit self, is_essential: Bool) {
     }
 
     invariant every left in dropped { left < index and @notes[left].is_essential == is_essential }
-    invariant every late in 0..dropped.size {
-      every early in 0..late { dropped[early] < dropped[late] }
-    }
 
     if @notes[index].is_essential != is_essential { continue }
-    if not (@try_seat(index) or @try_making_room(index)) { dropped.push(index) }
-  }
-
-  // Making room for a later note may have left some for an earlier one.
-  for done, index in dropped {
-    invariant @is_turn_of(is_essential)
-    invariant every later in done..dropped.size { @seats[dropped[later]] is none }
-    invariant every at in 0..@notes.size {
-      if @notes[at].is_essential == is_essential and @seats[at] is none {
-        (any later in done..dropped.size { dropped[later] == at })
-          or has_no_room(@synth, @notes, @seats, @notes[at])
-      }
+    if not (@try_seat(index) or @try_making_room(index) or @try_cutting(index)) {
+      dropped.push(index)
     }
-
-    _ = @try_seat(index)
   }
+
+  // Making room for a later note may have left some for an earlier one. Where tails can be cut, so
+  // may seating one that was dropped.
+  loop {
+    decreases dropped.size
+
+    left = @try_again(dropped, is_essential)
+    if left.size == dropped.size or not @has_cuttable_tail { return }
+    dropped = left
+  }
+}
+
+// Returns the notes that still have no seat.
+fn Planner.try_again(edit self, dropped: [Size], is_essential: Bool) -> List<Size> {
+  proved require @is_turn_of(is_essential) and @are_dropped(dropped, is_essential)
+  claim @is_turn_of(is_essential) and @are_dropped(result, is_essential)
+  claim result.size <= dropped.size
+  claim if result.size == dropped.size or not @has_cuttable_tail {
+    every index in result { has_no_room(@synth, @notes, @seats, @notes[index]) }
+  }
+
+  claim if not is_essential { keeps_essentials(@notes, old @seats, @seats) }
+
+  var left = List<Size>()
+  for index in dropped {
+    if not (@try_seat(index) or @try_cutting(index)) { left.push(index) }
+  }
+
+  left
 }
 
 // Seats a note without moving any other, if there's room.
@@ -162,25 +179,23 @@ fn Planner.try_vacancy(edit self, index: Size, vacancy: Vacancy) -> Bool {
     keeps_essentials(@notes, old @seats, @seats)
   }
 
-  old_seats = vacancy.blockers.map(blocker => @seat_of(blocker))
+  old_seats = vacancy.blockers.map(blocker => @seats[blocker])
   @unseat_all(vacancy.blockers)
   @seat(index, vacancy.seat)
   if @try_seating_all(vacancy.blockers) { return true }
 
-  // Those that have moved leave first, since one may be in the way of another's old seat.
   @unseat(index)
-  @unseat_all(vacancy.blockers)
-  for done, blocker in vacancy.blockers {
-    invariant every at in 0..@notes.size {
-      @seats[at] == (old @seats)[at]
-        or (@seats[at] is none
-          and any later in done..vacancy.blockers.size { vacancy.blockers[later] == at })
-    }
-
-    @seat(blocker, old_seats[done])
-  }
-
+  @put_back(vacancy.blockers, old_seats)
   false
+}
+
+// Undoes a change of these notes' seats.
+fn Planner.put_back(edit self, indexes: [Size], old_seats: [Seat?]) {
+  // They all leave first, since one may be in the way of another's old seat.
+  @unseat_all(indexes)
+  for done, index in indexes {
+    if old_seats[done] is some(seat) { @seat(index, seat) }
+  }
 }
 
 // Stops at the first note that has no room, or has used up its tries.

@@ -64,3 +64,17 @@ spec fn Planner.is_matched(self, note: Note, seat: Seat, best: Seat?, strain: In
       or not (@is_turn_of(note.is_essential) and has_room(@synth, @notes, @seats, note, seat)))
     and (strain == 0 or not is_free(@synth, @notes, @seats, note, seat))
 }
+
+spec fn are_notes(notes: [Note], neighbors: [Neighbor]) -> Bool {
+  every neighbor in neighbors { neighbor.index < notes.size }
+}
+
+// They're all essential or all ordinary, and include each such note that has no seat.
+spec fn Planner.are_dropped(self, dropped: [Size], is_essential: Bool) -> Bool {
+  (every index in dropped {
+    index < @notes.size and @notes[index].is_essential == is_essential
+  })
+    and every at in 0..@notes.size {
+      if @notes[at].is_essential == is_essential and @seats[at] is none { dropped.has(at) }
+    }
+}

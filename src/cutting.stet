@@ -1,0 +1,219 @@
+// Saves a note by cutting tails short.
+//
+// The seats say which tails are cut, and a channel is silenced at just those ticks. Whenever its
+// notes change, its silences are decided afresh, so that none outlasts the reason for it.
+part of planner
+
+// The ticks of one channel whose silences are decided afresh. If that's for an ordinary note, the
+// essential ones keep their cuts.
+data Stretch { channel: Channel, from: Tick, until: Tick, is_essential: Bool }
+
+fn Stretch.may_change(self, note: Note) -> Bool { @is_essential or not note.is_essential }
+
+// A seat that cuts would make room in, and the further ticks of tail that they'd lose.
+data Offer { seat: Seat, stretch: Stretch, lost: i128, strain: Int }
+
+// Seats a note where the fewest ticks of tail are lost for it, without moving any other.
+fn Planner.try_cutting(edit self, index: Size) -> Bool {
+  require index < @notes.size
+  claim if result {
+    @has_cuttable_tail and adds_only(old @seats, @seats, index)
+  } else {
+    @seats == old @seats
+  }
+
+  claim if is_ordinary(@notes, index) { keeps_essentials(@notes, old @seats, @seats) }
+
+  if not @has_cuttable_tail { return false }
+
+  for offer in @offers(index) {
+    invariant @seats == old @seats
+
+    changes = @changes_in(offer.stretch, Neighbor { index, seat: offer.seat })
+    if @ticks_lost(changes) <= offer.lost and @try_reseating(changes) { return true }
+  }
+
+  false
+}
+
+// The least loss comes first, then the lowest channel, the least strain and the nearest key.
+fn Planner.offers(self, index: Size) -> List<Offer> {
+  require index < @notes.size
+  claim every offer in result { offer.stretch.is_essential == @notes[index].is_essential }
+
+  note = @notes[index]
+  keys = @synth.keys_for(note)
+  var found = List<Offer>()
+  for channel, neighbors in @neighbors_by_channel(note) {
+    // A note that's cut at its end may not need a silence at its start, even if it would whole.
+    for from in [note.start + 1, note.start] {
+      stretch = Stretch { channel, from, until: note.silent_at(), is_essential: note.is_essential }
+      for key in keys {
+        newcomer = Neighbor { index, seat: Seat { channel, key } }
+        if @offer(newcomer, neighbors, stretch) is some(offer) { found.push(offer) }
+      }
+    }
+  }
+
+  found.sort_by(offer => (offer.lost, offer.seat.channel, offer.strain))
+  found
+}
+
+fn Planner.offer(self, newcomer: Neighbor, neighbors: [Neighbor], stretch: Stretch) -> Offer? {
+  proved require newcomer.index < @notes.size and are_notes(@notes, neighbors)
+
+  note = @notes[newcomer.index]
+  var others = @recut(joined(neighbors, newcomer), stretch)
+  lost = @ticks_lost(others)
+  own = others.remove(try others.find_where(other => other.index == newcomer.index))
+  if not own.seat.spares(note) { return none }
+  Offer { seat: newcomer.seat, stretch, lost, strain: try @strain_among(note, own.seat, others) }
+}
+
+// Keeps them in order of their starts.
+fn joined(take neighbors: List<Neighbor>, newcomer: Neighbor) -> List<Neighbor> {
+  neighbors.insert(neighbors.count(neighbor => neighbor.index < newcomer.index), newcomer)
+  neighbors
+}
+
+// The seats that change when a stretch's silences are decided afresh. A tail whose cut changes may
+// have been the reason for a later silence, or may now need one, so the stretch grows to cover it.
+fn Planner.changes_in(self, first: Stretch, newcomer: Neighbor?) -> List<Neighbor> {
+  var stretch = first
+  loop {
+    var tenants = @tenants(stretch)
+    if newcomer is some(added) { tenants = joined(tenants, added) }
+    changes = @recut(tenants, stretch).filter(tenant => @seats[tenant.index] != tenant.seat)
+    var until = stretch.until
+    for change in changes {
+      if @seats[change.index]?.cut is not none {
+        until = max(until, @notes[change.index].silent_at())
+      }
+    }
+
+    if until == stretch.until { return changes }
+    stretch.until = until
+  }
+}
+
+// The notes that are heard in a stretch, or are cut just as it begins, in order of their starts.
+fn Planner.tenants(self, stretch: Stretch) -> List<Neighbor> {
+  @timeline.sounding(max(stretch.from - 1, 0), stretch.until)
+    .map(index => Neighbor { index, seat: @seat_of(index) })
+    .filter(tenant => tenant.seat.channel == stretch.channel)
+}
+
+// Gives each tenant of a stretch its cut. Whether they then all fit is left to the caller.
+fn Planner.recut(self, tenants: [Neighbor], stretch: Stretch) -> List<Neighbor> {
+  proved require are_notes(@notes, tenants)
+
+  silences = @silences_in(stretch, tenants)
+  tenants.map(tenant => {
+    note = @notes[tenant.index]
+    cut = if stretch.may_change(note) {
+      stretch.cut_of(note, tenant.seat, silences)
+    } else {
+      tenant.seat.cut
+    }
+
+    Neighbor { index: tenant.index, seat: Seat { ..tenant.seat, cut } }
+  })
+}
+
+// The first of the stretch's silences that stops a note, or else the cut that it has beyond them.
+fn Stretch.cut_of(self, note: Note, seat: Seat, silences: [Tick]) -> Tick? {
+  if silences.get(silences.partition_point(tick => tick <= note.start)) is some(next)
+      and next < note.silent_at() {
+    return next
+  }
+
+  if seat.cut is some(tick) and tick >= @until { tick } else { none }
+}
+
+// Goes through the starts in order, and silences the channel only at those that call for it.
+fn Planner.silences_in(self, stretch: Stretch, tenants: [Neighbor]) -> List<Tick> {
+  proved require are_notes(@notes, tenants)
+
+  var silences = List<Tick>(), sounding = List<Neighbor>()
+  for starters in tenants.chunks_by(tenant => @notes[tenant.index].start) {
+    tick = @notes[starters[0].index].start
+    sounding.retain(tenant => tick < @notes[tenant.index].silent_at())
+    if tick >= stretch.from and @calls_for_silence(stretch, tick, sounding, starters) {
+      silences.push(tick)
+      sounding.clear()
+    }
+
+    sounding.extend(starters)
+  }
+
+  silences
+}
+
+// A silence stays if it cuts a note that can't be changed. Otherwise all that sounds has to allow
+// it, and some note that starts has to be unable to share with one of those.
+fn Planner.calls_for_silence(
+  self,
+  stretch: Stretch,
+  tick: Tick,
+  sounding: [Neighbor],
+  starters: [Neighbor],
+) -> Bool {
+  proved require are_notes(@notes, sounding) and are_notes(@notes, starters)
+
+  if sounding.first_where(tail => not stretch.may_change(@notes[tail.index])) is some(fixed) {
+    return fixed.seat.cut == tick
+  }
+
+  sounding.all(tail => @notes[tail.index].may_be_cut_at(tick))
+    and sounding.any(tail => starters.any(starter => @clash_uncut(tail, starter)))
+}
+
+fn Planner.clash_uncut(self, a: Neighbor, b: Neighbor) -> Bool {
+  require a.index < @notes.size, b.index < @notes.size
+
+  a_seat = Seat { ..a.seat, cut: none }
+  b_seat = Seat { ..b.seat, cut: none }
+  @synth.strain(@notes[a.index], a_seat, @notes[b.index], b_seat) is none
+}
+
+// The ticks of tail that are heard now, and wouldn't be in these seats. A note that has no seat yet
+// counts as whole.
+fn Planner.ticks_lost(self, changes: [Neighbor]) -> i128 {
+  proved require are_notes(@notes, changes)
+
+  changes.sum(change => {
+    note = @notes[change.index]
+    until = if @seats[change.index] is some(seat) { seat.until(note) } else { note.silent_at() }
+    i128(max(until - change.seat.until(note), 0))
+  })
+}
+
+// Gives some notes new seats. If any doesn't fit, nothing changes.
+fn Planner.try_reseating(edit self, changes: [Neighbor]) -> Bool {
+  proved require are_notes(@notes, changes)
+
+  indexes = changes.map(change => change.index)
+  old_seats = indexes.map(index => @seats[index])
+  @unseat_all(indexes)
+  for change in changes {
+    if not @can_take(change.index, change.seat) {
+      @put_back(indexes, old_seats)
+      return false
+    }
+
+    @seat(change.index, change.seat)
+  }
+
+  true
+}
+
+fn Planner.can_take(self, index: Size, seat: Seat) -> Bool {
+  require index < @notes.size
+  claim if result { fits(@synth, @notes, @seats, index, seat) }
+
+  note = @notes[index]
+  seat.spares(note)
+    and @synth.keys_for(note).has(seat.key)
+    and @neighbors_by_channel(note).get(seat.channel) is some(neighbors)
+    and @strain_among(note, seat, neighbors) is not none
+}

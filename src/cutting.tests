@@ -1,0 +1,60 @@
+import ./helpers { score_of, synth_of }
+import ./synth { ChannelCount }
+
+// Each note's CHANNEL:KEY, and then the tick of its cut if it has one. Any tail may be cut whole.
+fn cutting(channel_count: ChannelCount, notes: [Str]) -> Text {
+  plan(synth_of(channel_count), score_of(notes, keep: 0).notes)
+    .map(seat => {
+      taken = seat else return "-"
+      "{taken.channel}:{taken.key}{if taken.cut is some(tick) { "/{tick}" } else { "" }}"
+    })
+    .join(" ")
+}
+
+test "a note goes out of tune, or moves another, before it cuts a tail" {
+  expect cutting(1, ["ring 0 10 C4", "pad 12 5 E4+8"]) == "0:60 0:64"
+  expect cutting(2, ["ring 0 10 C4", "ring 0 10 E4+2", "pad 12 5 G4+50"]) == "1:60 1:64 0:67"
+}
+
+test "of channels that lose as much, a note takes the lowest" {
+  expect cutting(2, ["ring 0 10 C4", "ring 0 10 E4+30", "pad 12 5 G4+50"]) == "0:60/12 1:64 0:67"
+}
+
+test "a note's own tail counts among those that are lost" {
+  notes = ["lead 0 1 C4", "lead 0 1 E4+30", "ring 2 10 G4+50", "lead 15 9 C4", "lead 16 9 E4+30"]
+  expect cutting(2, notes) == "0:60 1:64 1:67/16 0:60 1:64"
+}
+
+test "an ordinary note goes elsewhere, or lives with the essential voices' silence" {
+  notes = ["bell 0 10 C4", "ring 0 10 E4", "lead 12 5 G4+50"]
+  expect cutting(1, notes) == "0:60/12 0:64/12 0:67"
+
+  crowded = ["bell 0 10 C4", "lead 0 5 F4+30", "ring 6 4 E4", "lead 8 20 C4", "lead 12 5 G4+50"]
+  expect cutting(2, crowded) == "0:60/12 1:65 1:64 1:60 0:67"
+}
+
+test "an ordinary note's silence can't catch an essential tail" {
+  expect cutting(1, ["bell 0 10 C4", "ring 0 10 E4-4", "lead 12 5 G4+4"]) == "0:60 - 0:67"
+}
+
+test "a silence goes when an earlier one has cut the tail that it was for" {
+  expect cutting(1, ["ring 0 10 C4+50", "lead 18 5 G4"]) == "0:60/18 0:67"
+  expect cutting(1, ["ring 0 10 C4+50", "pad 12 20 E4", "lead 18 5 G4"]) == "0:60/12 0:64 0:67"
+}
+
+test "a tail that was only caught by that silence rings on" {
+  notes = ["ring 0 10 C4+8", "ring 12 2 D4+4", "lead 18 5 G4"]
+  expect cutting(1, notes) == "0:60/18 0:62/18 0:67"
+  expect cutting(1, notes + ["pad 12 2 E4-4"]) == "0:60/12 0:62 0:64 0:67"
+}
+
+test "a note that's cut at its end needs no silence for what it would do after that" {
+  expect cutting(1, ["ring 0 10 C4", "ring 12 3 D4 swell 2:127 3:60", "lead 15 5 G4+50"])
+    == "0:60/15 0:62/15 0:67"
+}
+
+test "a dropped note is tried again once a later one has cut the tail in its way" {
+  // The second note clashes with the first only from tick 10, when the third has both cut.
+  expect cutting(1, ["ring 0 10 C4 swell 9:127 10:60", "ring 0 10 D4", "pad 10 5 G4+50"])
+    == "0:60/10 0:62/10 0:67"
+}
