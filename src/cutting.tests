@@ -58,3 +58,32 @@ test "a dropped note is tried again once a later one has cut the tail in its way
   expect cutting(1, ["ring 0 10 C4 swell 9:127 10:60", "ring 0 10 D4", "pad 10 5 G4+50"])
     == "0:60/10 0:62/10 0:67"
 }
+
+test "a tail is heard whole again when the note that it was cut for moves away" {
+  notes = [
+    "ring 6 4 F4+4",
+    "ring 12 6 G4+50",
+    "lead 18 3 B4+30",
+    "pad 19 7 D4-8",
+    "ring 19 9 C4",
+    "lead 26 9 C4+8",
+    "lead 28 4 C4+30",
+  ]
+
+  expect cutting(3, notes) == "1:65/19 2:67/19 0:71 1:62 2:60 0:60 1:60"
+  expect cutting(3, notes + ["pad 20 3 B4+50"]) == "1:65 2:67/19 0:71 2:62 2:60 1:71 0:60 1:60"
+}
+
+test "or it rings on until the next note that it can't share with" {
+  notes = [
+    "ring 3 5 A4+8",
+    "ring 3 7 C4+50",
+    "lead 12 6 C4",
+    "pad 13 2 C4+30",
+    "pad 13 6 G4+30",
+    "lead 17 1 B4+4",
+  ]
+
+  expect cutting(3, notes) == "1:69/13 2:60/13 0:60 1:60 2:67 1:71"
+  expect cutting(3, notes + ["pad 14 1 D4+50"]) == "1:69/14 2:60/13 0:60 2:60 2:67 1:62 1:71"
+}

@@ -154,7 +154,7 @@ fn Planner.try_seat(edit self, index: Size) -> Bool {
 }
 
 // Seats a note by moving those in its way to other seats. If any of them would be left without one,
-// nothing changes.
+// or the silences that they leave can't be settled, nothing changes.
 fn Planner.try_making_room(edit self, index: Size) -> Bool {
   proved require index < @notes.size and @seats[index] is none
   proved require not has_free_seat(@synth, @notes, @seats, @notes[index])
@@ -182,7 +182,10 @@ fn Planner.try_vacancy(edit self, index: Size, vacancy: Vacancy) -> Bool {
   old_seats = vacancy.blockers.map(blocker => @seats[blocker])
   @unseat_all(vacancy.blockers)
   @seat(index, vacancy.seat)
-  if @try_seating_all(vacancy.blockers) { return true }
+  if @try_seating_all(vacancy.blockers)
+      and @try_settling(@stretch_left_by(vacancy, @notes[index])) {
+    return true
+  }
 
   @unseat(index)
   @put_back(vacancy.blockers, old_seats)
