@@ -31,6 +31,7 @@ pub fn synth_of(channel_count: ChannelCount = 16, tolerance_cents: Int = 5) -> S
 // Generated scores are short and crowded, and their tunings lie on both sides of a tolerance of 5.
 type Brief = Int where 1 <= it <= 24
 type Degree = Int where 60 <= it <= 63
+type Kept = Int where 0 <= it <= 10
 pub type FewChannels = Int where 1 <= it <= 3
 type VoiceName = pad | lead | ring | bell
 
@@ -55,6 +56,7 @@ pub type Sketch {
   tuning: Tuning,
   slide: Slide?,
   swell: Swell?,
+  keep: Kept?,
 }
 
 fn Sketch.written(self) -> Written {
@@ -74,9 +76,11 @@ fn Sketch.written(self) -> Written {
     :fading => [(@length, 127), (length, 0)]
   }
 
+  has_tail = @voice is :ring | :bell
   Written {
     is_essential: @voice is :lead | :bell,
-    tail: if @voice is :ring | :bell { 10 } else { 0 },
+    tail: if has_tail { 10 } else { 0 },
+    keep: if has_tail and @keep is some(ticks) { Int(ticks) } else { none },
     start: 2 * @start,
     length,
     pitches: marks([(0, pitch)]) + marks(slide),

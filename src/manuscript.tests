@@ -16,6 +16,8 @@ pub data Mark { offset: Int, value: Int }
 pub data Written {
   is_essential: Bool,
   tail: Int,
+  keep: Int?,
+  is_cut: Bool = false,  // Its tail is what a silence left of it.
   start: Int,
   length: Int,
   pitches: List<Mark>,
@@ -26,7 +28,19 @@ pub fn Written.end(self) -> Int { @start + @length }
 
 pub fn Written.silent_at(self) -> Int { @end() + @tail }
 
+pub fn Written.kept_until(self) -> Int { @end() + (@keep else @tail) }
+
 pub fn Written.sounds_at(self, tick: Int) -> Bool { @start <= tick < @silent_at() }
+
+// The note as it's heard, if a silence stops it at this tick.
+pub fn Written.cut_at(self, cut: Int?) -> Written {
+  Written { ..self, tail: (cut else @silent_at()) - @end(), is_cut: cut is not none }
+}
+
+// The silence that cut this note would stop the other too, if they were on one channel.
+pub fn Written.stops(self, other: Written) -> Bool {
+  @is_cut and other.start < @silent_at() < other.silent_at()
+}
 
 pub fn Written.slides(self) -> Bool { @pitches.any(mark => mark.value != @pitches[0].value) }
 
@@ -45,7 +59,9 @@ fn value_at(marks: [Mark], offset: Int) -> F64 {
   F64(before.value) + F64(after.value - before.value) * done
 }
 
-fn Written.voice(self) -> Text { "{if @is_essential { "lead" } else { "pad" }}{@tail}" }
+fn Written.voice(self) -> Text {
+  "{if @is_essential { "lead" } else { "pad" }}{@tail}/{@keep else -1}"
+}
 
 fn Written.line(self, velocity: Int) -> Text {
   var line = "note {@voice()} {@start} {@length} {key_number(@pitches[0])} velocity {velocity}"
@@ -103,7 +119,8 @@ pub fn Manuscript.score(self) -> Score {
 
   for index, note in @notes {
     essential = if note.is_essential { "essential" } else { "" }
-    heading.add("voice {note.voice()} {essential} tail {note.tail}\n")
+    keep = if note.keep is some(ticks) { "keep {ticks}" } else { "" }
+    heading.add("voice {note.voice()} {essential} tail {note.tail} {keep}\n")
     lines.add("{note.line(velocity: index + 1)}\n")
   }
 
@@ -143,6 +160,19 @@ pub fn ensemble(seed: u32) -> Manuscript {
   }
 }
 
+// An ensemble that's crowded by its tails more than by its held notes. Most of those may be cut.
+pub fn ringing_ensemble(seed: u32) -> Manuscript {
+  var rng = random.new(seed)
+  written = ensemble(seed)
+  notes = written.notes.first_items(60).map(note => {
+    tail = pick(edit rng, [note.tail, rng.below(60), 60])
+    keep: Int? = if rng.below(8) == 0 { none } else { pick(edit rng, [0, 0, rng.below(tail + 1)]) }
+    Written { ..note, start: 3 * note.start, tail, keep }
+  })
+
+  Manuscript { ..written, notes, channel_count: 1 + rng.below(5) }
+}
+
 // Its pitch is near enough to one of the tunings that it may or may not share with the others.
 fn random_note(edit rng: random.Rng, tunings: [Int], bend_range: Int, tolerance: Int) -> Written {
   length = 1 + rng.below(40)
@@ -159,6 +189,7 @@ fn random_note(edit rng: random.Rng, tunings: [Int], bend_range: Int, tolerance:
   Written {
     is_essential: rng.below(3) == 0,
     tail: pick(edit rng, [0, rng.below(20)]),
+    keep: none,
     start: rng.below(80),
     length,
     pitches,

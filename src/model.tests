@@ -1,7 +1,7 @@
 // Plays the printed events on a simple synthesizer, a tick at a time, and compares what it sounds
 // with what was written and what was reported. A note is recognized by its velocity.
 import ./helpers { FewChannels, Setup, Sketch, sketched }
-import ./manuscript { Manuscript, ensemble, rounding }
+import ./manuscript { Manuscript, ensemble, ringing_ensemble, rounding }
 import ./playback { perform }
 import ./report
 
@@ -18,7 +18,9 @@ fn convert(written: Manuscript) -> Output {
 
 fn number(word: Str) -> Int { word.to_int() else panic("\"{word}\" isn't a number") }
 
-data Played { channel: Int, key: Int, start: Int, end: Int? }
+data Played { channel: Int, key: Int, start: Int, end: Int?, silenced: Int? = none }
+
+fn Played.stroke(self) -> (Int, Int, Int, Int?) { (@channel, @key, @start, @end) }
 
 // Knobs are by channel, and notes by their position in the list.
 type Player {
@@ -32,6 +34,17 @@ type Player {
 fn Player.obey(edit self, words: [Text]) {
   tick = number(words[0])
   channel = number(words[1])
+  if words[2] == "silence" {
+    for _, edit played in @notes {
+      if played.channel == channel and played.silenced is none {
+        expect played.end is not none
+        played.silenced = tick
+      }
+    }
+
+    return
+  }
+
   value = number(words[3])
   match words[2][..] {
     "bend" => @bends[channel] = value
@@ -60,12 +73,16 @@ fn Player.play_until(edit self, tick: Int, events: [List<Text>]) {
   }
 }
 
+fn lines_about(note: Int, output: Output) -> List<Text> {
+  output.report.filter(line => line.contains("(notes:{note + 1})"))
+}
+
 // A line of the report, such as "bars 2-3: pad 60.02 (notes:4) is up to 1.00 cents flat".
 // Its cents are negative if the note is flat, and none if it was dropped.
 data Entry { first_bar: Int, last_bar: Int, cents: F64? }
 
 fn entries_for(note: Int, output: Output) -> List<Entry> {
-  output.report.filter(line => line.contains("(notes:{note + 1})")).map(line => {
+  lines_about(note, output).filter(line => not line.contains("tail cut")).map(line => {
     words = line.words().list()
     (first, last) = words[1].trim_suffix(":").cut('-')
     sign = if line.ends_with("flat") { "-" } else { "" }
@@ -90,7 +107,7 @@ fn expect_heard_as_written(written: Manuscript) {
     player.play_until(tick, output.events)
     for index, played in player.notes {
       note = notes[index]
-      if not note.sounds_at(tick) { continue }
+      if not note.sounds_at(tick) or played.silenced is not none { continue }
 
       level = player.volumes.get(played.channel) else panic("the volume was never set")
       expect (F64(level) - note.level_at(tick)).abs() < 1.0
@@ -142,7 +159,36 @@ fn expect_heard_as_written(written: Manuscript) {
     == bars_of(all_entries.filter(entry => entry.cents is not none))
   expect summary_bars(output, "Notes were dropped in ")
     == bars_of(all_entries.filter(entry => entry.cents is none))
-  expect output.report.has("Nothing was sacrificed.") == all_entries.is_empty()
+  cut_bars = expect_cuts_reported(written, player, output)
+  expect summary_bars(output, "Tails were cut in ") == cut_bars
+  expect output.report.has("Nothing was sacrificed.")
+    == (all_entries.is_empty() and cut_bars.is_empty())
+}
+
+// Each note that a silence stopped had had its keep, and has a line. Returns the bars of those
+// lines.
+fn expect_cuts_reported(written: Manuscript, player: Player, output: Output) -> Set<Int> {
+  bars = written.bars_by_tick()
+  var cut_bars = Set<Int>(), cuts = Set<(Int, Int)>()
+  for index, note in written.notes {
+    lines = lines_about(index, output).filter(line => line.contains("tail cut"))
+    if player.notes.get(index) is some(played)
+        and played.silenced is some(tick)
+        and tick < note.silent_at() {
+      expect tick >= note.kept_until()
+      expect lines.size == 1 and lines[0].starts_with("bar {bars[tick]}: ")
+      expect lines[0].ends_with(" had its tail cut to {tick - note.end()} of {note.tail} ticks")
+      cut_bars.add(bars[tick])
+      cuts.add((tick, played.channel))
+    } else {
+      expect lines.is_empty()
+    }
+  }
+
+  // There's no other silence, and none comes twice.
+  silences = output.events.filter(words => words[2] == "silence")
+  expect silences.map(words => (number(words[0]), number(words[1]))) == cuts.keys().sorted()
+  cut_bars
 }
 
 // The bars in a line such as "Notes were dropped in bars 2-3, 6.", if there is one.
@@ -178,6 +224,20 @@ test "what's heard is what was written, apart from what's reported" (
 
 test "an ensemble is heard as it was written, apart from what's reported" (seed: u32) {
   expect_heard_as_written(ensemble(seed))
+}
+
+test "an ensemble whose tails may be cut is heard as it was written, apart from what's reported" (
+  seed: u32,
+) {
+  expect_heard_as_written(ringing_ensemble(seed))
+}
+
+test "the ringing ensembles cut both essential and ordinary tails" {
+  lines =
+    List.filled_by(30, seed => convert(ringing_ensemble(u32(seed))).report).flat_map(own => own)
+  for voice in [": essential lead", ": pad"] {
+    expect lines.count(line => line.contains(voice) and line.contains("tail cut")) >= 20
+  }
 }
 
 test "the ensembles reach the last channel, both ends of each control, and every sacrifice" {
@@ -230,12 +290,20 @@ fn expect_essentials_undisturbed(written: Manuscript) {
     alone.play_until(tick, alone_events)
     together.play_until(tick, together_events)
     for index, note in essential {
-      expect together.notes.get(index) == alone.notes.get(index)
-      if not note.sounds_at(tick) { continue }
+      // A silence makes no difference to a note that has faded.
+      if not note.sounds_at(tick) {
+        expect together.notes.get(index)?.stroke() == alone.notes.get(index)?.stroke()
+        continue
+      }
 
+      expect together.notes.get(index) == alone.notes.get(index)
       played = alone.notes.get(index) else continue
+      if played.silenced is not none { continue }
+
       sharers = alone.notes.filter_map((other, its) => {
-        if its.channel == played.channel and essential[other].sounds_at(tick) {
+        if its.channel == played.channel
+            and essential[other].sounds_at(tick)
+            and its.silenced is none {
           other
         } else {
           none
@@ -269,4 +337,8 @@ test "the other notes move an essential one by no more than a slide's step" (
 
 test "an ensemble moves its essential notes by no more than a slide's step" (seed: u32) {
   expect_essentials_undisturbed(ensemble(seed))
+}
+
+test "an ensemble's essential notes have the same cuts as they do alone" (seed: u32) {
+  expect_essentials_undisturbed(ringing_ensemble(seed))
 }

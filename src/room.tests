@@ -1,7 +1,7 @@
 // Checks that nothing is sacrificed needlessly. What fits on a channel is worked out here from the
 // written notes, a tick at a time, so that it can't agree with a mistake in the program's rules.
 import ./helpers { FewChannels, Setup, Sketch, sketched }
-import ./manuscript { Manuscript, Written, ensemble, rounding }
+import ./manuscript { Manuscript, Written, ensemble, ringing_ensemble, rounding }
 import ./planner { plan }
 import ./playback { perform }
 import ./report
@@ -26,20 +26,29 @@ fn swells(note: Written) -> Bool { note.levels.any(mark => mark.value != note.le
 // Far less than a unit of the program's, so a steady note that's just at the limit has to fit.
 const float_error = 0.000_000_01
 
-fn fit_together(written: Manuscript, a: Written, a_key: Int, b: Written, b_key: Int) -> Bool {
+// Moving notes that are just at the margin could go either way, and only fit if this is lenient.
+fn fit_together(
+  written: Manuscript,
+  a: Written,
+  a_key: Int,
+  b: Written,
+  b_key: Int,
+  is_lenient: Bool = false,
+) -> Bool {
   if a_key == b_key and a.start < b.end() and b.start < a.end() { return false }
 
   // Equals each come half of the way, but an essential note stays where it is.
   reach = if a.is_essential == b.is_essential { 1.0 } else { 0.5 }
   step = written.step()
+  (level_limit, doubt) = if is_lenient { (1.01, rounding) } else { (0.99, -rounding) }
   for tick in max(a.start, b.start)..min(a.silent_at(), b.silent_at()) {
     level_gap = (a.level_at(tick) - b.level_at(tick)).abs()
-    if level_gap > (if swells(a) or swells(b) { 0.99 * reach } else { 0.0 }) { return false }
+    if level_gap > (if swells(a) or swells(b) { level_limit * reach } else { 0.0 }) { return false }
 
     a_bend = bend_at(a, a_key, tick)
     b_bend = bend_at(b, b_key, tick)
     if a.slides() or b.slides() {
-      if (a_bend - b_bend).abs() > (2.0 * written.tolerance() - step) * reach - rounding {
+      if (a_bend - b_bend).abs() > (2.0 * written.tolerance() - step) * reach + doubt {
         return false
       }
     } else {
@@ -60,7 +69,8 @@ fn fit_together(written: Manuscript, a: Written, a_key: Int, b: Written, b_key: 
   true
 }
 
-// The seated notes that sound on a channel at some tick of this one, and their keys.
+// The seated notes that sound on a channel at some tick of this one, as they're heard, and their
+// keys.
 fn neighbors(
   note: Written,
   channel: Int,
@@ -72,8 +82,8 @@ fn neighbors(
     seat = seats[index] else continue
     if seat.channel == channel
         and other.start < note.silent_at()
-        and note.start < other.silent_at() {
-      found.push((other, seat.key))
+        and note.start < (seat.cut else other.silent_at()) {
+      found.push((other.cut_at(seat.cut), seat.key))
     }
   }
 
@@ -91,9 +101,9 @@ fn expect_no_room_for_the_dropped(written: Manuscript) {
       others = neighbors(note, channel, written.notes, seats)
         .filter(((other, _)) => other.is_essential or not note.is_essential)
       for key in keys {
-        expect not others.all(
-          ((other, its_key)) => fit_together(written, note, key, other, its_key)
-        )
+        expect not others.all(((other, its_key)) => {
+          fit_together(written, note, key, other, its_key) and not other.stops(note)
+        })
       }
     }
   }
@@ -109,6 +119,7 @@ test "no channel has room for a dropped note" (
 
 test "no channel has room for a note that an ensemble dropped" (seed: u32) {
   expect_no_room_for_the_dropped(ensemble(seed))
+  expect_no_room_for_the_dropped(ringing_ensemble(seed))
 }
 
 // Adds the notes one by one, in the order that they're placed, so that the seats of each score are
@@ -159,4 +170,147 @@ test "no note goes out of tune while a channel is free" (
 test "no note of an ensemble goes out of tune while a channel is free" (seed: u32) {
   written = ensemble(seed)
   expect_free_channels_used(Manuscript { ..written, notes: written.notes.first_items(50) })
+}
+
+// A note on a channel, as it was written.
+data Tenant { note: Written, key: Int, cut: Int? }
+
+fn Tenant.heard(self) -> Written { @note.cut_at(@cut) }
+
+fn tenants_of(channel: Int, notes: [Written], seats: [Seat?]) -> List<Tenant> {
+  var found = List<Tenant>()
+  for index, seat in seats {
+    if seat is some(taken) and taken.channel == channel {
+      found.push(Tenant { note: notes[index], key: taken.key, cut: taken.cut })
+    }
+  }
+
+  found
+}
+
+// At each silence, a note starts that couldn't share with one of the tails that it cuts.
+fn are_silences_needed(written: Manuscript, tenants: [Tenant], is_lenient: Bool) -> Bool {
+  tenants.filter_map(tenant => tenant.cut).all(tick => {
+    tenants.any(
+      tail => tail.cut == tick and tenants.any(starter => {
+        starter.note.start == tick
+          and not fit_together(written, tail.note, tail.key, starter.note, starter.key, is_lenient)
+      })
+    )
+  })
+}
+
+// The further ticks of tail that are lost if a note joins a channel, which is also silenced at
+// these ticks. Returns none if that would break a rule.
+fn loss_by(written: Manuscript, newcomer: Tenant, tenants: [Tenant], added: [Int]) -> Int? {
+  silences = tenants.filter_map(tenant => tenant.cut) + added
+  var after = List<Tenant>(), lost = 0
+  for tenant in tenants + [newcomer] {
+    note = tenant.note
+    cut = silences.filter(tick => note.start < tick < note.silent_at()).min()
+    if cut is some(tick) and cut != tenant.cut {
+      if tick < note.kept_until() or (note.is_essential and not newcomer.note.is_essential) {
+        return none
+      }
+
+      lost += tenant.heard().silent_at() - tick
+    }
+
+    after.push(Tenant { ..tenant, cut })
+  }
+
+  heard = after[tenants.size].heard()
+  fits = after[..tenants.size].all(
+    other => fit_together(written, heard, newcomer.key, other.heard(), other.key)
+  )
+  if fits and are_silences_needed(written, after, is_lenient: true) { lost } else { none }
+}
+
+// The least loss for which a note can be played, and the lowest channel that offers it. This tries
+// each key, with and without a silence at its start, and with one at each start in its tail.
+fn cheapest_cuts(written: Manuscript, note: Written, seats: [Seat?]) -> (Int, Int)? {
+  var found = List<(Int, Int)>()
+  keys = List.filled_by(128, key => key).filter(key => reaches(written, note, key))
+  for channel in 0..written.channel_count {
+    tenants = tenants_of(channel, written.notes, seats)
+      .filter(tenant => tenant.note.is_essential or not note.is_essential)
+    starts =
+      tenants.map(tenant => tenant.note.start).filter(tick => note.end() <= tick < note.silent_at())
+    var choices: List<List<Int>> = [[], [note.start]]
+    for tick in starts { choices.extend([[tick], [note.start, tick]]) }
+    for added in choices {
+      for key in keys {
+        lost = loss_by(written, Tenant { note, key, cut: none }, tenants, added) else continue
+        found.push((lost, channel))
+      }
+    }
+  }
+
+  found.min()
+}
+
+fn expect_cuts_needed_and_enough(written: Manuscript) {
+  seats = seats_of(written)
+  for channel in 0..written.channel_count {
+    expect are_silences_needed(
+      written,
+      tenants_of(channel, written.notes, seats),
+      is_lenient: false,
+    )
+  }
+
+  for index, note in written.notes {
+    if seats[index] is none { expect cheapest_cuts(written, note, seats) is none }
+  }
+}
+
+test "each silence has a reason, and no cuts would make room for a dropped note" (
+  sketches: List<Sketch>,
+  channel_count: FewChannels,
+  setup: Setup,
+) {
+  expect_cuts_needed_and_enough(sketched(sketches, channel_count, setup))
+}
+
+test "each silence in an ensemble has a reason, and no cuts would save another note" (seed: u32) {
+  expect_cuts_needed_and_enough(ringing_ensemble(seed))
+}
+
+// Adds the notes one by one, as `expect_free_channels_used` does.
+test "a note cuts only if it has no room, and then as little as it can" (seed: u32) {
+  written = ringing_ensemble(seed)
+  var notes = List<Written>(), seats = List<Seat?>()
+  for note in written.notes.sorted_by(note => (not note.is_essential, note.start)) {
+    longer = Manuscript { ..written, notes: notes + [note] }
+    new_seats = seats_of(longer)
+    seat = new_seats[seats.size] else continue
+    var lost = 0
+    for index, other in longer.notes {
+      before = seats.get(index) else none
+      lost += max(
+        (before?.cut else other.silent_at()) - (new_seats[index]?.cut else other.silent_at()),
+        0,
+      )
+    }
+
+    if lost > 0 and cheapest_cuts(longer, note, seats) is some(cheapest) {
+      expect (lost, Int(seat.channel)) <= cheapest
+    }
+
+    notes.push(note)
+    seats = new_seats
+  }
+}
+
+test "if any tail may be cut whole, a channel for each held note is enough" (seed: u32) {
+  written = ringing_ensemble(seed)
+  var notes = List<Written>()
+  for note in written.notes.sorted_by(note => note.start) {
+    has_key = List.filled_by(128, key => key).any(key => reaches(written, note, key))
+    if has_key and notes.count(held => held.end() > note.start) < written.channel_count {
+      notes.push(Written { ..note, is_essential: false, keep: 0 })
+    }
+  }
+
+  expect seats_of(Manuscript { ..written, notes }).all(seat => seat is not none)
 }
