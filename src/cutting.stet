@@ -68,17 +68,39 @@ fn Planner.offers(self, index: Size) -> List<Offer> {
   var found = List<Offer>()
   for channel, neighbors in @neighbors_by_channel(note) {
     // A note that's cut at its end may not need a silence at its start, even if it would whole.
-    for from in [note.start + 1, note.start] {
-      stretch = Stretch { channel, from, until: note.silent_at(), is_essential: note.is_essential }
-      for key in keys {
-        newcomer = Neighbor { index, seat: Seat { channel, key } }
-        if @offer(newcomer, neighbors, stretch) is some(offer) { found.push(offer) }
+    may_stop_dead = note.kept_until == note.end
+      and neighbors.any(neighbor => @notes[neighbor.index].start == note.end)
+    for key in keys {
+      newcomer = Neighbor { index, seat: Seat { channel, key } }
+      until = @horizon(newcomer, neighbors)
+      near = neighbors[..neighbors.partition_point(other => @notes[other.index].start < until)]
+      if near.any(neighbor => @clash_when_kept(newcomer, neighbor)) { continue }
+
+      for from in note.start..=note.start + Int(may_stop_dead) {
+        stretch = Stretch { channel, from, until, is_essential: note.is_essential }
+        if @offer(newcomer, near, stretch) is some(offer) { found.push(offer) }
       }
     }
   }
 
   found.sort_by(offer => (offer.lost, offer.seat.channel, offer.strain))
   found
+}
+
+// A note has to be cut by the start of any later one that it clashes with, so however long its tail
+// is, nothing from this tick on has a say in its offer.
+fn Planner.horizon(self, newcomer: Neighbor, neighbors: [Neighbor]) -> Tick {
+  proved require newcomer.index < @notes.size and are_notes(@notes, neighbors)
+
+  note = @notes[newcomer.index]
+  for neighbor in neighbors {
+    other = @notes[neighbor.index]
+    if other.start > note.start and @clash(newcomer, neighbor, cut: other.kept_until) {
+      return other.start + 1
+    }
+  }
+
+  note.silent_at()
 }
 
 fn Planner.offer(self, newcomer: Neighbor, neighbors: [Neighbor], stretch: Stretch) -> Offer? {
@@ -187,14 +209,27 @@ fn Planner.calls_for_silence(
   }
 
   sounding.all(tail => @notes[tail.index].may_be_cut_at(tick))
-    and sounding.any(tail => starters.any(starter => @clash_uncut(tail, starter)))
+    and sounding.any(tail => starters.any(starter => @clash(tail, starter, cut: none)))
 }
 
-fn Planner.clash_uncut(self, a: Neighbor, b: Neighbor) -> Bool {
+// No silence could come between the two notes, or soon enough to let them share. This rules out
+// most seats in a crowded passage, for far less work than an offer.
+fn Planner.clash_when_kept(self, a: Neighbor, b: Neighbor) -> Bool {
   require a.index < @notes.size, b.index < @notes.size
 
-  a_seat = Seat { ..a.seat, cut: none }
-  b_seat = Seat { ..b.seat, cut: none }
+  first = @notes[a.index]
+  second = @notes[b.index]
+  first.start < second.kept_until
+    and second.start < first.kept_until
+    and @clash(a, b, cut: max(first.kept_until, second.kept_until))
+}
+
+// The two notes couldn't share if both had this cut.
+fn Planner.clash(self, a: Neighbor, b: Neighbor, cut: Tick?) -> Bool {
+  require a.index < @notes.size, b.index < @notes.size
+
+  a_seat = Seat { ..a.seat, cut }
+  b_seat = Seat { ..b.seat, cut }
   @synth.strain(@notes[a.index], a_seat, @notes[b.index], b_seat) is none
 }
 

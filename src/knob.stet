@@ -89,7 +89,7 @@ pub spec fn Knob.has_room_for(self, a: Demand, b: Demand) -> Bool {
 
 // If two notes that sound together can share the knob, returns about how far apart they get.
 // Equals meet in the middle, but an essential note doesn't move for an ordinary one.
-pub fn Knob.strain(self, a: Demand, b: Demand) -> Int? {
+pub inline fn Knob.strain(self, a: Demand, b: Demand) -> Int? {
   require a.curve.from() < b.until, b.curve.from() < a.until
   claim if result is not none and @can_reach(a) and @can_reach(b) {
     every tick: Tick { @reconciles(a, b, tick) }

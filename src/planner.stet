@@ -368,6 +368,9 @@ fn Planner.neighbors_by_channel(self, note: Note) -> List<List<Neighbor>> {
     }
 
     seat = @seat_of(index)
+
+    // A crowded score would otherwise spend a tenth of its time on growing these lists.
+    if by_channel[seat.channel].is_empty() { by_channel[seat.channel].reserve(8) }
     by_channel[seat.channel].push(Neighbor { index, seat })
   }
 

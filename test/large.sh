@@ -36,7 +36,7 @@ if grep essential report; then echo "an essential note was sacrificed"; exit 1; 
 # The planner is greedy, so nothing says how few it could sacrifice. These are today's counts, with
 # three essential voices and with none. Lower them when it does better.
 expect_at_most() {
-  count=$(grep -c "$2" report)
+  count=$(grep -c "$2" report || true)
   [ "$count" -le "$1" ] || { echo "$count lines say '$2', and only $1 did before"; exit 1; }
 }
 
@@ -59,3 +59,40 @@ END
 "$PROGRAM" --bend-range 64 longest > events 2> report
 grep -qx '4294967295 1 off 63' events
 grep -qx 'Nothing was sacrificed.' report
+
+# Writes 96,000 notes in 31-EDO, with long tails, for that many players who never rest.
+write_ringing() {
+  awk -v players="$1" -v essential="$2" 'function draw(count) {
+    seed = seed * 16807 % 2147483647
+    return seed % count
+  }
+  BEGIN {
+    seed = 1
+    for (voice = 0; voice < players; voice++) {
+      print "voice v" voice, (voice < essential ? "essential" : ""), "tail 1920"
+      tick = 0
+      for (note = 0; note < 96000 / players; note++) {
+        ticks = 120 * (1 + draw(8))
+        printf "note v%d %d %d %.4f swell 0:%d\n", voice, tick, ticks, 36 + draw(140) * 12 / 31,
+          127 - 20 * draw(3)
+        tick += ticks
+      }
+    }
+  }' > ringing
+}
+
+# Each takes under 10 s. If time grew with the square of its length, it'd take minutes.
+cut_quickly() {
+  (ulimit -t 60; exec "$PROGRAM" --keep 0 ringing > events 2> report) ||
+    { echo "--keep 0: failed, or took more than 60 s of CPU time"; exit 1; }
+  grep -q '^Tails were cut in ' report || { echo "no tail was cut"; exit 1; }
+}
+
+# No more notes are held than there are channels, so cutting tails saves them all.
+write_ringing 16 0
+cut_quickly
+expect_at_most 0 'was dropped'
+
+# Here many are still dropped, and tried again.
+write_ringing 32 4
+cut_quickly
