@@ -73,12 +73,19 @@ fn has_right_cuts(notes: [Note], seats: [Seat?], events: [Event]) -> Bool {
   claim result == cuts_each_as_seated(notes, seats, events)
 
   var silences = List.filled(max_channels, List<Tick>())
-  for event in events {
+  for done, event in events {
+    invariant every channel, ticks in silences { are_silences_on(ticks, events[..done], channel) }
+
     if event.action is :silence { silences[event.channel].push(event.tick) }
   }
 
   for index, note in notes {
+    invariant every at in 0..index {
+      if seats[at] is some(taken) { is_cut_as_seated(notes[at], taken, events) }
+    }
+
     seat = seats[index] else continue
+    proof first_silence_decides(note, seat, silences[seat.channel], events)
     if seat.cut != first_silence_in(note, silences[seat.channel]) { return false }
     if seat.cut is some(tick) and tick < note.kept_until { return false }
   }
@@ -88,6 +95,10 @@ fn has_right_cuts(notes: [Note], seats: [Seat?], events: [Event]) -> Bool {
 
 // The first of these ticks, which are in order, at which a silence would stop the note.
 fn first_silence_in(note: Note, ticks: [Tick]) -> Tick? {
+  proved require ticks.is_sorted()
+  claim if result is some(first) { ticks.has(first) and note.start < first < note.silent_at() }
+  claim every tick in ticks { tick <= note.start or tick >= (result else note.silent_at()) }
+
   next = try ticks.get(ticks.partition_point(tick => tick <= note.start))
   if next < note.silent_at() { next } else { none }
 }

@@ -16,6 +16,9 @@ data Offer { seat: Seat, stretch: Stretch, lost: i128, strain: Int }
 // Seats a note where the fewest ticks of tail are lost for it, without moving any other.
 fn Planner.try_cutting(edit self, index: Size) -> Bool {
   require index < @notes.size
+
+  // No tail is cut for a note that has room as things are.
+  proved require has_no_room(@synth, @notes, @seats, @notes[index])
   claim if result {
     @has_cuttable_tail and adds_only(old @seats, @seats, index)
   } else {
@@ -39,6 +42,9 @@ fn Planner.try_cutting(edit self, index: Size) -> Bool {
 // Takes out the silences that a move has left with no reason. Returns false, and changes nothing,
 // if the tails that would then ring on don't fit, or would cost another some ticks.
 fn Planner.try_settling(edit self, stretch: Stretch) -> Bool {
+  claim if result { keeps_seated(old @seats, @seats) } else { @seats == old @seats }
+  claim if not stretch.is_essential { keeps_essentials(@notes, old @seats, @seats) }
+
   if not @has_cuttable_tail { return true }
 
   changes = @changes_in(stretch, none)
@@ -48,6 +54,7 @@ fn Planner.try_settling(edit self, stretch: Stretch) -> Bool {
 // A note that has left may have been the reason for a silence at its start, or for one in its tail.
 fn Planner.stretch_left_by(self, vacancy: Vacancy, note: Note) -> Stretch {
   proved require every blocker in vacancy.blockers { blocker < @notes.size }
+  claim result.is_essential == note.is_essential
 
   var from = note.start, until = note.start
   for blocker in vacancy.blockers {
@@ -67,16 +74,22 @@ fn Planner.offers(self, index: Size) -> List<Offer> {
   keys = @synth.keys_for(note)
   var found = List<Offer>()
   for channel, neighbors in @neighbors_by_channel(note) {
+    invariant every offer in found { offer.stretch.is_essential == note.is_essential }
+
     // A note that's cut at its end may not need a silence at its start, even if it would whole.
     may_stop_dead = note.kept_until == note.end
       and neighbors.any(neighbor => @notes[neighbor.index].start == note.end)
     for key in keys {
+      invariant every offer in found { offer.stretch.is_essential == note.is_essential }
+
       newcomer = Neighbor { index, seat: Seat { channel, key } }
       until = @horizon(newcomer, neighbors)
       near = neighbors[..neighbors.partition_point(other => @notes[other.index].start < until)]
       if near.any(neighbor => @clash_when_kept(newcomer, neighbor)) { continue }
 
-      for from in note.start..=note.start + Int(may_stop_dead) {
+      for from in note.start..note.start + 1 + Int(may_stop_dead) {
+        invariant every earlier in found { earlier.stretch.is_essential == note.is_essential }
+
         stretch = Stretch { channel, from, until, is_essential: note.is_essential }
         if @offer(newcomer, near, stretch) is some(offer) { found.push(offer) }
       }
@@ -105,6 +118,7 @@ fn Planner.horizon(self, newcomer: Neighbor, neighbors: [Neighbor]) -> Tick {
 
 fn Planner.offer(self, newcomer: Neighbor, neighbors: [Neighbor], stretch: Stretch) -> Offer? {
   proved require newcomer.index < @notes.size and are_notes(@notes, neighbors)
+  claim if result is some(offer) { offer.stretch == stretch }
 
   note = @notes[newcomer.index]
   var others = @recut(joined(neighbors, newcomer), stretch)
@@ -116,6 +130,9 @@ fn Planner.offer(self, newcomer: Neighbor, neighbors: [Neighbor], stretch: Stret
 
 // Keeps them in order of their starts.
 fn joined(take neighbors: List<Neighbor>, newcomer: Neighbor) -> List<Neighbor> {
+  claim result.has(newcomer)
+  claim every one in result { one == newcomer or (old neighbors).has(one) }
+
   neighbors.insert(neighbors.count(neighbor => neighbor.index < newcomer.index), newcomer)
   neighbors
 }
@@ -123,8 +140,22 @@ fn joined(take neighbors: List<Neighbor>, newcomer: Neighbor) -> List<Neighbor> 
 // The seats that change when a stretch's silences are decided afresh. A tail whose cut changes may
 // have been the reason for a later silence, or may now need one, so the stretch grows to cover it.
 fn Planner.changes_in(self, first: Stretch, newcomer: Neighbor?) -> List<Neighbor> {
+  proved require if newcomer is some(added) { added.index < @notes.size }
+  claim every change in result {
+    change.index < @notes.size
+      and (change.index == newcomer?.index
+        or (@seats[change.index] is not none and first.may_change(@notes[change.index])))
+  }
+
+  claim if newcomer is some(added) and @seats[added.index] is none {
+    any change in result { change.index == added.index }
+  }
+
   var stretch = first
   loop {
+    decreases 2 * max_score_tick - stretch.until
+    invariant stretch.is_essential == first.is_essential
+
     var tenants = @tenants(stretch)
     if newcomer is some(added) { tenants = joined(tenants, added) }
     changes = @recut(tenants, stretch).filter(tenant => @seats[tenant.index] != tenant.seat)
@@ -142,6 +173,10 @@ fn Planner.changes_in(self, first: Stretch, newcomer: Neighbor?) -> List<Neighbo
 
 // The notes that are heard in a stretch, or are cut just as it begins, in order of their starts.
 fn Planner.tenants(self, stretch: Stretch) -> List<Neighbor> {
+  claim every tenant in result {
+    tenant.index < @notes.size and @seats[tenant.index] == tenant.seat
+  }
+
   @timeline.sounding(max(stretch.from - 1, 0), stretch.until)
     .map(index => Neighbor { index, seat: @seat_of(index) })
     .filter(tenant => tenant.seat.channel == stretch.channel)
@@ -150,6 +185,10 @@ fn Planner.tenants(self, stretch: Stretch) -> List<Neighbor> {
 // Gives each tenant of a stretch its cut. Whether they then all fit is left to the caller.
 fn Planner.recut(self, tenants: [Neighbor], stretch: Stretch) -> List<Neighbor> {
   proved require are_notes(@notes, tenants)
+  claim result.size == tenants.size and every at, tenant in tenants {
+    result[at].index == tenant.index
+      and (stretch.may_change(@notes[tenant.index]) or result[at] == tenant)
+  }
 
   silences = @silences_in(stretch, tenants)
   tenants.map(tenant => {
@@ -180,6 +219,9 @@ fn Planner.silences_in(self, stretch: Stretch, tenants: [Neighbor]) -> List<Tick
 
   var silences = List<Tick>(), sounding = List<Neighbor>()
   for starters in tenants.chunks_by(tenant => @notes[tenant.index].start) {
+    invariant are_notes(@notes, sounding)
+
+    prove not starters.is_empty() and are_notes(@notes, starters)
     tick = @notes[starters[0].index].start
     sounding.retain(tenant => tick < @notes[tenant.index].silent_at())
     if tick >= stretch.from and @calls_for_silence(stretch, tick, sounding, starters) {
@@ -248,13 +290,22 @@ fn Planner.ticks_lost(self, changes: [Neighbor]) -> i128 {
 // Gives some notes new seats. If any doesn't fit, nothing changes.
 fn Planner.try_reseating(edit self, changes: [Neighbor]) -> Bool {
   proved require are_notes(@notes, changes)
+  claim result or @seats == old @seats
+  claim every at in 0..@notes.size {
+    @seats[at] == (old @seats)[at] or any change in changes { change.index == at }
+  }
 
+  claim if result {
+    every change in changes { @seats[change.index] is not none }
+  }
+
+  spec before = @seats
   indexes = changes.map(change => change.index)
   old_seats = indexes.map(index => @seats[index])
   @unseat_all(indexes)
   for change in changes {
     if not @can_take(change.index, change.seat) {
-      @put_back(indexes, old_seats)
+      @put_back(indexes, old_seats, proof_only(before))
       return false
     }
 

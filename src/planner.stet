@@ -5,7 +5,7 @@
 // turn.
 part cutting, proofs/planner
 
-import ./curve { Tick }
+import ./curve { Tick, max_score_tick }
 import ./score { Note, are_in_order_of_starts }
 import ./seating {
   fits, has_free_seat, has_no_room, has_room, is_free, is_in_tune, is_playable, seat_beside,
@@ -94,6 +94,7 @@ fn Planner.serve(edit self, is_essential: Bool) {
     }
 
     invariant every left in dropped { left < index and @notes[left].is_essential == is_essential }
+    invariant are_rising(dropped)
 
     if @notes[index].is_essential != is_essential { continue }
     if not (@try_seat(index) or @try_making_room(index) or @try_cutting(index)) {
@@ -105,6 +106,7 @@ fn Planner.serve(edit self, is_essential: Bool) {
   // may seating one that was dropped.
   loop {
     decreases dropped.size
+    invariant @is_turn_of(is_essential) and @are_dropped(dropped, is_essential)
 
     left = @try_again(dropped, is_essential)
     if left.size == dropped.size or not @has_cuttable_tail { return }
@@ -124,7 +126,28 @@ fn Planner.try_again(edit self, dropped: [Size], is_essential: Bool) -> List<Siz
   claim if not is_essential { keeps_essentials(@notes, old @seats, @seats) }
 
   var left = List<Size>()
-  for index in dropped {
+  for done, index in dropped {
+    invariant @is_turn_of(is_essential) and left.size <= done and are_rising(left)
+    invariant every later in done..dropped.size {
+      @seats[dropped[later]] is none and every earlier in left { earlier < dropped[later] }
+    }
+
+    invariant every earlier in left {
+      earlier < @notes.size
+        and @notes[earlier].is_essential == is_essential
+        and @seats[earlier] is none
+    }
+
+    invariant every at in 0..@notes.size {
+      if @notes[at].is_essential == is_essential and @seats[at] is none {
+        left.has(at) or any later in done..dropped.size { dropped[later] == at }
+      }
+    }
+
+    invariant if left.size == done or not @has_cuttable_tail {
+      every earlier in left { has_no_room(@synth, @notes, @seats, @notes[earlier]) }
+    }
+
     if not (@try_seat(index) or @try_cutting(index)) { left.push(index) }
   }
 
@@ -179,6 +202,8 @@ fn Planner.try_vacancy(edit self, index: Size, vacancy: Vacancy) -> Bool {
     keeps_essentials(@notes, old @seats, @seats)
   }
 
+  spec before = @seats
+  prove every blocker in vacancy.blockers { blocker < @seats.size }
   old_seats = vacancy.blockers.map(blocker => @seats[blocker])
   @unseat_all(vacancy.blockers)
   @seat(index, vacancy.seat)
@@ -188,15 +213,33 @@ fn Planner.try_vacancy(edit self, index: Size, vacancy: Vacancy) -> Bool {
   }
 
   @unseat(index)
-  @put_back(vacancy.blockers, old_seats)
+  @put_back(vacancy.blockers, old_seats, proof_only(before))
   false
 }
 
 // Undoes a change of these notes' seats.
-fn Planner.put_back(edit self, indexes: [Size], old_seats: [Seat?]) {
+fn Planner.put_back(
+  edit self,
+  indexes: [Size],
+  old_seats: [Seat?],
+  before: ProofOnly<List<Seat?>>,
+) {
+  proved require is_playable(@synth, @notes, before) and old_seats.size == indexes.size
+  proved require every at, index in indexes {
+    index < @notes.size and old_seats[at] == before[index]
+  }
+
+  proved require every at in 0..@notes.size { indexes.has(at) or @seats[at] == before[at] }
+  claim @seats == before
+
   // They all leave first, since one may be in the way of another's old seat.
   @unseat_all(indexes)
   for done, index in indexes {
+    invariant every at in 0..@notes.size {
+      @seats[at] == before[at]
+        or (@seats[at] is none and any later in done..indexes.size { indexes[later] == at })
+    }
+
     if old_seats[done] is some(seat) { @seat(index, seat) }
   }
 }

@@ -77,6 +77,7 @@ fn play(synth: Synth, notes: [Note], take seats: List<Seat?>) -> Playback {
   for channel in 0..synth.channel_count {
     // Each channel's turns leave the earlier ones' as they were.
     invariant bends.size == channel and are_complete(synth, notes, seats, events, bends, volumes)
+    invariant every event in events { event.action is not :silence }
 
     demands = demands_on(synth, notes, seats, channel)
     bend_holds = follow(synth.bend(), bend_stride, demands.bends)
@@ -95,7 +96,9 @@ fn play(synth: Synth, notes: [Note], take seats: List<Seat?>) -> Playback {
     spec volumes = volumes + [volume_holds]
   }
 
-  events.append(silences(seats))
+  cuts = silences(seats)
+  proof silences_finish_them(synth, notes, seats, events, cuts, bends, volumes)
+  events.append(cuts)
   spec unsorted = events
   events.sort_by_int(event => 4 * event.tick + place_in_tick(event.action))
   proof sorting_finishes_them(synth, notes, seats, unsorted, events, bends, volumes)
@@ -167,13 +170,19 @@ fn key_events(notes: [Note], seats: [Seat?]) -> List<Event> {
 
 // One for each tick and channel at which a tail is cut, with the lowest channel first.
 fn silences(seats: [Seat?]) -> List<Event> {
+  claim are_silences_for(result, seats)
+
   var cuts = List<(Channel, Tick)>()
-  for seat in seats {
+  for done, seat in seats {
+    invariant are_cuts_of(cuts, seats[..done])
+
     if seat is some(taken) and taken.cut is some(tick) { cuts.push((taken.channel, tick)) }
   }
 
   cuts.sort()
+  prove are_cuts_of(cuts, seats)
   cuts.dedup()
+  prove are_cuts_of(cuts, seats)
   cuts.map(((channel, tick)) => Event { tick, channel, action: :silence })
 }
 

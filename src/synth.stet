@@ -227,9 +227,8 @@ pub fn Synth.strain(self, a: Note, a_seat: Seat, b: Note, b_seat: Seat) -> Int? 
 
   if a_seat.cut is some(tick) and b.start < tick < b_seat.until(b) { return none }
   if b_seat.cut is some(tick) and a.start < tick < a_seat.until(a) { return none }
-  if a_seat.until(a) <= b.start or b_seat.until(b) <= a.start { return 0 }
-
   if a_seat.key == b_seat.key and a.start < b.end and b.start < a.end { return none }
+  if a_seat.until(a) <= b.start or b_seat.until(b) <= a.start { return 0 }
 
   bend = @bend()
   gap = try bend.strain(bend_demand(a, a_seat), bend_demand(b, b_seat))

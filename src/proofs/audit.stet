@@ -58,3 +58,18 @@ proof fn next_turn(turns: [Turn], events: [Event], event: Event, channel: Int, c
   require every earlier in events { may_follow(event, earlier) }
   claim are_turns_of(turned(turns, event, channel, control), events + [event], channel, control)
 }
+
+// The ticks are in order, and are just those at which these events silence the channel.
+spec fn are_silences_on(ticks: [Tick], events: [Event], channel: Channel) -> Bool {
+  ticks.is_sorted()
+    and (every tick in ticks { events.has(silence_at(tick, channel)) })
+    and every event in events {
+      if event.action is :silence and event.channel == channel { ticks.has(event.tick) }
+    }
+}
+
+proof fn first_silence_decides(note: Note, seat: Seat, ticks: [Tick], events: [Event]) {
+  require are_silences_on(ticks, events, seat.channel)
+  claim is_cut_as_seated(note, seat, events)
+    == (seat.cut == first_silence_in(note, ticks) and seat.spares(note))
+}

@@ -69,12 +69,25 @@ spec fn are_notes(notes: [Note], neighbors: [Neighbor]) -> Bool {
   every neighbor in neighbors { neighbor.index < notes.size }
 }
 
-// They're all essential or all ordinary, and include each such note that has no seat.
+// They're just the essential notes that have no seat, or just the ordinary ones, in order.
 spec fn Planner.are_dropped(self, dropped: [Size], is_essential: Bool) -> Bool {
-  (every index in dropped {
-    index < @notes.size and @notes[index].is_essential == is_essential
-  })
+  are_rising(dropped)
+    and (every index in dropped {
+      index < @notes.size and @notes[index].is_essential == is_essential and @seats[index] is none
+    })
     and every at in 0..@notes.size {
       if @notes[at].is_essential == is_essential and @seats[at] is none { dropped.has(at) }
     }
+}
+
+// The same notes are seated, wherever that may be.
+spec fn keeps_seated(before: [Seat?], after: [Seat?]) -> Bool {
+  before.size == after.size
+    and every at in 0..before.size { (after[at] is none) == (before[at] is none) }
+}
+
+spec fn are_rising(indexes: [Size]) -> Bool {
+  every late in 0..indexes.size {
+    every early in 0..late { indexes[early] < indexes[late] }
+  }
 }

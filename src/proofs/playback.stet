@@ -270,6 +270,82 @@ proof fn one_more_channel(
   only_turns_matter(volume_turns, all, bends.size, :volume, volume_holds)
 }
 
+spec fn are_cuts_of(cuts: [(Channel, Tick)], seats: [Seat?]) -> Bool {
+  (every seat in seats {
+    if seat is some(taken) and taken.cut is some(tick) { cuts.has((taken.channel, tick)) }
+  })
+    and every cut in cuts {
+      any seat in seats {
+        seat is some(taken) and taken.channel == cut.0 and taken.cut == cut.1
+      }
+    }
+}
+
+// There's a silence for each cut, and no other event.
+spec fn are_silences_for(events: [Event], seats: [Seat?]) -> Bool {
+  (every seat in seats {
+    if seat is some(taken) and taken.cut is some(tick) {
+      events.has(silence_at(tick, taken.channel))
+    }
+  })
+    and every event in events {
+      event.action is :silence and any seat in seats {
+        seat is some(taken) and taken.cut == event.tick and taken.channel == event.channel
+      }
+    }
+}
+
+proof fn silences_finish_them(
+  synth: Synth,
+  notes: [Note],
+  seats: [Seat?],
+  events: [Event],
+  cuts: [Event],
+  bends: [List<Hold>],
+  volumes: [List<Hold>],
+) {
+  require is_playable(synth, notes, seats), are_silences_for(cuts, seats)
+  require are_complete(synth, notes, seats, events, bends, volumes),
+    bends.size == synth.channel_count
+  require every event in events { event.action is not :silence }
+  claim are_complete(synth, notes, seats, events + cuts, bends, volumes)
+  claim cuts_each_as_seated(notes, seats, events + cuts)
+
+  turns_strike_nothing(notes, seats, events, cuts)
+  prove every channel in 0..bends.size {
+    plays(events + cuts, channel, :bend, bends[channel])
+      and plays(events + cuts, channel, :volume, volumes[channel])
+  } by {
+    only_turns_matter(events, events + cuts, channel, :bend, bends[channel])
+    only_turns_matter(events, events + cuts, channel, :volume, volumes[channel])
+  }
+
+  cuts_stop_no_other(synth, notes, seats)
+}
+
+// The silence that cuts one note doesn't fall while any note on its channel is heard.
+proof fn cuts_stop_no_other(synth: Synth, notes: [Note], seats: [Seat?]) {
+  require is_playable(synth, notes, seats)
+  claim every a in 0..notes.size {
+    every b in 0..notes.size {
+      if seats[a] is some(a_seat)
+          and seats[b] is some(b_seat)
+          and a_seat.channel == b_seat.channel
+          and a_seat.cut is some(tick) {
+        tick <= notes[b].start or b_seat.until(notes[b]) <= tick
+      }
+    }
+  } by {
+    if a != b
+        and seats[a] is some(a_seat)
+        and seats[b] is some(b_seat)
+        and a_seat.channel == b_seat.channel {
+      apart_notes_can_share(synth, notes[a], a_seat, notes[b], b_seat)
+      prove synth.can_share(notes[a], a_seat, notes[b], b_seat)
+    }
+  }
+}
+
 proof fn sorting_finishes_them(
   synth: Synth,
   notes: [Note],
@@ -282,6 +358,7 @@ proof fn sorting_finishes_them(
   require is_playable(synth, notes, seats), keeps_keys_apart(notes, seats)
   require are_complete(synth, notes, seats, unsorted, bends, volumes),
     bends.size == synth.channel_count
+  require cuts_each_as_seated(notes, seats, unsorted)
   require is_permutation(events, unsorted), are_in_playing_order(events)
   claim is_true_to_score(synth, notes, seats, events)
   claim every channel, holds in bends { are_heard(events, channel, :bend, holds) }
