@@ -96,6 +96,9 @@ fn Planner.serve(edit self, is_essential: Bool) {
     invariant every left in dropped { left < index and @notes[left].is_essential == is_essential }
     invariant are_rising(dropped)
 
+    // Ordinary notes are only ever moved or cut among themselves.
+    invariant is_essential or keeps_essentials(@notes, old @seats, @seats)
+
     if @notes[index].is_essential != is_essential { continue }
     if not (@try_seat(index) or @try_making_room(index) or @try_cutting(index)) {
       dropped.push(index)
@@ -107,6 +110,9 @@ fn Planner.serve(edit self, is_essential: Bool) {
   loop {
     decreases dropped.size
     invariant @is_turn_of(is_essential) and @are_dropped(dropped, is_essential)
+
+    // The prover can find this by itself, but not reliably.
+    invariant is_essential or keeps_essentials(@notes, old @seats, @seats)
 
     left = @try_again(dropped, is_essential)
     if left.size == dropped.size or not @has_cuttable_tail { return }
