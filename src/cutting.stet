@@ -154,7 +154,6 @@ fn Planner.changes_in(self, first: Stretch, newcomer: Neighbor?) -> List<Neighbo
   var stretch = first
   loop {
     decreases 2 * max_score_tick - stretch.until
-    invariant stretch.is_essential == first.is_essential
 
     var tenants = @tenants(stretch)
     if newcomer is some(added) { tenants = joined(tenants, added) }

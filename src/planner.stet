@@ -10,7 +10,7 @@ import ./score { Note, are_in_order_of_starts }
 import ./seating {
   fits, has_free_seat, has_no_room, has_room, is_free, is_in_tune, is_playable, seat_beside,
 }
-import ./synth { Channel, Seat, Synth, apart_notes_can_share, sharing_is_mutual }
+import ./synth { Channel, Seat, Synth, sharing_is_mutual }
 import ./timeline { Timeline }
 
 // Looking for a seat takes time by a note's length, so a drone can't look again for each short note
@@ -94,7 +94,6 @@ fn Planner.serve(edit self, is_essential: Bool) {
     }
 
     invariant every left in dropped { left < index and @notes[left].is_essential == is_essential }
-    invariant are_rising(dropped)
 
     // Ordinary notes are only ever moved or cut among themselves.
     invariant is_essential or keeps_essentials(@notes, old @seats, @seats)
@@ -109,6 +108,8 @@ fn Planner.serve(edit self, is_essential: Bool) {
   // may seating one that was dropped.
   loop {
     decreases dropped.size
+
+    // Each pass is given just the notes that still have no seat.
     invariant @is_turn_of(is_essential) and @are_dropped(dropped, is_essential)
 
     // The prover can find this by itself, but not reliably.
@@ -209,7 +210,6 @@ fn Planner.try_vacancy(edit self, index: Size, vacancy: Vacancy) -> Bool {
   }
 
   spec before = @seats
-  prove every blocker in vacancy.blockers { blocker < @seats.size }
   old_seats = vacancy.blockers.map(blocker => @seats[blocker])
   @unseat_all(vacancy.blockers)
   @seat(index, vacancy.seat)
@@ -442,7 +442,6 @@ fn Planner.seat(edit self, index: Size, seat: Seat) {
     }
   } by {
     if @seats[at] is some(taken) {
-      apart_notes_can_share(@synth, @notes[index], seat, @notes[at], taken)
       sharing_is_mutual(@synth, @notes[index], seat, @notes[at], taken)
     }
   }

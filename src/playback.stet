@@ -15,10 +15,7 @@ import ./pitch { cent }
 import ./planner { plan }
 import ./score { Note, are_in_order_of_starts, level }
 import ./seating { has_no_room, is_playable }
-import ./synth {
-  Channel, Seat, Synth, apart_notes_can_share, bend_demand, volume, volume_demand,
-  volume_is_in_range,
-}
+import ./synth { Channel, Seat, Synth, bend_demand, volume, volume_demand, volume_is_in_range }
 
 // How far a slide or a swell moves before its channel follows.
 const bend_stride = cent
@@ -77,7 +74,6 @@ fn play(synth: Synth, notes: [Note], take seats: List<Seat?>) -> Playback {
   for channel in 0..synth.channel_count {
     // Each channel's turns leave the earlier ones' as they were.
     invariant bends.size == channel and are_complete(synth, notes, seats, events, bends, volumes)
-    invariant every event in events { event.action is not :silence }
 
     demands = demands_on(synth, notes, seats, channel)
     bend_holds = follow(synth.bend(), bend_stride, demands.bends)
@@ -180,7 +176,6 @@ fn silences(seats: [Seat?]) -> List<Event> {
   }
 
   cuts.sort()
-  prove are_cuts_of(cuts, seats)
   cuts.dedup()
   prove are_cuts_of(cuts, seats)
   cuts.map(((channel, tick)) => Event { tick, channel, action: :silence })

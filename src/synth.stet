@@ -249,10 +249,3 @@ pub proof fn volume_is_in_range(note: Note, seat: Seat) {
 pub proof fn sharing_is_mutual(synth: Synth, a: Note, a_seat: Seat, b: Note, b_seat: Seat) {
   claim synth.can_share(a, a_seat, b, b_seat) == synth.can_share(b, b_seat, a, a_seat)
 }
-
-pub proof fn apart_notes_can_share(synth: Synth, a: Note, a_seat: Seat, b: Note, b_seat: Seat) {
-  require a_seat.spares(a), b_seat.spares(b)
-  claim if a_seat.until(a) <= b.start or b_seat.until(b) <= a.start {
-    synth.can_share(a, a_seat, b, b_seat)
-  }
-}

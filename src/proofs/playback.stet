@@ -44,7 +44,6 @@ proof fn channel_can_share(synth: Synth, notes: [Note], seats: [Seat?], channel:
       if a == b {
         suits_itself(synth, notes[a], a_seat)
       } else if a_seat.channel == b_seat.channel {
-        apart_notes_can_share(synth, notes[a], a_seat, notes[b], b_seat)
         prove synth.can_share(notes[a], a_seat, notes[b], b_seat)
       }
     }
@@ -311,15 +310,6 @@ proof fn silences_finish_them(
   claim are_complete(synth, notes, seats, events + cuts, bends, volumes)
   claim cuts_each_as_seated(notes, seats, events + cuts)
 
-  turns_strike_nothing(notes, seats, events, cuts)
-  prove every channel in 0..bends.size {
-    plays(events + cuts, channel, :bend, bends[channel])
-      and plays(events + cuts, channel, :volume, volumes[channel])
-  } by {
-    only_turns_matter(events, events + cuts, channel, :bend, bends[channel])
-    only_turns_matter(events, events + cuts, channel, :volume, volumes[channel])
-  }
-
   cuts_stop_no_other(synth, notes, seats)
 }
 
@@ -334,14 +324,6 @@ proof fn cuts_stop_no_other(synth: Synth, notes: [Note], seats: [Seat?]) {
           and a_seat.cut is some(tick) {
         tick <= notes[b].start or b_seat.until(notes[b]) <= tick
       }
-    }
-  } by {
-    if a != b
-        and seats[a] is some(a_seat)
-        and seats[b] is some(b_seat)
-        and a_seat.channel == b_seat.channel {
-      apart_notes_can_share(synth, notes[a], a_seat, notes[b], b_seat)
-      prove synth.can_share(notes[a], a_seat, notes[b], b_seat)
     }
   }
 }
