@@ -1,7 +1,7 @@
 # Notes
 
 ## Open questions
-None.
+- The first three ways of placing a note make "no new cut". That's read as: no tail loses another tick, even to a silence that's already there. So an ordinary note goes out of tune on another channel before it lets an essential voice's silence cut it. Is that the order that you want?
 
 ## Rules that must always hold
 1. Every note that's exported starts once and ends once, at the ticks that I wrote. No other note takes its key while it's held.
@@ -25,8 +25,9 @@ The owner has accepted the margins in rules 3, 5 and 6, as they're given here an
 - An essential note keeps the channel that it would have alone, even where that costs an ordinary note. In 32-bar ensembles with rests that never needed more than sixteen channels, that cost about one note in ten thousand. Such a drop is reported like any other.
 - An ordinary note has to fit each essential note beside it, even where those meet in the middle. With one channel, an essential C4 and an essential E4+8 set it 4 cents sharp. That would suit an ordinary G4+8, but the note is dropped, since it's 8 cents from the C4.
 - No note is saved by playing it beyond the tolerance, by bending an essential note for an ordinary one, or by compromising a volume. It's dropped instead.
-- A tail is cut only to save a note that would be dropped, so a note goes out of tune, or moves others, before it cuts anything. Being cut by a silence that's already there counts as a new cut too.
+- A tail is cut only to save a note that would be dropped, so a note goes out of tune, or moves others, before it cuts anything.
 - A note that's moved needs room for its whole tail. If that leaves a silence with no reason, the tails that it cut ring on, to their ends or to the next note that can't share with them. The move isn't made if that would stop a held note, or take more from any tail.
+- In rule 10, the note that starts and the tail are compared at their written lengths.
 - A new cut can leave a later silence with no reason too, and that's taken out in the same way. Ticks that a tail gets back aren't set against those that others lose.
 - A dropped note is tried again, with and without cuts, once the other essential or ordinary notes have been placed.
 - A slide's bend is sent again each time that it has moved a cent, or sooner if the tolerance needs it. Those steps aren't reported as sacrifices. Nor is an error of up to a step of the bend, even if sharing caused it. That's 0.02 cents by default, and 1.55 with the widest bend range. Any other detuning is, even in a tail.

@@ -1,6 +1,6 @@
 # microscore
 
-Converts scores with freely tuned notes, slides and swells for a synthesizer whose bend and volume act on whole channels. It chooses a channel, a key and a bend for each note, writes a list of playback events, and says in which bars tuning or notes were sacrificed.
+Converts scores with freely tuned notes, slides and swells for a synthesizer whose bend and volume act on whole channels. It chooses a channel, a key and a bend for each note, writes a list of playback events, and says in which bars tuning, tails or notes were sacrificed.
 
 ## Running it
 
@@ -15,6 +15,7 @@ The events go to standard output, and the report to standard error. Several file
 | `-t`, `--tolerance CENTS` | 5 | How far a note may be from its written pitch. It has to be at least one step of the bend. |
 | `-b`, `--bend-range SEMITONES` | 2 | How far the synthesizer bends each way. A slide stays on one key, so it can span at most twice this. |
 | `-c`, `--channels N` | 16 | Use only the first N channels. |
+| `-k`, `--keep TICKS` | the whole tail | How much of each tail has to be heard, for every voice with no `keep` of its own. The rest may be cut to save a note. It's 0 to 4,294,967,295, and a shorter tail is kept whole. |
 
 With two channels, the trio has to compromise:
 
@@ -25,6 +26,22 @@ With two channels, the trio has to compromise:
     Exported 6 of 7 notes.
     Tuning was sacrificed in bar 1.
     Notes were dropped in bar 2.
+
+### Rescuing a crowded passage
+
+That viola note was lost to a cello tail that had half faded. Say how much of a tail matters, and the rest is cut where that saves a note:
+
+    $ tmp/main --channels 2 --keep 240 examples/trio.notes > trio.events
+    bar 1: cello C3 (examples/trio.notes:8) is up to 1.00 cents sharp
+    bar 1: viola G3+2 (examples/trio.notes:9) is up to 1.00 cents flat
+    bar 2: cello C3 (examples/trio.notes:8) had its tail cut to 240 of 480 ticks
+    Exported 7 of 7 notes.
+    Tuning was sacrificed in bar 1.
+    Tails were cut in bar 2.
+
+To allow that for the cello alone, write `voice cello tail 480 keep 240` in the list. Try `--keep 0` to see how much cutting can save, and then give a `keep` to the voices whose tails matter. If any tail may be cut whole and no voice is essential, nothing is dropped for lack of room while no more notes are held than there are channels.
+
+### Exit codes
 
 It exits with 0 if it wrote the events and the report, even with sacrifices, 1 for a mistake in a note list, 2 for a wrong option or a file that can't be read, and 3 if the events or the report couldn't all be written. If the events go to a pipe that closes early, as with `| head`, it ends quietly with 141.
 
@@ -42,7 +59,7 @@ It exits with 0 if it wrote the events and the report, even with sacrifices, 1 f
 |-|-|
 | `resolution TICKS` | Comes before the other lines. If it's left out, it's an earlier heading's, or else 480, as "Several files" says. |
 | `meter BEATS/UNIT [bar N]` | From bar N on, or from bar 1. It's 4/4 if it's left out. |
-| `voice NAME [essential] [tail TICKS]` | Comes before the voice's notes. The tail is how long a note goes on fading after its end, and is an eighth note if it's left out. |
+| `voice NAME [essential] [tail TICKS] [keep TICKS]` | Comes before the voice's notes. The tail is how long a note goes on fading after its end, and is an eighth note if it's left out. Its first `keep` ticks have to be heard, and the rest may be cut. That's from 0 to the tail, and `--keep` serves if it's left out. A voice that's declared again gives the same `keep`, or none both times. |
 | `note VOICE START LENGTH PITCH [velocity N] [slide OFFSET:PITCH ...] [swell OFFSET:LEVEL ...]` | Times are in ticks, and notes may come in any order. Velocity is 1 to 127, and 80 if it's left out. |
 
 - A list is UTF-8, and its lines end with LF, CR LF or CR. Any other line break within a line is a mistake, even in a comment.
@@ -65,9 +82,12 @@ Parts that were joined into one file before the command sees them, as by `cat fl
 After the lines `resolution TICKS` and `bend-range SEMITONES`, which the player has to be set to, each line is one of these, in the order to play them. Channels are 1 to 16.
 
     TICK CHANNEL off KEY
+    TICK CHANNEL silence          stops all that sounds there, and leaves the bend and volume
     TICK CHANNEL bend AMOUNT      -8192 to 8191, where 8192 would be the whole bend range
     TICK CHANNEL volume LEVEL     0 to 127
     TICK CHANNEL on KEY VELOCITY
+
+Within a tick, silences come after all the `off`s and before the rest, lowest channel first, so notes that start then are untouched.
 
 ## How it chooses
 
@@ -76,35 +96,41 @@ All the essential voices are placed first, and then the others around them. Each
 1. A channel whose notes want the same bend and volume, or else a free one.
 2. The channel with the nearest bend, if everyone stays within the tolerance. Notes meet in the middle, except that an essential note never gives way to an ordinary one, which has to be within the tolerance of each essential note there.
 3. A channel whose notes can move to others. No note is asked to move more than 32 times, which keeps a long drone from slowing the search.
+4. A channel where cutting tails makes room, by a silence at the note's start, one that ends its own tail where an already placed note begins, or both. It takes the channel where the fewest further ticks of tail are lost, its own included, and the lowest of equals. An essential tail is never cut for an ordinary note.
 
-Otherwise it's dropped whole. This is a greedy search, so a crowded passage may lose a note that some other arrangement would keep. With essential voices, that can happen even where there are never more notes than channels. A higher tolerance, shorter tails or fewer essential voices all make room.
+The first three make no new cut. A silence comes only where a note starts that couldn't share the channel with one of the tails that it cuts.
+
+If none of these works, the note is dropped whole. This is a greedy search, so a crowded passage may lose a note that some other arrangement would keep. With essential voices, that can happen even where there are never more notes than channels. A higher tolerance, shorter tails, a shorter `keep` or fewer essential voices all make room.
 
 ## How far it can be trusted
 
 **Proved**, for every score that has been read, and every choice of options:
 - Every exported note has one start and one end, at its written ticks, and nothing else is played. No other note takes its key while it's held.
-- Every exported note stays within the tolerance, and less than one level from its swell, at every tick until its tail has faded. Its bend and volume are sent before it's struck.
+- Every exported note stays within the tolerance, and less than one level from its swell, at every tick until its tail has faded or been cut. Its bend and volume are sent before it's struck.
+- No silence stops a note that's held, or any part of a tail that has to be kept.
 - Choosing the events always finishes and never panics, given enough memory and stack.
-- A note is only dropped if no channel has room for it, on any key that reaches its slide. An essential note is never dropped for an ordinary one that's in its way. "Room" means that it could share with each note there, taken two by two. Steady notes may go right to the tolerance, and those that slide or swell have to leave the margin that NOTES.md gives. NOTES.md also has the one case in which two by two is stricter than it need be.
+- A note is only dropped if no channel has room for it and its whole tail, on any key that reaches its slide. An essential note is never dropped for an ordinary one that's in its way. "Room" means that it could share with each note there, taken two by two, and that no silence falls in it. Steady notes may go right to the tolerance, and those that slide or swell have to leave the margin that NOTES.md gives. NOTES.md also has the one case in which two by two is stricter than it need be.
+- Cuts are only tried for a note that has no such room. That they save a note whenever they could is only tested.
 - If a channel is free when a note is placed, no other note is moved for it, and it only joins notes that want the same bend to within half a step. A note that's placed later may still detune it.
-- Placing the ordinary notes never moves or drops an essential one.
+- Placing the ordinary notes never moves, cuts or drops an essential one.
 - While an essential note sounds, only the essential notes choose its channel's bend. Given the same channels and keys, the other notes can only change when a slide takes its steps. That changes the bend by less than one of those steps plus one of the bend's own, and not at all while no essential note there slides. This is proved of the part that follows one channel's notes, and tested of whole scores.
-- Each dropped note is on the list that the report is printed from, and the report is given the bend that the events play at every tick of every exported note.
+- Each dropped note is on the list that the report is printed from. So is each tail that the events cut, with the ticks of it that were heard, and no other tail. The report is given the bend that the events play at every tick at which an exported note is heard.
 
 The proofs start from the notes as they were read, and stop at the list of events, before it's printed. src/fidelity.stet and src/seating.stet define their terms.
 
 It's also proved that no events are written once the reader has refused a file. Finding the mistake is only tested.
 
-**Also checked on every run:** the events are replayed against the score before any is written, and the program would stop with no output if they broke either of the first two rules. That check is proved to accept just the events that keep them.
+**Also checked on every run:** the events are replayed against the score before any is written, and the program would stop with no output if they broke any of the first three rules. That check is proved to accept just the events that keep them.
 
 **Only tested:**
-- Reading note lists and options, printing the events, and the exit codes.
+- Reading note lists and options, which includes working out each note's `keep`, printing the events, and the exit codes.
 - That a part with no heading before it keeps its speed or is refused, and which file is named. Every order of up to four files is tried, out of fourteen kinds.
 - Bar numbers, finding where a note is out of tune, and the report's text.
-- That essential voices get the very channels and keys that they would alone, and that a slide's step is one cent.
+- That essential voices get the very channels, keys and cuts that they would alone, and that a slide's step is one cent.
+- That each silence has a reason, even after moves, that a note takes the cuts which lose least, and that a channel for each held note is enough with `--keep 0`.
 - How much a crowded score sacrifices. One of 96,000 notes may drop and detune no more than it does today. Nothing shows that the planner's choice is the best one.
 - That long notes held under many short ones don't make it slow.
 
-Generated scores are played tick by tick on a separate model of the synthesizer, and compared with what was written and reported. They have up to sixteen channels, changing meters, pitches all over the keyboard and any bend range. Another model works out from the written notes whether a dropped one had room, and whether a channel was free.
+Generated scores are played tick by tick on a separate model of the synthesizer, and compared with what was written and reported. They have up to sixteen channels, changing meters, pitches all over the keyboard and any bend range. Another model works out from the written notes whether a dropped one had room, whether a channel was free, and what each cut that's allowed would have lost.
 
-A score of 100,000 notes takes about a second, or five with a bend range of 48. Time grows with the number of notes times the number that sound at once, tails included, and memory with the number of events.
+A score of 100,000 notes takes about a second, or five with a bend range of 48. With `--keep 0`, a crowded one takes two to seven seconds, or about twenty with that bend range. Time grows with the number of notes times the number that sound at once, and memory with the number of events. Tails count at their written length there, even if they're cut, so tails of 50 bars in a crowded score with essential voices take half a minute.

@@ -62,6 +62,24 @@ test "the README's trio" with scenarios {
   })
 }
 
+test "the README's trio is rescued by the option, or by the cello's own keep" with scenarios {
+  rescued = """
+    bar 1: cello C3 (trio:8) is up to 1.00 cents sharp
+    bar 1: viola G3+2 (trio:9) is up to 1.00 cents flat
+    bar 2: cello C3 (trio:8) had its tail cut to 240 of 480 ticks
+    Exported 7 of 7 notes.
+    Tuning was sacrificed in bar 1.
+    Tails were cut in bar 2.
+
+    """
+  with_tool(() => {
+    write_file("trio", trio)
+    expect run_command("--channels 2 --keep 240 trio").stderr == rescued
+    write_file("trio", trio.replace("cello tail 480", "cello tail 480 keep 240"))
+    expect run_command("--channels 2 trio").stderr == rescued
+  })
+}
+
 test "a sacrifice is reported, and isn't a failure" with scenarios {
   with_tool(() => {
     run = run_command("--channels 1 flute cello")
