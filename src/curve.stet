@@ -145,7 +145,7 @@ fn Ramp.leaves(self, band: Band, from: Tick, until: Tick) -> Tick {
 
 // Returns bounds on how far this curve is above the other, from when both are in force to `until`.
 // They're within a unit of the true ones, and take time by the number of points and not of ticks.
-pub fn Curve.lead_over(self, other: Curve, until: Tick) -> Band {
+pub inline fn Curve.lead_over(self, other: Curve, until: Tick) -> Band {
   require max(@from(), other.from()) < until <= min(@until(), other.until())
   claim every both in max(@from(), other.from())..until { result.has(@at(both) - other.at(both)) }
 

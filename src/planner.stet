@@ -356,6 +356,7 @@ fn Planner.best_seat(self, index: Size) -> Seat? {
       offered = Seat { channel, key }
       strain = @strain_among(note, offered, neighbors) else continue
       cost = (strain, neighbors.is_empty())
+      if cost == (0, false) { return offered }  // No seat could be better.
       if cost < best_cost {
         best = offered
         best_cost = cost

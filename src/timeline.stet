@@ -53,7 +53,9 @@ pub fn Timeline.add(edit self, note: Size, until: Tick) {
     invariant every other in 1..@first_leaf { other == node / 2 or covers_children(@latest, other) }
 
     node /= 2
-    @latest[node] = max(@latest[2 * node], @latest[2 * node + 1])
+    latest = max(@latest[2 * node], @latest[2 * node + 1])
+    if @latest[node] == latest { return }  // Then nothing above it changes either.
+    @latest[node] = latest
   }
 }
 
