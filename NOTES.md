@@ -1,7 +1,7 @@
 # Notes
 
 ## Open questions
-- The first three ways of placing a note make "no new cut". That's read as: no tail loses another tick, even to a silence that's already there. So an ordinary note goes out of tune on another channel before it lets an essential voice's silence cut it. Is that the order that you want?
+None.
 
 ## Rules that must always hold
 1. Every note that's exported starts once and ends once, at the ticks that I wrote. No other note takes its key while it's held.
@@ -15,6 +15,8 @@
 9. A silence never stops a note that's held, or any part of a tail that I asked to keep. With no `keep`, that's the whole tail.
 10. A silence comes only where a note starts that couldn't share the channel with one of the tails that it cuts, even after notes have been moved.
 11. Every tail that was cut is reported, and no other is.
+12. With `--reset`, every channel that played a note ends with bend 0 and volume 127.
+13. `--reset` only adds lines. All the other events are the same as without it, in the same order.
 
 From its silence on, a cut note no longer sounds, for every rule.
 
@@ -26,6 +28,7 @@ The owner has accepted the margins in rules 3, 5 and 6, as they're given here an
 - An ordinary note has to fit each essential note beside it, even where those meet in the middle. With one channel, an essential C4 and an essential E4+8 set it 4 cents sharp. That would suit an ordinary G4+8, but the note is dropped, since it's 8 cents from the C4.
 - No note is saved by playing it beyond the tolerance, by bending an essential note for an ordinary one, or by compromising a volume. It's dropped instead.
 - A tail is cut only to save a note that would be dropped, so a note goes out of tune, or moves others, before it cuts anything.
+- "No new cut" means that no tail loses another tick, even to a silence that's already there. So an ordinary note goes out of tune on another channel before it lets such a silence cut it. The owner has confirmed that order.
 - A note that's moved needs room for its whole tail. If that leaves a silence with no reason, the tails that it cut ring on, to their ends or to the next note that can't share with them. The move isn't made if that would stop a held note, or take more from any tail.
 - In rule 10, the note that starts and the tail are compared at their written lengths.
 - A new cut can leave a later silence with no reason too, and that's taken out in the same way. Ticks that a tail gets back aren't set against those that others lose.
@@ -36,8 +39,9 @@ The owner has accepted the margins in rules 3, 5 and 6, as they're given here an
 - If either of two notes swells, they share only while they stay a little less than a level apart, or half that if just one is essential. Otherwise their levels have to be equal.
 - A note by itself takes the key nearest its first pitch that reaches its whole slide, and the lower of two that are equally near.
 - Of ordinary notes that start together, or essential ones, the one written first is placed first.
-- A channel's bend and volume are always sent before its first note, and aren't reset at the end.
+- A channel's bend and volume are always sent before its first note, and only `--reset` puts them back at the end.
+- For `--reset`, a note is over when its tail has faded or been cut, and not at its `off`, since rules 2 and 3 hold until then. A channel waits for whichever of its notes is heard longest, even at volume 0 or in a tail that needn't be kept.
 - A voice, a meter or the resolution may be declared again, as each part's file might, but only if it agrees.
-- A bar has to be a whole number of ticks. No note may end after tick 4,294,967,295, and no tail may be longer than that.
+- A bar has to be a whole number of ticks. No note may end after tick 4,294,967,295, and no tail may be longer than that. An event in a tail, or a reset after one, may come later than that tick.
 - Reading stops at the first mistake. So of two files whose resolutions differ, the later one is named, even if it's the earlier one that has no `resolution` line.
 - Control characters in a file's name are shown as escapes in the report.
