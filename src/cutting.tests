@@ -33,6 +33,12 @@ test "an ordinary note goes elsewhere, or lives with the essential voices' silen
   expect cutting(2, crowded) == "0:60/12 1:65 1:64 1:60 0:67"
 }
 
+test "an ordinary note goes out of tune before it lets a silence that's already there cut it" {
+  // The bell has to be cut, since the other channel's C4 is taken. The E4 is in tune with the bell.
+  notes = ["bell 0 10 C4", "lead 0 30 C4+4", "ring 0 10 E4", "lead 12 5 G4+50"]
+  expect cutting(2, notes) == "0:60/12 1:60 1:64 0:67"
+}
+
 test "an ordinary note's silence can't catch an essential tail" {
   expect cutting(1, ["bell 0 10 C4", "ring 0 10 E4-4", "lead 12 5 G4+4"]) == "0:60 - 0:67"
 }
