@@ -16,6 +16,13 @@ pub fn Control.turn_to(self, setting: Setting) -> Action {
   }
 }
 
+pub fn Action.turns(self, control: Control) -> Bool {
+  match control {
+    :bend => self is :bend(_)
+    :volume => self is :volume(_)
+  }
+}
+
 pub data Event { tick: Tick, channel: Channel, action: Action }
 
 // Within a tick, keys are let go first so that they can be struck again, and are struck last so

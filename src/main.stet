@@ -26,6 +26,7 @@ data Options {
   bend_range: BendRange = 2,    // how far the synthesizer bends each way
   channels: ChannelCount = 16,  // use only the first N channels
   keep: Keep?,                  // let a tail be cut after this many ticks, to save a note
+  reset: Bool,                  // put each channel back to bend 0 and volume 127 when it's done
 }
 
 Options is cli.Cli {
@@ -33,7 +34,8 @@ Options is cli.Cli {
   tolerance as "-t --tolerance CENTS",
   bend_range as "-b --bend-range SEMITONES",
   channels as "-c --channels N",
-  keep as "-k --keep TICKS"
+  keep as "-k --keep TICKS",
+  reset as "-r --reset"
 }
 
 fn synth_for(options: Options) -> Synth {
@@ -90,7 +92,7 @@ fn main() -> u8 {
     }
   }
 
-  playback = perform(synth, score.notes)
+  playback = perform(synth, score.notes, should_reset: options.reset)
   io.with_stdout(add => {
     add("resolution {score.resolution}\nbend-range {synth.bend_range}\n")
     for event in playback.events { add(event.line()) }

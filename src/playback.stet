@@ -13,6 +13,7 @@ import ./holds { Hold, are_in_order, can_be_followed, cover, follow, start_in_or
 import ./knob { Demand, Knob, Setting }
 import ./pitch { cent }
 import ./planner { plan }
+import ./resets { add_resets }
 import ./score { Note, are_in_order_of_starts, level }
 import ./seating { has_no_room, is_playable }
 import ./synth { Channel, Seat, Synth, bend_demand, volume, volume_demand, volume_is_in_range }
@@ -24,7 +25,7 @@ const volume_stride = level / 2
 // There's a seat or none for each note, and a list of bends for each channel.
 pub data Playback { seats: List<Seat?>, bends: List<List<Hold>>, events: List<Event> }
 
-pub fn perform(synth: Synth, notes: [Note]) -> Playback {
+pub fn perform(synth: Synth, notes: [Note], should_reset: Bool = false) -> Playback {
   require are_in_order_of_starts(notes)
   claim never panics except ["deep recursion"]
   claim terminates
@@ -51,8 +52,11 @@ pub fn perform(synth: Synth, notes: [Note]) -> Playback {
   claim every channel, holds in result.bends { are_heard(result.events, channel, :bend, holds) }
   claim cover_each_note(result.bends, notes, result.seats)
 
-  // `play` is proved to pass the audit. It's still run, in case a build was made without proofs.
-  playback = play(synth, notes, plan(synth, notes))
+  var playback = play(synth, notes, plan(synth, notes))
+  if should_reset { add_resets(edit playback.events, notes, playback.seats) }
+
+  // The events are proved to pass the audit. It's still run, in case a build was made without
+  // proofs.
   if not is_faithful(synth, notes, playback.seats, playback.events) {
     panic("the events don't match the score")
   }
