@@ -7,9 +7,9 @@ import ./report
 
 data Output { events: List<List<Text>>, report: List<Text> }
 
-fn convert(written: Manuscript) -> Output {
+fn convert(written: Manuscript, should_reset: Bool = false) -> Output {
   score = written.score()
-  playback = perform(written.synth(), score.notes)
+  playback = perform(written.synth(), score.notes, should_reset)
   Output {
     events: playback.events.map(event => event.line().words().map(word => copy word)),
     report: report.lines(score, report.sacrifices(written.synth(), score, playback)),
@@ -96,9 +96,9 @@ fn entries_for(note: Int, output: Output) -> List<Entry> {
   })
 }
 
-fn expect_heard_as_written(written: Manuscript) {
+fn expect_heard_as_written(written: Manuscript, should_reset: Bool = false) {
   notes = written.notes
-  output = convert(written)
+  output = convert(written, should_reset)
   entries = List.filled_by(notes.size, index => entries_for(index, output))
   bars = written.bars_by_tick()
   step = written.step()
@@ -341,4 +341,63 @@ test "an ensemble moves its essential notes by no more than a slide's step" (see
 
 test "an ensemble's essential notes have the same cuts as they do alone" (seed: u32) {
   expect_essentials_undisturbed(ringing_ensemble(seed))
+}
+
+// The events that `--reset` should give, from those that there are without it.
+fn with_resets(written: Manuscript, events: [List<Text>]) -> List<List<Text>> {
+  var player = Player {}, endings = Map<Int, Int>()
+  for tick in 0..=written.last_tick() {
+    player.play_until(tick, events)
+    for index, played in player.notes {
+      if written.notes[index].sounds_at(tick) and played.silenced is none {
+        endings[played.channel] = tick + 1
+      }
+    }
+  }
+
+  var all = copy events
+  for channel, tick in endings {
+    if player.bends[channel] != 0 { all.push(["{tick}", "{channel}", "bend", "0"]) }
+    if player.volumes[channel] != 127 { all.push(["{tick}", "{channel}", "volume", "127"]) }
+  }
+
+  all.sorted_by(words => (number(words[0]), rank_in_tick(words)))
+}
+
+fn rank_in_tick(words: [Text]) -> Int {
+  match words[2][..] {
+    "off" | "silence" => 0
+    "bend" => 2 * number(words[1])
+    "volume" => 2 * number(words[1]) + 1
+    else => 100
+  }
+}
+
+fn expect_put_back(written: Manuscript) {
+  plain = convert(written)
+  reset = convert(written, should_reset: true)
+  expect reset == Output { events: with_resets(written, plain.events), report: plain.report }
+  expect reset.events.filter(words => plain.events.has(words)) == plain.events
+
+  var player = Player {}
+  for words in reset.events { player.obey(words) }
+  for _, played in player.notes {
+    expect player.bends[played.channel] == 0 and player.volumes[played.channel] == 127
+  }
+
+  expect_heard_as_written(written, should_reset: true)
+}
+
+test "--reset adds just the lines that put each channel back, and harms no note" (
+  sketches: List<Sketch>,
+  channel_count: FewChannels,
+  setup: Setup,
+) {
+  expect_put_back(sketched(sketches, channel_count, setup))
+}
+
+test "an ensemble's channels are put back" (seed: u32) { expect_put_back(ensemble(seed)) }
+
+test "an ensemble's channels are put back when its tails may be cut" (seed: u32) {
+  expect_put_back(ringing_ensemble(seed))
 }

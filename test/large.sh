@@ -33,6 +33,16 @@ dropped=$(grep -c ' was dropped' report)
 [ $((starts + dropped)) = 96000 ] || { echo "$starts played and $dropped dropped"; exit 1; }
 if grep essential report; then echo "an essential note was sacrificed"; exit 1; fi
 
+# With --reset, the same score only gains lines, and they leave every knob in place.
+"$PROGRAM" --reset orchestra > reset_events 2> reset_report
+cmp report reset_report
+if diff events reset_events | grep '^[<>]' | grep -vE '^> [0-9]+ [0-9]+ (bend 0|volume 127)$'; then
+  echo "--reset changed other lines"; exit 1
+fi
+awk '$3 == "bend" { is_off[$2, $3] = $4 != 0 } $3 == "volume" { is_off[$2, $3] = $4 != 127 }
+  END { for (knob in is_off) if (is_off[knob]) exit 1 }' reset_events ||
+  { echo "--reset left a knob out of place"; exit 1; }
+
 # The planner is greedy, so nothing says how few it could sacrifice. These are today's counts, with
 # three essential voices and with none. Lower them when it does better.
 expect_at_most() {
@@ -59,6 +69,8 @@ END
 "$PROGRAM" --bend-range 64 longest > events 2> report
 grep -qx '4294967295 1 off 63' events
 grep -qx 'Nothing was sacrificed.' report
+"$PROGRAM" --bend-range 64 --reset longest > reset_events 2> report
+echo '8589934590 1 bend 0' | cat events - | diff - reset_events
 
 # Writes 96,000 notes in 31-EDO, with long tails, for that many players who never rest.
 write_ringing() {
