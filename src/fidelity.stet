@@ -154,3 +154,20 @@ pub spec fn is_true_to_score(synth: Synth, notes: [Note], seats: [Seat?], events
     and follows_each_note(synth, notes, seats, events)
     and cuts_each_as_seated(notes, seats, events)
 }
+
+// The channel has played a note, and none of its notes is heard at this tick or later.
+pub spec fn has_finished(notes: [Note], seats: [Seat?], channel: Int, tick: Int) -> Bool {
+  seats.size == notes.size
+    and (any at in 0..notes.size { seats[at] is some(seat) and seat.channel == channel })
+    and every at, note in notes {
+      if seats[at] is some(seat) and seat.channel == channel { seat.until(note) <= tick }
+    }
+}
+
+pub spec fn is_reset(event: Event, notes: [Note], seats: [Seat?]) -> Bool {
+  event.action is :bend(_) | :volume(_) and has_finished(notes, seats, event.channel, event.tick)
+}
+
+pub spec fn without_resets(events: [Event], notes: [Note], seats: [Seat?]) -> [Event] {
+  events.filter(event => not is_reset(event, notes, seats))
+}

@@ -16,6 +16,9 @@ pub fn follow(knob: Knob, stride: Value, demands: [Demand]) -> List<Hold> {
   claim are_in_order(result)
   claim every demand in demands { cover(result, demand.curve.from(), demand.until) }
   claim every hold in result { hold.serves(knob, stride, demands) }
+  claim every hold in result {
+    any demand in demands { hold.until <= demand.until }
+  }
 
   var holds = List<Hold>(), sounding = List<Demand>(), started = 0, tick: Tick = 0
   while started < demands.size or not sounding.is_empty() {

@@ -2,21 +2,23 @@
 part proofs/playback
 
 import ./audit { is_faithful }
-import ./curve { Tick, Value }
+import ./curve { Tick, Value, max_score_tick }
 import ./events { Control, Event, place_in_tick }
 import ./fidelity {
   are_in_playing_order, is_true_to_score, is_written, keeps_keys_apart, keeps_pitch, keeps_volume,
   moves_key, setting_at, setting_of, strikes_each_once, start_of, end_of, turns_before_striking,
-  cuts_each_as_seated, silence_at,
+  cuts_each_as_seated, silence_at, has_finished, is_reset, without_resets,
 }
 import ./holds { Hold, are_in_order, can_be_followed, cover, follow, start_in_order }
 import ./knob { Demand, Knob, Setting }
 import ./pitch { cent }
 import ./planner { plan }
-import ./resets { add_resets }
+import ./resets { add_resets, are_put_back }
 import ./score { Note, are_in_order_of_starts, level }
 import ./seating { has_no_room, is_playable }
-import ./synth { Channel, Seat, Synth, bend_demand, volume, volume_demand, volume_is_in_range }
+import ./synth {
+  Channel, Seat, Synth, bend_demand, max_channels, volume, volume_demand, volume_is_in_range,
+}
 
 // How far a slide or a swell moves before its channel follows.
 const bend_stride = cent
@@ -52,8 +54,36 @@ pub fn perform(synth: Synth, notes: [Note], should_reset: Bool = false) -> Playb
   claim every channel, holds in result.bends { are_heard(result.events, channel, :bend, holds) }
   claim cover_each_note(result.bends, notes, result.seats)
 
+  // Rule 12. After the last event that there could be, no channel that played is left out of place.
+  claim every seat in result.seats {
+    if should_reset and seat is some(taken) {
+      setting_at(result.events, taken.channel, :bend, 2 * max_score_tick) == 0
+        and setting_at(result.events, taken.channel, :volume, 2 * max_score_tick) == 127
+    }
+  }
+
+  // Each is back from the tick at which its own last note is over.
+  claim every channel: Channel {
+    every tick: Tick {
+      if should_reset and has_finished(notes, result.seats, channel, tick) {
+        setting_at(result.events, channel, :bend, tick) == 0
+          and setting_at(result.events, channel, :volume, tick) == 127
+      }
+    }
+  }
+
+  // Apart from the resets, it's what would be played without them.
+  spec plain = play(synth, notes, plan(synth, notes))
+  claim result.seats == plain.seats and result.bends == plain.bends
+  claim plain.events
+    == if should_reset { without_resets(result.events, notes, result.seats) } else { result.events }
+
   var playback = play(synth, notes, plan(synth, notes))
-  if should_reset { add_resets(edit playback.events, notes, playback.seats) }
+  if should_reset {
+    spec before = playback.events
+    add_resets(edit playback.events, notes, playback.seats)
+    proof resets_harm_no_note(synth, notes, playback.seats, before, playback.events)
+  }
 
   // The events are proved to pass the audit. It's still run, in case a build was made without
   // proofs.
@@ -64,6 +94,17 @@ pub fn perform(synth: Synth, notes: [Note], should_reset: Bool = false) -> Playb
   playback
 }
 
+// Rule 13. The other events are the same and in the same order, and so is all that the report is
+// made from.
+pub proof fn reset_only_adds_events(synth: Synth, notes: [Note]) {
+  require are_in_order_of_starts(notes)
+
+  spec plain = perform(synth, notes, should_reset: false)
+  spec reset = perform(synth, notes, should_reset: true)
+  claim without_resets(reset.events, notes, reset.seats) == plain.events
+  claim reset.seats == plain.seats and reset.bends == plain.bends
+}
+
 fn play(synth: Synth, notes: [Note], take seats: List<Seat?>) -> Playback {
   require seats.size == notes.size
   proved require are_in_order_of_starts(notes) and is_playable(synth, notes, seats)
@@ -72,12 +113,18 @@ fn play(synth: Synth, notes: [Note], take seats: List<Seat?>) -> Playback {
     and cover_each_note(result.bends, notes, result.seats)
   claim every channel, holds in result.bends { are_heard(result.events, channel, :bend, holds) }
 
+  // No knob is turned or held once its channel has finished.
+  claim every event in result.events { not is_reset(event, notes, result.seats) }
+  claim every channel, holds in result.bends { end_in_time(holds, notes, result.seats, channel) }
+
   proof seats_keep_keys_apart(synth, notes, seats)
   var events = key_events(notes, seats), bends = List<List<Hold>>()
   spec var volumes = List<List<Hold>>()
   for channel in 0..synth.channel_count {
     // Each channel's turns leave the earlier ones' as they were.
     invariant bends.size == channel and are_complete(synth, notes, seats, events, bends, volumes)
+    invariant every event in events { not is_reset(event, notes, seats) }
+    invariant every earlier, holds in bends { end_in_time(holds, notes, seats, earlier) }
 
     demands = demands_on(synth, notes, seats, channel)
     bend_holds = follow(synth.bend(), bend_stride, demands.bends)
@@ -86,6 +133,8 @@ fn play(synth: Synth, notes: [Note], take seats: List<Seat?>) -> Playback {
     volume_turns = turns(channel, :volume, volume_holds)
     proof holds_suit(bend_holds, synth.bend(), bend_stride, demands.bends)
     proof holds_suit(volume_holds, volume, volume_stride, demands.volumes)
+    prove end_in_time(bend_holds, notes, seats, channel)
+    prove end_in_time(volume_holds, notes, seats, channel)
     proof one_more_channel(
       synth, notes, seats, events, bends, volumes, bend_holds, volume_holds, bend_turns,
       volume_turns,
@@ -131,6 +180,7 @@ fn demands_on(synth: Synth, notes: [Note], seats: [Seat?], channel: Channel) -> 
   proved require are_in_order_of_starts(notes) and is_playable(synth, notes, seats)
   claim can_be_followed(synth.bend(), result.bends) and can_be_followed(volume, result.volumes)
   claim result.include(notes, seats, channel, notes.size)
+  claim result.are_from(notes, seats, channel, notes.size)
 
   var demands = Demands {}
   for index, note in notes {
@@ -189,6 +239,9 @@ fn silences(seats: [Seat?]) -> List<Event> {
 fn turns(channel: Channel, control: Control, holds: [Hold]) -> List<Event> {
   proved require are_in_order(holds)
   claim are_turns_for(result, channel, control, holds)
+  claim every event in result {
+    any hold in holds { event.tick == hold.from }
+  }
 
   var events = List<Event>()
   for index, hold in holds {

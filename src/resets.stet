@@ -1,6 +1,11 @@
 // Puts each channel back as the next piece expects it.
+part proofs/resets
+
 import ./curve { Tick }
 import ./events { Control, Event, place_in_tick }
+import ./fidelity {
+  are_in_playing_order, has_finished, is_reset, setting_at, setting_of, without_resets,
+}
 import ./knob { Setting }
 import ./score { Note, highest_level }
 import ./synth { Channel, Seat, max_channels }
@@ -13,11 +18,57 @@ table resting_setting(control: Control) -> Setting {
 // Adds a turn for each knob that the finished events leave out of place.
 pub fn add_resets(edit events: List<Event>, notes: [Note], seats: [Seat?]) {
   require seats.size == notes.size
+  proved require are_in_playing_order(events)
+  proved require every event in events { not is_reset(event, notes, seats) }
+  claim are_in_playing_order(events) and without_resets(events, notes, seats) == old events
+  claim are_put_back(old events, events, notes, seats, max_channels)
 
   for channel, ending in endings(notes, seats) {
+    invariant are_in_playing_order(events) and without_resets(events, notes, seats) == old events
+    invariant every event in events { event.channel < channel or not is_reset(event, notes, seats) }
+    invariant are_put_back(old events, events, notes, seats, channel)
+
     tick = ending else continue
+    spec before = events
     put_back(edit events, channel, :bend, tick)
+    spec halfway = events
     put_back(edit events, channel, :volume, tick)
+    proof reset_is_left_out(
+      before,
+      halfway,
+      Event { tick, channel, action: :bend(0) },
+      notes,
+      seats,
+    )
+    proof reset_is_left_out(
+      halfway,
+      events,
+      Event { tick, channel, action: :volume(127) },
+      notes,
+      seats,
+    )
+  }
+}
+
+// The first channels' knobs are at rest once they've finished. The rest are as they were.
+pub spec fn are_put_back(
+  before: [Event],
+  after: [Event],
+  notes: [Note],
+  seats: [Seat?],
+  done: Int,
+) -> Bool {
+  every channel: Channel {
+    every control: Control {
+      every tick: Tick {
+        setting_at(after, channel, control, tick)
+          == if channel < done and has_finished(notes, seats, channel, tick) {
+            resting_setting(control)
+          } else {
+            setting_at(before, channel, control, tick)
+          }
+      }
+    }
   }
 }
 
@@ -25,9 +76,17 @@ pub fn add_resets(edit events: List<Event>, notes: [Note], seats: [Seat?]) {
 // reset would retune one that's still fading.
 fn endings(notes: [Note], seats: [Seat?]) -> List<Tick?> {
   require seats.size == notes.size
+  claim result.size == max_channels
+  claim every channel, ending in result {
+    every tick: Tick {
+      has_finished(notes, seats, channel, tick) == (ending is some(from) and from <= tick)
+    }
+  }
 
   var latest: List<Tick?> = List.filled(max_channels, none)
   for index, note in notes {
+    invariant are_endings(latest, notes, seats, index)
+
     seat = seats[index] else continue
     latest[seat.channel] = max(latest[seat.channel] else 0, seat.until(note))
   }
@@ -36,11 +95,25 @@ fn endings(notes: [Note], seats: [Seat?]) -> List<Tick?> {
 }
 
 fn put_back(edit events: List<Event>, channel: Channel, control: Control, tick: Tick) {
-  reset = Event { tick, channel, action: control.turn_to(resting_setting(control)) }
-  last_turn = events.last_where(event => event.channel == channel and event.action.turns(control))
-  if last_turn?.action == reset.action { return }
+  proved require are_in_playing_order(events)
+  proved require every event in events {
+    event.tick < tick or setting_of(event, channel, control) is none
+  }
 
-  events.insert(events.partition_point(event => position(event) <= position(reset)), reset)
+  spec turn = Event { tick, channel, action: control.turn_to(resting_setting(control)) }
+  claim are_in_playing_order(events) and rests_from(old events, events, channel, control, tick)
+  claim adds_at_most(old events, events, turn)
+
+  reset = Event { tick, channel, action: control.turn_to(resting_setting(control)) }
+  last = events.find_last_where(event => event.channel == channel and event.action.turns(control))
+  if last is some(index) and events[index].action == reset.action {
+    proof already_rests(events, index, channel, control, tick)
+    return
+  }
+
+  at = events.partition_point(event => position(event) <= position(reset))
+  proof comes_to_rest(events, at, reset, control)
+  events.insert(at, reset)
 }
 
 // A tick's bends and volumes go by channel.

@@ -365,3 +365,33 @@ proof fn sorting_finishes_them(
     }
   }
 }
+
+spec fn end_in_time(holds: [Hold], notes: [Note], seats: [Seat?], channel: Int) -> Bool {
+  every hold in holds {
+    every tick in hold.from..hold.until { not has_finished(notes, seats, channel, tick) }
+  }
+}
+
+proof fn resets_harm_no_note(
+  synth: Synth,
+  notes: [Note],
+  seats: [Seat?],
+  before: [Event],
+  after: [Event],
+) {
+  require is_true_to_score(synth, notes, seats, before)
+  require are_in_playing_order(after), without_resets(after, notes, seats) == before
+  require are_put_back(before, after, notes, seats, max_channels)
+  claim is_true_to_score(synth, notes, seats, after)
+
+  prove every event in after { before.has(event) or is_reset(event, notes, seats) }
+  prove every event in before { after.has(event) }
+  prove every event in after { event.channel < synth.channel_count }
+  prove strikes_each_once(notes, seats, after)
+  prove cuts_each_as_seated(notes, seats, after)
+  prove every at, note in notes {
+    if seats[at] is some(seat) {
+      keeps_pitch(synth, note, seat, after) and keeps_volume(note, seat, after)
+    }
+  }
+}
