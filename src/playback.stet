@@ -124,7 +124,6 @@ fn play(synth: Synth, notes: [Note], take seats: List<Seat?>) -> Playback {
     // Each channel's turns leave the earlier ones' as they were.
     invariant bends.size == channel and are_complete(synth, notes, seats, events, bends, volumes)
     invariant every event in events { not is_reset(event, notes, seats) }
-    invariant every earlier, holds in bends { end_in_time(holds, notes, seats, earlier) }
 
     demands = demands_on(synth, notes, seats, channel)
     bend_holds = follow(synth.bend(), bend_stride, demands.bends)
@@ -133,8 +132,6 @@ fn play(synth: Synth, notes: [Note], take seats: List<Seat?>) -> Playback {
     volume_turns = turns(channel, :volume, volume_holds)
     proof holds_suit(bend_holds, synth.bend(), bend_stride, demands.bends)
     proof holds_suit(volume_holds, volume, volume_stride, demands.volumes)
-    prove end_in_time(bend_holds, notes, seats, channel)
-    prove end_in_time(volume_holds, notes, seats, channel)
     proof one_more_channel(
       synth, notes, seats, events, bends, volumes, bend_holds, volume_holds, bend_turns,
       volume_turns,

@@ -24,29 +24,14 @@ pub fn add_resets(edit events: List<Event>, notes: [Note], seats: [Seat?]) {
   claim are_put_back(old events, events, notes, seats, max_channels)
 
   for channel, ending in endings(notes, seats) {
+    // The earlier channels have been put back, and nothing else has changed.
     invariant are_in_playing_order(events) and without_resets(events, notes, seats) == old events
-    invariant every event in events { event.channel < channel or not is_reset(event, notes, seats) }
     invariant are_put_back(old events, events, notes, seats, channel)
+    invariant every event in events { event.channel < channel or not is_reset(event, notes, seats) }
 
     tick = ending else continue
-    spec before = events
     put_back(edit events, channel, :bend, tick)
-    spec halfway = events
     put_back(edit events, channel, :volume, tick)
-    proof reset_is_left_out(
-      before,
-      halfway,
-      Event { tick, channel, action: :bend(0) },
-      notes,
-      seats,
-    )
-    proof reset_is_left_out(
-      halfway,
-      events,
-      Event { tick, channel, action: :volume(127) },
-      notes,
-      seats,
-    )
   }
 }
 
@@ -105,11 +90,8 @@ fn put_back(edit events: List<Event>, channel: Channel, control: Control, tick: 
   claim adds_at_most(old events, events, turn)
 
   reset = Event { tick, channel, action: control.turn_to(resting_setting(control)) }
-  last = events.find_last_where(event => event.channel == channel and event.action.turns(control))
-  if last is some(index) and events[index].action == reset.action {
-    proof already_rests(events, index, channel, control, tick)
-    return
-  }
+  last_turn = events.last_where(event => event.channel == channel and event.action.turns(control))
+  if last_turn?.action == reset.action { return }
 
   at = events.partition_point(event => position(event) <= position(reset))
   proof comes_to_rest(events, at, reset, control)

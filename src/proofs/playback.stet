@@ -310,6 +310,7 @@ proof fn silences_finish_them(
   claim are_complete(synth, notes, seats, events + cuts, bends, volumes)
   claim cuts_each_as_seated(notes, seats, events + cuts)
 
+  // Each cut has its silence, so all that could go wrong is that one stops another note.
   cuts_stop_no_other(synth, notes, seats)
 }
 

@@ -23,45 +23,6 @@ spec fn rests_from(
   }
 }
 
-proof fn last_turn_stands(events: [Event], at: Int, channel: Int, control: Control, tick: Int) {
-  require 0 <= at < events.size, events[at].tick <= tick
-  require setting_of(events[at], channel, control) is not none
-  require every later in at + 1..events.size { setting_of(events[later], channel, control) is none }
-  claim setting_at(events, channel, control, tick) == setting_of(events[at], channel, control)
-}
-
-proof fn other_event_is_ignored(
-  events: [Event],
-  at: Int,
-  added: Event,
-  channel: Int,
-  control: Control,
-  tick: Int,
-) {
-  require 0 <= at <= events.size
-  require tick < added.tick or setting_of(added, channel, control) is none
-  claim setting_at(events[..at] + [added] + events[at..], channel, control, tick)
-    == setting_at(events, channel, control, tick)
-}
-
-proof fn already_rests(events: [Event], last: Int, channel: Int, control: Control, from: Int) {
-  require 0 <= last < events.size, events[last].tick <= from
-  require setting_of(events[last], channel, control) == resting_setting(control)
-  require every later in last + 1..events.size {
-    setting_of(events[later], channel, control) is none
-  }
-
-  claim rests_from(events, events, channel, control, from)
-
-  prove every tick: Tick {
-    if from <= tick {
-      setting_at(events, channel, control, tick) == resting_setting(control)
-    }
-  } by {
-    last_turn_stands(events, last, channel, control, tick)
-  }
-}
-
 proof fn comes_to_rest(events: [Event], at: Int, reset: Event, control: Control) {
   require 0 <= at <= events.size
   require setting_of(reset, reset.channel, control) == resting_setting(control)
@@ -71,25 +32,6 @@ proof fn comes_to_rest(events: [Event], at: Int, reset: Event, control: Control)
 
   spec after = events[..at] + [reset] + events[at..]
   claim rests_from(events, after, reset.channel, control, reset.tick)
-
-  prove every channel: Channel {
-    every other: Control {
-      every tick: Tick {
-        setting_at(after, channel, other, tick)
-          == if channel == reset.channel and other == control and reset.tick <= tick {
-            resting_setting(control)
-          } else {
-            setting_at(events, channel, other, tick)
-          }
-      }
-    }
-  } by {
-    if channel == reset.channel and other == control and reset.tick <= tick {
-      last_turn_stands(after, at, channel, other, tick)
-    } else {
-      other_event_is_ignored(events, at, reset, channel, other, tick)
-    }
-  }
 }
 
 spec fn adds_at_most(before: [Event], after: [Event], added: Event) -> Bool {
@@ -103,7 +45,10 @@ proof fn reset_is_left_out(
   notes: [Note],
   seats: [Seat?],
 ) {
+  about adds_at_most(before, after, reset), without_resets(after, notes, seats)
+
   require adds_at_most(before, after, reset), is_reset(reset, notes, seats)
+
   claim without_resets(after, notes, seats) == without_resets(before, notes, seats)
 }
 
