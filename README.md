@@ -16,6 +16,7 @@ The events go to standard output, and the report to standard error. Several file
 | `-b`, `--bend-range SEMITONES` | 2 | How far the synthesizer bends each way. A slide stays on one key, so it can span at most twice this. |
 | `-c`, `--channels N` | 16 | Use only the first N channels. |
 | `-k`, `--keep TICKS` | the whole tail | How much of each tail has to be heard, for every voice with no `keep` of its own. The rest may be cut to save a note. It's 0 to 4,294,967,295, and a shorter tail is kept whole. |
+| `-r`, `--reset` | off | Put each channel back to bend 0 and volume 127 as soon as its last note is over. It takes no value. |
 
 With two channels, the trio has to compromise:
 
@@ -40,6 +41,15 @@ That viola note was lost to a cello tail that had half faded. Say how much of a 
     Tails were cut in bar 2.
 
 To allow that for the cello alone, write `voice cello tail 480 keep 240` in the list. Try `--keep 0` to see how much cutting can save, and then give a `keep` to the voices whose tails matter. If any tail may be cut whole and no voice is essential, nothing is dropped for lack of room while no more notes are held than there are channels.
+
+### Leaving the channels for the next piece
+
+The playback system keeps each channel's bend and volume, so a later piece that doesn't set them plays out of tune. `--reset` adds the lines that put them back, and changes nothing else. The trio gains these two:
+
+    2640 3 bend 0
+    4080 1 bend 0
+
+Each channel is put back once, when all its tails have faded or been cut, since a bend or a volume acts on a tail too. So the events may go on past the last `off`, and have to be played to their end. A bend that's already 0 or a volume that's already 127 isn't sent, and a channel that played no note gets nothing. A reset isn't a sacrifice, and isn't reported.
 
 ### Exit codes
 
@@ -87,7 +97,7 @@ After the lines `resolution TICKS` and `bend-range SEMITONES`, which the player 
     TICK CHANNEL volume LEVEL     0 to 127
     TICK CHANNEL on KEY VELOCITY
 
-Within a tick, silences come after all the `off`s and before the rest, lowest channel first, so notes that start then are untouched.
+Within a tick, silences come after all the `off`s and before the rest, lowest channel first, so notes that start then are untouched. Then come the bends and volumes, those of `--reset` among them, with the lowest channel first and a channel's bend before its volume.
 
 ## How it chooses
 
@@ -108,6 +118,8 @@ If none of these works, the note is dropped whole. This is a greedy search, so a
 - Every exported note has one start and one end, at its written ticks, and nothing else is played. No other note takes its key while it's held.
 - Every exported note stays within the tolerance, and less than one level from its swell, at every tick until its tail has faded or been cut. Its bend and volume are sent before it's struck.
 - No silence stops a note that's held, or any part of a tail that has to be kept.
+- With `--reset`, every channel that played a note ends with bend 0 and volume 127, and has them from the tick at which its last tail has faded or been cut.
+- `--reset` only adds bends and volumes, on channels that have played and will sound no more. The other events are the same and in the same order, and the report is given the same channels, keys, cuts and bends.
 - Choosing the events always finishes and never panics, given enough memory and stack.
 - A note is only dropped if no channel has room for it and its whole tail, on any key that reaches its slide. An essential note is never dropped for an ordinary one that's in its way. "Room" means that it could share with each note there, taken two by two, and that no silence falls in it. Steady notes may go right to the tolerance, and those that slide or swell have to leave the margin that NOTES.md gives. NOTES.md also has the one case in which two by two is stricter than it need be.
 - Cuts are only tried for a note that has no such room. That they save a note whenever they could is only tested.
@@ -125,6 +137,7 @@ It's also proved that no events are written once the reader has refused a file. 
 **Only tested:**
 - Reading note lists and options, which includes working out each note's `keep`, printing the events, and the exit codes.
 - That a part with no heading before it keeps its speed or is refused, and which file is named. Every order of up to four files is tried, out of fourteen kinds.
+- That `--reset` sends only what's needed, once, and in its place among a tick's bends and volumes.
 - Bar numbers, finding where a note is out of tune, and the report's text.
 - That essential voices get the very channels, keys and cuts that they would alone, and that a slide's step is one cent.
 - That each silence has a reason, even after moves, that a note takes the cuts which lose least, and that a channel for each held note is enough with `--keep 0`.

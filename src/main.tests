@@ -80,6 +80,16 @@ test "the README's trio is rescued by the option, or by the cello's own keep" wi
   })
 }
 
+test "the README's trio gains two lines with --reset" with scenarios {
+  with_tool(() => {
+    write_file("trio", trio)
+    plain = run_command("trio").stdout
+    reset = run_command("--reset trio").stdout
+    expect reset.lines().filter(line => not plain.lines().has(line))
+      == ["2640 3 bend 0", "4080 1 bend 0"]
+  })
+}
+
 test "a sacrifice is reported, and isn't a failure" with scenarios {
   with_tool(() => {
     run = run_command("--channels 1 flute cello")
