@@ -114,25 +114,33 @@ If none of these works, the note is dropped whole. This is a greedy search, so a
 
 ## How far it can be trusted
 
-**Proved**, for every score that has been read, and every choice of options:
+**Proved**, for every score that has been read, and every choice of options.
+
+What's played:
 - Every exported note has one start and one end, at its written ticks, and nothing else is played. No other note takes its key while it's held.
 - Every exported note stays within the tolerance, and less than one level from its swell, at every tick until its tail has faded or been cut. Its bend and volume are sent before it's struck.
 - No silence stops a note that's held, or any part of a tail that has to be kept.
-- With `--reset`, every channel that played a note ends with bend 0 and volume 127, and has them from the tick at which its last tail has faded or been cut.
-- `--reset` only adds bends and volumes, on channels that have played and will sound no more. The other events are the same and in the same order, and the report is given the same channels, keys, cuts and bends.
+- With `--reset`, every channel that played a note has bend 0 and volume 127 from the tick at which its last tail has faded or been cut.
+- `--reset` only adds bends and volumes, on channels that have played and will sound no more. The other events are the same and in the same order, and so is what the report is made from.
 - Choosing the events always finishes and never panics, given enough memory and stack.
-- A note is only dropped if no channel has room for it and its whole tail, on any key that reaches its slide. An essential note is never dropped for an ordinary one that's in its way. "Room" means that it could share with each note there, taken two by two, and that no silence falls in it. Steady notes may go right to the tolerance, and those that slide or swell have to leave the margin that NOTES.md gives. NOTES.md also has the one case in which two by two is stricter than it need be.
-- Cuts are only tried for a note that has no such room. That they save a note whenever they could is only tested.
-- If a channel is free when a note is placed, no other note is moved for it, and it only joins notes that want the same bend to within half a step. A note that's placed later may still detune it.
-- Placing the ordinary notes never moves, cuts or drops an essential one.
-- While an essential note sounds, only the essential notes choose its channel's bend. Given the same channels and keys, the other notes can only change when a slide takes its steps. That changes the bend by less than one of those steps plus one of the bend's own, and not at all while no essential note there slides. This is proved of the part that follows one channel's notes, and tested of whole scores.
-- Each dropped note is on the list that the report is printed from. So is each tail that the events cut, with the ticks of it that were heard, and no other tail. The report is given the bend that the events play at every tick at which an exported note is heard.
+
+What's sacrificed:
+- A note is only dropped if no channel has room for it and its whole tail, on any key that reaches its slide.
+- The search for tails to cut only runs for a note that has no room. Which tails end up cut, and whether each had to be, is only tested.
+- If a channel is free for all of a note and its tail when it's placed, no other note is moved for it, and it only joins notes that want the same bend, to within half a step of the bend. A note that's placed later may still detune it.
+- Each dropped note is passed to the report. So is each tail that was cut, with the ticks of it that were heard, and no other tail. The report is also given the bends that are really played, but that it finds and names each detuned note is only tested.
+
+A channel has *room* for a note if no silence there would stop it, and it could share with each note there, taken one at a time. Steady notes may share right up to the tolerance. NOTES.md gives the margin that slides and swells have to leave, and the one case in which taking notes one at a time is stricter than it need be.
+
+Essential voices:
+- An essential note is never dropped because an ordinary one is in its way, and placing the ordinary notes never moves, cuts or drops an essential one.
+- While an essential note sounds, only the essential notes choose its channel's bend. If none of them slides, the bend is just what they'd have there without the ordinary notes. If one does, it differs by less than a step of the slide plus a step of the bend. This is proved for one channel at a time, and tested for whole scores.
 
 The proofs start from the notes as they were read, and stop at the list of events, before it's printed. src/fidelity.stet and src/seating.stet define their terms.
 
 It's also proved that no events are written once the reader has refused a file. Finding the mistake is only tested.
 
-**Also checked on every run:** the events are replayed against the score before any is written, and the program would stop with no output if they broke any of the first three rules. That check is proved to accept just the events that keep them.
+**Also checked on every run:** the events are replayed against the score before any is written, and the program would stop with no output if they broke any of the first three rules under "What's played". That check is proved to accept just the events that keep them.
 
 **Only tested:**
 - Reading note lists and options, which includes working out each note's `keep`, printing the events, and the exit codes.
@@ -140,7 +148,7 @@ It's also proved that no events are written once the reader has refused a file. 
 - That `--reset` sends only what's needed, once, and in its place among a tick's bends and volumes.
 - Bar numbers, finding where a note is out of tune, and the report's text.
 - That essential voices get the very channels, keys and cuts that they would alone, and that a slide's step is one cent.
-- That each silence has a reason, even after moves, that a note takes the cuts which lose least, and that a channel for each held note is enough with `--keep 0`.
+- That cuts save a note whenever they could, that it takes those which lose least, that each silence has a reason, even after moves, and that a channel for each held note is enough with `--keep 0`.
 - How much a crowded score sacrifices. One of 96,000 notes may drop and detune no more than it does today. Nothing shows that the planner's choice is the best one.
 - That long notes held under many short ones don't make it slow.
 
