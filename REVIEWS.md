@@ -51,3 +51,58 @@ These follow README.md and NOTES.md, so they aren't counted as bugs, but each co
 2. **Parts joined by `cat` go wrong in the same way,** even when the flute has notes, and again with no warning.
 3. **A reset waits for a whole tail, even one that needn't be kept.** `voice h tail 4294967295 keep 0` is a natural way to say "let it ring". With `note h 0 480 C4+50`, `--reset` sends `bend 0` at tick 4,294,967,775, which is 52 days in at 120 beats a minute. Whoever stops the player before then leaves the channel bent, and the report doesn't mention it.
 4. **One essential voice with long tails can hold the channels, whatever `--keep` says,** since its tails aren't cut for ordinary notes. Of 2,000 notes in four freely tuned voices that all ring on, one of them essential, 674 were dropped, and still 657 with `--keep 0`. No more than four were ever held. The report says only "no channel had room".
+
+## 2027-01-09, at bbe6679
+
+Two more bugs: one of speed, and a rare one that drops a note. I found no wrong pitch, volume or report, and no panic. The code hasn't changed since the review above, so its bug is still open.
+
+### What I tried
+- Notes with many points in their slides, at bend ranges of 2, 12 and 48.
+- 40,000 short patterns on one to four channels, each repeated 300 or 1,500 times, to find one whose time grows faster than its length. None did.
+- 4,000 generated scores of 40 to 250 notes on up to sixteen channels, with tolerances up to 120 cents, bend ranges up to 127, and pitches at both ends of the keyboard. A checker written for this review replayed each one, and checked the report and each silence's reason. Each score was also moved to the last tick allowed, and played with its essential voices alone.
+- 100,000 such scores at bend ranges of 1 and 2, searching each dropped note for cuts that would have saved it. Three scores had one, which is bug 2. I didn't check that the cuts that were made lose the least.
+- A list cut short at each byte, links, a named pipe, `-` twice, pipes that don't block, and more spellings of pitches and options.
+
+### Bug 1: with a wide bend range, written-out vibrato makes a short piece take minutes
+Sixteen players play half notes for 100 bars, each with their own vibrato of 20 cents, written with a point every 10 ticks. That's 3,200 notes, with the default tails, no `keep` and no essential voice:
+
+    awk -v bars=100 -v gap=10 'BEGIN {
+      for (v = 0; v < 16; v++) print "voice v" v
+      for (i = 0; i < 2 * bars; i++) for (v = 0; v < 16; v++) {
+        key = 40 + 2 * v + i % 5
+        printf "note v%d %d 960 %d slide", v, 960 * i, key
+        for (t = gap; t <= 960; t += gap)
+          printf " %d:%.2f", t, key + 0.2 * sin(t * (0.03 + v / 1000))
+        print ""
+      }
+    }' > vibrato.notes
+    tmp/main --bend-range 48 vibrato.notes > vibrato.events
+
+**The right answer** is seconds. README.md gives five for 100,000 notes at this bend range, or about twenty with `--keep 0`, and doesn't say that a slide's points count. The bend range is the synthesizer's setting, and 48 is a usual one.
+
+**What it did:** it took two minutes, or three with `--keep 0`, which is README.md's advice for such a passage. That's over 20 times as long as at the default range, and it exported no more notes. These runs were made one at a time:
+
+| `gap` | Options | Notes exported | Bend range 2 | Bend range 48 |
+|-|-|-|-|-|
+| 10 | | 1,600 | 4 s | 121 s |
+| 10 | `--keep 0` | 3,200 | 7 s | 188 s |
+| 40 | | 1,600 | 1 s | 25 s |
+
+Twice the bars took twice the time. The first score in test/drones.sh, of 2,016 notes, shows it too: 2.6 s as it's tested, and 75 s with `--bend-range 48`.
+
+### Bug 2: a note is dropped though one silence would save it
+Run this with `--channels 1`:
+
+    voice harp tail 960 keep 0
+    voice flute essential
+    note harp 0 120 G4
+    note harp 0 120 C4 slide 120:C4+10
+    note harp 120 120 D4
+    note harp 240 120 F4 slide 120:F4+10
+    note flute 360 480 C5+50
+
+**The right answer** exports all five notes, with a silence at tick 120 as well as the one at 360. The C4 can share with the G4 while they're held. Both end at 120, their tails may be cut whole, and the D4 that starts there can't share with the C4's tail. That's step 4 of README.md's "How it chooses", and NOTES.md says that a dropped note is tried again with cuts once the others have been placed. The ticket for cuts said, "If they make room on any channel, it's played."
+
+**What it did:** "harp C4 … was dropped: no channel had room", and "Exported 4 of 5 notes." Take the slide off the F4, which starts after the C4 is over, or make it `F4+11`, and the program saves the C4 with just that silence. The note is lost on sixteen channels too, when other notes hold fifteen of them.
+
+It's rare. In the three generated scores, a slide or a swell stopped fitting its neighbor just at its note's last tick, as here.
