@@ -1,4 +1,6 @@
 import ./helpers { score_of, synth_of }
+import ./manuscript { Manuscript, Written, abrupt_ensemble }
+import ./room { cheapest_cuts, seats_of }
 import ./synth { ChannelCount }
 
 // Each note's CHANNEL:KEY, and then the tick of its cut if it has one. Any tail may be cut whole.
@@ -92,4 +94,69 @@ test "or it rings on until the next note that it can't share with" {
 
   expect cutting(3, notes) == "1:69/13 2:60/13 0:60 1:60 2:67 1:71"
   expect cutting(3, notes + ["pad 14 1 D4+50"]) == "1:69/14 2:60/13 0:60 2:60 2:67 1:62 1:71"
+}
+
+// A planner whose notes have these seats. It needs them in order of their starts.
+fn planner_with(synth: Synth, notes: [Note], seats: [Seat?]) -> Planner {
+  var timeline = Timeline(notes.map(note => note.start))
+  for index, seat in seats {
+    if seat is some(taken) { timeline.add(index, taken.until(notes[index])) }
+  }
+
+  Planner {
+    synth,
+    notes,
+    has_cuttable_tail: true,
+    seats: copy seats,
+    tries_to_move: notes.map(_ => 0),
+    timeline,
+  }
+}
+
+// A dropped note is tried again among later notes and their silences. This puts each note in that
+// place in turn, by seating all the others first.
+fn expect_cheapest_cuts(drawn: Manuscript) {
+  written = Manuscript { ..drawn, notes: drawn.notes.sorted_by(note => note.start) }
+  notes = written.score().notes
+  for index, note in written.notes {
+    // An essential note is placed before any ordinary one.
+    if note.is_essential and notes.any(other => not other.is_essential) { continue }
+
+    var seats =
+      seats_of(Manuscript { ..written, notes: written.notes[..index] + written.notes[index + 1..] })
+    seats.insert(index, none)
+    var planner = planner_with(written.synth(), notes, seats)
+    if planner.try_seat(index) { continue }
+
+    cheapest = cheapest_cuts(written, note, seats) else continue
+    expect planner.try_cutting(index)
+
+    var lost = 0
+    for at, other in notes {
+      seat = planner.seats[at] else continue
+      lost += max((seats[at]?.cut else other.silent_at()) - seat.until(other), 0)
+    }
+
+    expect (lost, Int(planner.seat_of(index).channel)) <= cheapest
+  }
+}
+
+test "whichever note comes last is saved if cuts allow, by those that lose least" (seed: u32) {
+  written = abrupt_ensemble(seed)
+  expect_cheapest_cuts(written)
+  expect_cheapest_cuts(Manuscript {
+    ..written,
+    notes: written.notes.map(note => Written { ..note, is_essential: true }),
+  })
+}
+
+test "a channel's silences stay as they are while its notes do" (seed: u32) {
+  written = abrupt_ensemble(seed)
+  notes = written.score().notes
+  seats = plan(written.synth(), notes)
+  var planner = planner_with(written.synth(), notes, seats)
+  for channel in 0..written.channel_count {
+    stretch = Stretch { channel, from: 0, until: written.last_tick(), is_essential: false }
+    expect planner.try_settling(stretch) and planner.seats == seats
+  }
 }

@@ -173,6 +173,46 @@ pub fn ringing_ensemble(seed: u32) -> Manuscript {
   Manuscript { ..written, notes, channel_count: 1 + rng.below(5) }
 }
 
+// A few notes that start and end on beats, so that one is often cut just at its end. Many leap at
+// their last tick, and so can share with a tail only if they're cut there.
+pub fn abrupt_ensemble(seed: u32) -> Manuscript {
+  var rng = random.new(seed)
+  Manuscript {
+    notes: List.filled_by(6 + rng.below(14), _ => abrupt_note(edit rng)),
+    resolution: 4,
+    meters: [],
+    channel_count: pick(edit rng, [1, 1, 2, 3]),
+    bend_range: pick(edit rng, [1, 2]),
+    tolerance_hundredths: 500,
+  }
+}
+
+fn abrupt_note(edit rng: random.Rng) -> Written {
+  length = pick(edit rng, [2, 2, 2, 4, 6])
+  first = 10_000 * (48 + rng.below(24)) + pick(edit rng, [0, 0, 0, 0, 0, 400, -400, 800, 5000])
+  var pitches: List<Mark> = [Mark { offset: 0, value: first }], levels = List<Mark>()
+  match rng.below(6) {
+    0 | 1 => {
+      leap = pick(edit rng, [400, -800, 1200, 5000])
+      pitches.push(Mark { offset: length - 1, value: first })
+      pitches.push(Mark { offset: length, value: first + leap })
+    }
+    2 => levels = [Mark { offset: length - 1, value: 127 }, Mark { offset: length, value: 60 }]
+    else => {}
+  }
+
+  tail = pick(edit rng, [0, 3, 8, 20, 20, 20])
+  Written {
+    is_essential: rng.below(4) == 0,
+    tail,
+    keep: min(pick(edit rng, [0, 0, 0, 0, 0, 0, 1, 2]), tail),
+    start: 2 * rng.below(10),
+    length,
+    pitches,
+    levels,
+  }
+}
+
 // Its pitch is near enough to one of the tunings that it may or may not share with the others.
 fn random_note(edit rng: random.Rng, tunings: [Int], bend_range: Int, tolerance: Int) -> Written {
   length = 1 + rng.below(40)

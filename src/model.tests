@@ -1,7 +1,7 @@
 // Plays the printed events on a simple synthesizer, a tick at a time, and compares what it sounds
 // with what was written and what was reported. A note is recognized by its velocity.
 import ./helpers { FewChannels, Setup, Sketch, sketched }
-import ./manuscript { Manuscript, ensemble, ringing_ensemble, rounding }
+import ./manuscript { Manuscript, abrupt_ensemble, ensemble, ringing_ensemble, rounding }
 import ./playback { perform }
 import ./report
 
@@ -230,6 +230,7 @@ test "an ensemble whose tails may be cut is heard as it was written, apart from 
   seed: u32,
 ) {
   expect_heard_as_written(ringing_ensemble(seed))
+  expect_heard_as_written(abrupt_ensemble(seed))
 }
 
 test "the ringing ensembles cut both essential and ordinary tails" {
@@ -341,6 +342,7 @@ test "an ensemble moves its essential notes by no more than a slide's step" (see
 
 test "an ensemble's essential notes have the same cuts as they do alone" (seed: u32) {
   expect_essentials_undisturbed(ringing_ensemble(seed))
+  expect_essentials_undisturbed(abrupt_ensemble(seed))
 }
 
 // The events that `--reset` should give, from those that there are without it.

@@ -1,14 +1,14 @@
 // Checks that nothing is sacrificed needlessly. What fits on a channel is worked out here from the
 // written notes, a tick at a time, so that it can't agree with a mistake in the program's rules.
 import ./helpers { FewChannels, Setup, Sketch, sketched }
-import ./manuscript { Manuscript, Written, ensemble, ringing_ensemble, rounding }
+import ./manuscript { Manuscript, Written, abrupt_ensemble, ensemble, ringing_ensemble, rounding }
 import ./planner { plan }
 import ./playback { perform }
 import ./report
 import ./synth { Seat }
 
 // In the order of the manuscript's notes, and not of their starts.
-fn seats_of(written: Manuscript) -> List<Seat?> {
+pub fn seats_of(written: Manuscript) -> List<Seat?> {
   notes = written.score().notes
   var seats: List<Seat?> = notes.map(_ => none)
   for index, seat in plan(written.synth(), notes) { seats[notes[index].velocity - 1] = seat }
@@ -188,47 +188,66 @@ fn tenants_of(channel: Int, notes: [Written], seats: [Seat?]) -> List<Tenant> {
   found
 }
 
-// At each silence, a note starts that couldn't share with one of the tails that it cuts.
-fn are_silences_needed(written: Manuscript, tenants: [Tenant], is_lenient: Bool) -> Bool {
-  tenants.filter_map(tenant => tenant.cut).all(tick => {
-    tenants.any(
-      tail => tail.cut == tick and tenants.any(starter => {
-        starter.note.start == tick
-          and not fit_together(written, tail.note, tail.key, starter.note, starter.key, is_lenient)
-      })
-    )
+// A note starts at this tick that couldn't share with one of the tails that are cut there.
+fn has_reason(written: Manuscript, tenants: [Tenant], tick: Int, is_lenient: Bool) -> Bool {
+  tenants.any(
+    tail => tail.cut == tick and tenants.any(starter => {
+      starter.note.start == tick
+        and not fit_together(written, tail.note, tail.key, starter.note, starter.key, is_lenient)
+    })
+  )
+}
+
+fn silences_of(tenants: [Tenant]) -> List<Int> {
+  Set.of(tenants.filter_map(tenant => tenant.cut)).keys().sorted()
+}
+
+fn silenced(tenants: [Tenant], silences: [Int]) -> List<Tenant> {
+  tenants.map(tenant => {
+    cut = silences.filter(tick => tenant.note.start < tick < tenant.note.silent_at()).min()
+    Tenant { ..tenant, cut }
   })
 }
 
 // The further ticks of tail that are lost if a note joins a channel, which is also silenced at
-// these ticks. Returns none if that would break a rule.
+// these ticks. A silence that's left with no reason is taken out. Returns none if that would break
+// a rule.
 fn loss_by(written: Manuscript, newcomer: Tenant, tenants: [Tenant], added: [Int]) -> Int? {
-  silences = tenants.filter_map(tenant => tenant.cut) + added
-  var after = List<Tenant>(), lost = 0
-  for tenant in tenants + [newcomer] {
-    note = tenant.note
-    cut = silences.filter(tick => note.start < tick < note.silent_at()).min()
-    if cut is some(tick) and cut != tenant.cut {
-      if tick < note.kept_until() or (note.is_essential and not newcomer.note.is_essential) {
-        return none
-      }
-
-      lost += tenant.heard().silent_at() - tick
+  before = tenants + [newcomer]
+  var silences = (silences_of(tenants) + added).sorted()
+  for tick in copy silences {
+    if not has_reason(written, silenced(before, silences), tick, is_lenient: true) {
+      silences.retain(other => other != tick)
     }
-
-    after.push(Tenant { ..tenant, cut })
   }
 
-  heard = after[tenants.size].heard()
-  fits = after[..tenants.size].all(
-    other => fit_together(written, heard, newcomer.key, other.heard(), other.key)
-  )
-  if fits and are_silences_needed(written, after, is_lenient: true) { lost } else { none }
+  after = silenced(before, silences)
+  var lost = 0
+  for at, tenant in after {
+    note = tenant.note
+    heard = tenant.heard()
+    if tenant.cut == before[at].cut and at < tenants.size { continue }
+
+    is_fixed = note.is_essential and not newcomer.note.is_essential
+    if is_fixed or heard.silent_at() < note.kept_until() { return none }
+
+    shortened_by = before[at].heard().silent_at() - heard.silent_at()
+    lost += max(shortened_by, 0)
+    if shortened_by > 0 and at < tenants.size { continue }
+
+    for beside, other in after {
+      if beside != at and not fit_together(written, heard, tenant.key, other.heard(), other.key) {
+        return none
+      }
+    }
+  }
+
+  lost
 }
 
 // The least loss for which a note can be played, and the lowest channel that offers it. This tries
 // each key, with and without a silence at its start, and with one at each start in its tail.
-fn cheapest_cuts(written: Manuscript, note: Written, seats: [Seat?]) -> (Int, Int)? {
+pub fn cheapest_cuts(written: Manuscript, note: Written, seats: [Seat?]) -> (Int, Int)? {
   var found = List<(Int, Int)>()
   keys = List.filled_by(128, key => key).filter(key => reaches(written, note, key))
   for channel in 0..written.channel_count {
@@ -252,11 +271,8 @@ fn cheapest_cuts(written: Manuscript, note: Written, seats: [Seat?]) -> (Int, In
 fn expect_cuts_needed_and_enough(written: Manuscript) {
   seats = seats_of(written)
   for channel in 0..written.channel_count {
-    expect are_silences_needed(
-      written,
-      tenants_of(channel, written.notes, seats),
-      is_lenient: false,
-    )
+    tenants = tenants_of(channel, written.notes, seats)
+    expect silences_of(tenants).all(tick => has_reason(written, tenants, tick, is_lenient: false))
   }
 
   for index, note in written.notes {
@@ -274,6 +290,10 @@ test "each silence has a reason, and no cuts would make room for a dropped note"
 
 test "each silence in an ensemble has a reason, and no cuts would save another note" (seed: u32) {
   expect_cuts_needed_and_enough(ringing_ensemble(seed))
+}
+
+test "the same holds where notes leap at their last tick" (seed: u32) {
+  expect_cuts_needed_and_enough(abrupt_ensemble(seed))
 }
 
 // Adds the notes one by one, as `expect_free_channels_used` does.
