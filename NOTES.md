@@ -31,6 +31,7 @@ The owner has accepted the margins in rules 3, 5 and 6, as they're given here an
 - "No new cut" means that no tail loses another tick, even to a silence that's already there. So an ordinary note goes out of tune on another channel before it lets such a silence cut it. The owner has confirmed that order.
 - A note that's moved needs room for its whole tail. If that leaves a silence with no reason, the tails that it cut ring on, to their ends or to the next note that can't share with them. The move isn't made if that would stop a held note, or take more from any tail.
 - In rule 10, the note that starts and the tail are compared at their written lengths.
+- A note that's cut just at its end never takes the last step of its slide or swell. No tail is shortened, and no note is dropped, for the sake of that step. But a cut that counts on another note's being cut there is only made if it loses fewer ticks, even on a lower channel, and such a move only if there's no other.
 - A new cut can leave a later silence with no reason too, and that's taken out in the same way. Ticks that a tail gets back aren't set against those that others lose.
 - A dropped note is tried again, with and without cuts, once the other essential or ordinary notes have been placed.
 - A slide's bend is sent again each time that it has moved a cent, or sooner if the tolerance needs it. Those steps aren't reported as sacrifices. Nor is an error of up to a step of the bend, even if sharing caused it. That's 0.02 cents by default, and 1.55 with the widest bend range. Any other detuning is, even in a tail.

@@ -2,16 +2,28 @@
 //
 // The seats say which tails are cut, and a channel is silenced at just those ticks. Whenever its
 // notes change, its silences are decided afresh, so that none outlasts the reason for it.
+//
+// A reason for a silence isn't always a need for one. A note *stops dead* if it's cut just at its
+// end, and then the last step of its slide or swell is never heard. So it may share with a tail
+// that it couldn't share with whole.
 part of planner
 
 // The ticks of one channel whose silences are decided afresh. If that's for an ordinary note, the
 // essential ones keep their cuts.
-data Stretch { channel: Channel, from: Tick, until: Tick, is_essential: Bool }
+data Stretch {
+  channel: Channel,
+  from: Tick,
+  until: Tick,
+  is_essential: Bool,
+  spared: Tick? = none,     // No new silence is made at this tick.
+  is_sparing: Bool = true,  // Nor is one that's only for the last step of a note that stops dead.
+}
 
 fn Stretch.may_change(self, note: Note) -> Bool { @is_essential or not note.is_essential }
 
-// A seat that cuts would make room in, and the further ticks of tail that they'd lose.
-data Offer { seat: Seat, stretch: Stretch, lost: i128, strain: Int }
+// A seat that cuts would make room in, and the further ticks of tail that they'd lose. It's plain
+// unless it spares a silence by counting on another note to stop dead.
+data Offer { seat: Seat, stretch: Stretch, lost: i128, strain: Int, is_plain: Bool = true }
 
 // Seats a note where the fewest ticks of tail are lost for it, without moving any other.
 fn Planner.try_cutting(edit self, index: Size) -> Bool {
@@ -29,11 +41,23 @@ fn Planner.try_cutting(edit self, index: Size) -> Bool {
 
   if not @has_cuttable_tail { return false }
 
-  for offer in @offers(index) {
+  // Another note is only counted on to stop dead if that loses less.
+  offers = @offers(index)
+  for equals in offers.chunks_by(offer => offer.lost) {
     invariant @seats == old @seats
 
-    changes = @changes_in(offer.stretch, Neighbor { index, seat: offer.seat })
-    if @ticks_lost(changes) <= offer.lost and @try_reseating(changes) { return true }
+    for is_sparing in [false, true] {
+      invariant @seats == old @seats
+
+      for offer in equals {
+        invariant @seats == old @seats
+
+        if not (offer.is_plain or is_sparing) { continue }
+        stretch = Stretch { ..offer.stretch, is_sparing }
+        changes = @changes_in(stretch, Neighbor { index, seat: offer.seat })
+        if @ticks_lost(changes) <= offer.lost and @try_reseating(changes) { return true }
+      }
+    }
   }
 
   false
@@ -52,7 +76,7 @@ fn Planner.try_settling(edit self, stretch: Stretch) -> Bool {
 }
 
 // A note that has left may have been the reason for a silence at its start, or for one in its tail.
-fn Planner.stretch_left_by(self, vacancy: Vacancy, note: Note) -> Stretch {
+fn Planner.stretch_left_by(self, vacancy: Vacancy, note: Note, is_sparing: Bool) -> Stretch {
   proved require every blocker in vacancy.blockers { blocker < @notes.size }
   claim result.is_essential == note.is_essential
 
@@ -62,7 +86,13 @@ fn Planner.stretch_left_by(self, vacancy: Vacancy, note: Note) -> Stretch {
     until = max(until, @notes[blocker].silent_at())
   }
 
-  Stretch { channel: vacancy.seat.channel, from, until, is_essential: note.is_essential }
+  Stretch {
+    channel: vacancy.seat.channel,
+    from,
+    until,
+    is_essential: note.is_essential,
+    is_sparing,
+  }
 }
 
 // The least loss comes first, then the lowest channel, the least strain and the nearest key.
@@ -76,9 +106,6 @@ fn Planner.offers(self, index: Size) -> List<Offer> {
   for channel, neighbors in @neighbors_by_channel(note) {
     invariant every offer in found { offer.stretch.is_essential == note.is_essential }
 
-    // A note that's cut at its end may not need a silence at its start, even if it would whole.
-    may_stop_dead = note.kept_until == note.end
-      and neighbors.any(neighbor => @notes[neighbor.index].start == note.end)
     for key in keys {
       invariant every offer in found { offer.stretch.is_essential == note.is_essential }
 
@@ -87,12 +114,8 @@ fn Planner.offers(self, index: Size) -> List<Offer> {
       near = neighbors[..neighbors.partition_point(other => @notes[other.index].start < until)]
       if near.any(neighbor => @clash_when_kept(newcomer, neighbor)) { continue }
 
-      for from in note.start..note.start + 1 + Int(may_stop_dead) {
-        invariant every earlier in found { earlier.stretch.is_essential == note.is_essential }
-
-        stretch = Stretch { channel, from, until, is_essential: note.is_essential }
-        if @offer(newcomer, near, stretch) is some(offer) { found.push(offer) }
-      }
+      stretch = Stretch { channel, from: note.start, until, is_essential: note.is_essential }
+      found.append(@offers_in(stretch, newcomer, joined(near, newcomer)))
     }
   }
 
@@ -116,12 +139,55 @@ fn Planner.horizon(self, newcomer: Neighbor, neighbors: [Neighbor]) -> Tick {
   note.silent_at()
 }
 
-fn Planner.offer(self, newcomer: Neighbor, neighbors: [Neighbor], stretch: Stretch) -> Offer? {
-  proved require newcomer.index < @notes.size and are_notes(@notes, neighbors)
+// The first offer takes each silence that has a reason, until the newcomer is cut. That's one at
+// its start and one in its tail at most, and either may be needless if a note there can stop dead.
+fn Planner.offers_in(
+  self,
+  stretch: Stretch,
+  newcomer: Neighbor,
+  tenants: [Neighbor],
+) -> List<Offer> {
+  proved require newcomer.index < @notes.size and are_notes(@notes, tenants)
+  claim every offer in result { offer.stretch.is_essential == stretch.is_essential }
+
+  var found = List<Offer>()
+  silences = @silences_in(stretch, tenants)
+  if @offer(stretch, newcomer, tenants, silences) is some(offer) { found.push(offer) }
+  for tick in silences.first_items(2) {
+    stoppers = tenants.filter(
+      tenant => @notes[tenant.index].start == tick and @may_stop_dead(tenant, tenants)
+    )
+    if stoppers.is_empty() { continue }
+
+    sparing = Stretch { ..stretch, spared: tick }
+    offer = @offer(sparing, newcomer, tenants, @silences_in(sparing, tenants)) else continue
+    found.push(Offer { ..offer, is_plain: stoppers.has(newcomer) })
+  }
+
+  found
+}
+
+// It's cut at its end already, or may be for a note that starts there.
+fn Planner.may_stop_dead(self, tenant: Neighbor, tenants: [Neighbor]) -> Bool {
+  proved require tenant.index < @notes.size and are_notes(@notes, tenants)
+
+  note = @notes[tenant.index]
+  note.may_be_cut_at(note.end)
+    and (tenant.seat.cut == note.end or tenants.any(later => @notes[later.index].start == note.end))
+}
+
+fn Planner.offer(
+  self,
+  stretch: Stretch,
+  newcomer: Neighbor,
+  tenants: [Neighbor],
+  silences: [Tick],
+) -> Offer? {
+  proved require newcomer.index < @notes.size and are_notes(@notes, tenants)
   claim if result is some(offer) { offer.stretch == stretch }
 
   note = @notes[newcomer.index]
-  var others = @recut(joined(neighbors, newcomer), stretch)
+  var others = @recut(tenants, stretch, silences)
   lost = @ticks_lost(others)
   own = others.remove(try others.find_where(other => other.index == newcomer.index))
   if not own.seat.spares(note) { return none }
@@ -157,7 +223,8 @@ fn Planner.changes_in(self, first: Stretch, newcomer: Neighbor?) -> List<Neighbo
 
     var tenants = @tenants(stretch)
     if newcomer is some(added) { tenants = joined(tenants, added) }
-    changes = @recut(tenants, stretch).filter(tenant => @seats[tenant.index] != tenant.seat)
+    changes = @recut(tenants, stretch, @silences_in(stretch, tenants))
+      .filter(tenant => @seats[tenant.index] != tenant.seat)
     var until = stretch.until
     for change in changes {
       if @seats[change.index]?.cut is not none {
@@ -182,14 +249,13 @@ fn Planner.tenants(self, stretch: Stretch) -> List<Neighbor> {
 }
 
 // Gives each tenant of a stretch its cut. Whether they then all fit is left to the caller.
-fn Planner.recut(self, tenants: [Neighbor], stretch: Stretch) -> List<Neighbor> {
+fn Planner.recut(self, tenants: [Neighbor], stretch: Stretch, silences: [Tick]) -> List<Neighbor> {
   proved require are_notes(@notes, tenants)
   claim result.size == tenants.size and every at, tenant in tenants {
     result[at].index == tenant.index
       and (stretch.may_change(@notes[tenant.index]) or result[at] == tenant)
   }
 
-  silences = @silences_in(stretch, tenants)
   tenants.map(tenant => {
     note = @notes[tenant.index]
     cut = if stretch.may_change(note) {
@@ -235,7 +301,9 @@ fn Planner.silences_in(self, stretch: Stretch, tenants: [Neighbor]) -> List<Tick
 }
 
 // A silence stays if it cuts a note that can't be changed. Otherwise all that sounds has to allow
-// it, and some note that starts has to be unable to share with one of those.
+// it, and some note that starts has to be unable to share with one of those. They're compared
+// whole, except that no tail has to lose ticks to a step that isn't heard, unless that cuts the
+// newcomer.
 fn Planner.calls_for_silence(
   self,
   stretch: Stretch,
@@ -249,8 +317,15 @@ fn Planner.calls_for_silence(
     return fixed.seat.cut == tick
   }
 
-  sounding.all(tail => @notes[tail.index].may_be_cut_at(tick))
-    and sounding.any(tail => starters.any(starter => @clash(tail, starter, cut: none)))
+  if not sounding.all(tail => @notes[tail.index].may_be_cut_at(tick)) { return false }
+  if tick == stretch.spared and sounding.all(tail => tail.seat.cut != tick) { return false }
+
+  is_sparing = stretch.is_sparing
+    and (sounding + starters).all(tenant => @seats[tenant.index] is not none)
+    and sounding.any(tail => tick < tail.seat.until(@notes[tail.index]))
+  sounding.any(tail => starters.any(starter => {
+    @clash(tail, starter, cut: if is_sparing { starter.seat.cut } else { none })
+  }))
 }
 
 // No silence could come between the two notes, or soon enough to let them share. This rules out

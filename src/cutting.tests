@@ -61,6 +61,30 @@ test "a note that's cut at its end needs no silence for what it would do after t
     == "0:60/15 0:62/15 0:67"
 }
 
+test "nor does the tail beside it, unless another channel loses as little" {
+  notes = ["ring 0 2 C4", "bell 6 2 E4 swell 1:127 2:60", "lead 8 2 G4+50"]
+  expect cutting(1, notes) == "0:60/8 0:64/8 0:67"
+  expect cutting(2, notes + ["lead 8 2 A4+30"]) == "1:60/8 0:64/8 1:67 0:69"
+}
+
+test "nor does a tail that has faded before that note is cut" {
+  notes = ["ring 0 2 C4+8", "ring 4 4 E4", "ring 4 1 D4-4", "bell 14 2 F4 swell 1:127 2:60"]
+  expect cutting(1, notes + ["lead 16 2 G4+50"]) == "0:60/4 0:64/16 0:62 0:65/16 0:67"
+}
+
+test "nor does it keep another note from moving away" {
+  notes = [
+    "pad 0 20 A4+12",
+    "ring 0 2 C4",
+    "pad 0 4 D4+4",
+    "ring 2 4 E4 swell 3:127 4:60",
+    "lead 6 2 G4+50",
+  ]
+
+  expect cutting(2, notes) == "1:69 0:60/6 0:62 0:64/6 0:67"
+  expect cutting(2, notes + ["pad 3 1 F4-7"]) == "1:69 0:60/6 1:62 0:64/6 0:65 0:67"
+}
+
 test "a dropped note is tried again once a later one has cut the tail in its way" {
   // The second note clashes with the first only from tick 10, when the third has both cut.
   expect cutting(1, ["ring 0 10 C4 swell 9:127 10:60", "ring 0 10 D4", "pad 10 5 G4+50"])
@@ -128,7 +152,7 @@ fn expect_cheapest_cuts(drawn: Manuscript) {
     var planner = planner_with(written.synth(), notes, seats)
     if planner.try_seat(index) { continue }
 
-    cheapest = cheapest_cuts(written, note, seats) else continue
+    (least, _) = cheapest_cuts(written, note, seats) else continue
     expect planner.try_cutting(index)
 
     var lost = 0
@@ -137,7 +161,7 @@ fn expect_cheapest_cuts(drawn: Manuscript) {
       lost += max((seats[at]?.cut else other.silent_at()) - seat.until(other), 0)
     }
 
-    expect (lost, Int(planner.seat_of(index).channel)) <= cheapest
+    expect lost <= least
   }
 }
 

@@ -69,6 +69,10 @@ data Neighbor { index: Size, seat: Seat }
 // A seat, and the notes that would have to leave it.
 data Vacancy { seat: Seat, blockers: List<Size> }
 
+// Whether they left. If not, one had nowhere to go, or the silences behind them couldn't be
+// settled.
+type Move = made | stuck | unsettled
+
 fn Planner.serve(edit self, is_essential: Bool) {
   proved require @is_turn_of(is_essential)
   proved require every at in 0..@notes.size {
@@ -191,20 +195,33 @@ fn Planner.try_making_room(edit self, index: Size) -> Bool {
   claim if result { adds_only(old @seats, @seats, index) } else { @seats == old @seats }
   claim if is_ordinary(@notes, index) { keeps_essentials(@notes, old @seats, @seats) }
 
+  var unsettled = List<Vacancy>()
   for vacancy in @vacancies(@notes[index]) {
     invariant @seats == old @seats
 
-    if @try_vacancy(index, vacancy) { return true }
+    match @try_vacancy(index, vacancy, is_sparing: false) {
+      :made => return true
+      :stuck => {}
+      :unsettled => unsettled.push(vacancy)
+    }
+  }
+
+  // A note is only counted on to stop dead if no other move can be made.
+  for vacancy in unsettled {
+    invariant @seats == old @seats
+
+    if @try_vacancy(index, vacancy, is_sparing: true) is :made { return true }
   }
 
   false
 }
 
-fn Planner.try_vacancy(edit self, index: Size, vacancy: Vacancy) -> Bool {
+// A sparing move is a second look at one that was unsettled, so it isn't another try for its notes.
+fn Planner.try_vacancy(edit self, index: Size, vacancy: Vacancy, is_sparing: Bool) -> Move {
   proved require index < @notes.size and @seats[index] is none
   proved require not has_free_seat(@synth, @notes, @seats, @notes[index])
   proved require is_vacancy(@synth, @notes, @seats, @notes[index], vacancy)
-  claim if result { adds_only(old @seats, @seats, index) } else { @seats == old @seats }
+  claim if result is :made { adds_only(old @seats, @seats, index) } else { @seats == old @seats }
   claim if is_ordinary(@notes, index) and spares_essentials(@notes, vacancy) {
     keeps_essentials(@notes, old @seats, @seats)
   }
@@ -213,14 +230,14 @@ fn Planner.try_vacancy(edit self, index: Size, vacancy: Vacancy) -> Bool {
   old_seats = vacancy.blockers.map(blocker => @seats[blocker])
   @unseat_all(vacancy.blockers)
   @seat(index, vacancy.seat)
-  if @try_seating_all(vacancy.blockers)
-      and @try_settling(@stretch_left_by(vacancy, @notes[index])) {
-    return true
+  have_moved = @try_seating_all(vacancy.blockers, is_new_try: not is_sparing)
+  if have_moved and @try_settling(@stretch_left_by(vacancy, @notes[index], is_sparing)) {
+    return :made
   }
 
   @unseat(index)
   @put_back(vacancy.blockers, old_seats, proof_only(before))
-  false
+  if have_moved { :unsettled } else { :stuck }
 }
 
 // Undoes a change of these notes' seats.
@@ -251,7 +268,7 @@ fn Planner.put_back(
 }
 
 // Stops at the first note that has no room, or has used up its tries.
-fn Planner.try_seating_all(edit self, indexes: [Size]) -> Bool {
+fn Planner.try_seating_all(edit self, indexes: [Size], is_new_try: Bool) -> Bool {
   proved require every index in indexes { index < @notes.size }
   claim every at in 0..@notes.size { indexes.has(at) or @seats[at] == (old @seats)[at] }
   claim if result {
@@ -259,8 +276,11 @@ fn Planner.try_seating_all(edit self, indexes: [Size]) -> Bool {
   }
 
   for index in indexes {
-    if @tries_to_move[index] >= max_tries_to_move { return false }
-    @tries_to_move[index] += 1
+    if is_new_try {
+      if @tries_to_move[index] >= max_tries_to_move { return false }
+      @tries_to_move[index] += 1
+    }
+
     if not @try_seat(index) { return false }
   }
 
