@@ -21,6 +21,7 @@ awk 'BEGIN {
   for (at = 0; at < 2000; at++) print "note melody", 120 * at, 120, 40.5 + at % 12
 }' > score
 expect_quick "vibratos"
+expect_quick "vibratos with a wide bend" --bend-range 48
 
 # Sixteen drones are written out point by point, as a program might, but never move.
 awk 'BEGIN {
