@@ -1,0 +1,71 @@
+#!/bin/sh
+# Checks that the time taken by the built program, $PROGRAM, grows as README.md says. Each drawn
+# score is run twice, with one thing made much larger, so the machine's own speed doesn't matter.
+set -eu
+
+# Twenty players never rest for that many bars, and the first few are essential. Each note has that
+# many points in its slide, its swell or both, which only part from the others' near its end if
+# `parting` is late.
+write_crowd() {
+  awk -v bars="$1" -v points="$2" -v shape="$3" -v parting="$4" -v essential="$5" '
+  function draw(count) {
+    seed = seed * 16807 % 2147483647
+    return seed % count
+  }
+  function wobble(at) { return parting == "late" && at < points - 1 ? 0 : draw(41) - 20 }
+  BEGIN {
+    seed = 1 + essential
+    for (voice = 0; voice < 20; voice++) {
+      print "voice v" voice, (voice < essential ? "essential" : "")
+      for (tick = 0; tick < 1920 * bars; tick += ticks) {
+        ticks = 480 * (1 + draw(2))
+        key = 36 + draw(54)
+        printf "note v%d %d %d %d", voice, tick, ticks, key
+        if (shape != "swell") printf " slide"
+        for (at = 1; at <= points && shape != "swell"; at++) {
+          printf " %d:%.2f", at * ticks / points, key + wobble(at) / 100
+        }
+        if (shape != "slide") printf " swell"
+        for (at = 1; at <= points && shape != "slide"; at++) {
+          printf " %d:%d", at * ticks / points, 80 + wobble(at)
+        }
+        print ""
+      }
+    }
+  }' > score
+}
+
+# Sets `taken` to the hundredths of a second of CPU time that the score takes with these options.
+measure() {
+  ("$PROGRAM" "$@" score > events 2> report; times > cpu_times)
+  taken=$(awk -F '[ms ]' 'NR == 2 { print int(100 * (60 * ($1 + $4) + $2 + $5)) }' cpu_times)
+}
+
+# The score has to take at most that many times as long as was measured, and a second or two more.
+expect_within() {
+  limit=$(($1 * taken / 100 + 2))
+  name=$2
+  shift 2
+  (ulimit -t $limit; exec "$PROGRAM" "$@" score > events 2> report) ||
+    { echo "$name, $*: failed, or took over $limit s where the smaller took ${taken}0 ms"; exit 1; }
+}
+
+for shape in slide swell both; do
+  for parting in early late; do
+    for essential in 0 4; do
+      name="$shape, parting $parting, $essential essential"
+      for keep in 0 240; do
+        # The widest bend has 25 times the keys, and that hardly matters.
+        write_crowd 40 24 $shape $parting $essential
+        measure --keep $keep
+        expect_within 4 "$name" --keep $keep --bend-range 127
+      done
+
+      # Sixteen times the points take about sixteen times as long, at most.
+      write_crowd 8 24 $shape $parting $essential
+      measure --keep 0 --bend-range 48
+      write_crowd 8 384 $shape $parting $essential
+      expect_within 32 "$name, more points" --keep 0 --bend-range 48
+    done
+  done
+done
