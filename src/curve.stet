@@ -145,12 +145,25 @@ fn Ramp.leaves(self, band: Band, from: Tick, until: Tick) -> Tick {
 
 // Returns bounds on how far this curve is above the other, from when both are in force to `until`.
 // They're within a unit of the true ones, and take time by the number of points and not of ticks.
-pub inline fn Curve.lead_over(self, other: Curve, until: Tick) -> Band {
+// Returns none as soon as they're outside `allowed`, so that curves which part cost next to
+// nothing.
+pub inline fn Curve.lead_over(self, other: Curve, until: Tick, allowed: Band) -> Band? {
   require max(@from(), other.from()) < until <= min(@until(), other.until())
-  claim every both in max(@from(), other.from())..until { result.has(@at(both) - other.at(both)) }
+  claim if result is some(lead) {
+    allowed.has(lead.low)
+      and allowed.has(lead.high)
+      and every both in max(@from(), other.from())..until { lead.has(@at(both) - other.at(both)) }
+  }
 
-  claim @ever_leads_by(other, result.low + 1, until)
-    and @ever_leads_by(other, result.high - 1, until)
+  claim if result is some(lead) {
+    @ever_leads_by(other, lead.low + 1, until) and @ever_leads_by(other, lead.high - 1, until)
+  }
+
+  claim if every both in max(@from(), other.from())..until {
+    allowed.low < @at(both) - other.at(both) < allowed.high
+  } {
+    result is not none
+  }
 
   var tick = max(@from(), other.from())
   var low = @at(tick) - other.at(tick), high = low
@@ -162,6 +175,8 @@ pub inline fn Curve.lead_over(self, other: Curve, until: Tick) -> Band {
     last = mine.at(stop - 1) - theirs.at(stop - 1)
     low = min(low, min(first, last))
     high = max(high, max(first, last))
+    if low <= allowed.low or high >= allowed.high { return none }
+
     proof follows_ramp(self, tick)
     proof follows_ramp(other, tick)
     prove every between in tick..stop {

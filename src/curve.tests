@@ -39,6 +39,8 @@ test "lead_over bounds the difference at every tick, and closely" (
   first: Sketch,
   second: Sketch,
   cut: Small,
+  below: Small,
+  above: Small,
 ) {
   a = first.curve()
   b = second.curve()
@@ -48,7 +50,12 @@ test "lead_over bounds the difference at every tick, and closely" (
   var leads = List<Int>()
   for tick in from..until { leads.push(a.at(tick) - b.at(tick)) }
 
-  band = a.lead_over(b, until)
+  band = a.lead_over(b, until, Band { low: -61, high: 61 }) else panic("any lead is allowed")
   expect leads.all(lead => band.has(lead))
   expect leads.any(lead => lead <= band.low + 1) and leads.any(lead => lead >= band.high - 1)
+
+  // It gives up only if those bounds aren't allowed.
+  allowed = Band { low: -below, high: above }
+  is_allowed = allowed.has(band.low) and allowed.has(band.high)
+  expect a.lead_over(b, until, allowed) == if is_allowed { band } else { none }
 }

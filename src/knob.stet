@@ -110,11 +110,11 @@ pub inline fn Knob.strain(self, a: Demand, b: Demand) -> Int? {
   }
 
   // A moving note passes between the settings, so leave room for the worst rounding.
-  lead = a.curve.lead_over(b.curve, min(a.until, b.until))
-  shift = b.base - a.base
-  gap = max(lead.high + shift, -(lead.low + shift))
   slack = 2 * @tolerance - @step
-  if gap > (if a.is_essential == b.is_essential { slack } else { slack / 2 }) { return none }
+  limit = if a.is_essential == b.is_essential { slack } else { slack / 2 }
+  apart = a.base - b.base
+  allowed = Band { low: apart - limit, high: apart + limit }
+  lead = try a.curve.lead_over(b.curve, min(a.until, b.until), allowed)
   prove every tick in max(a.curve.from(), b.curve.from())..min(a.until, b.until) {
     if @can_reach(a) and @can_reach(b) { @reconciles(a, b, tick) }
   } by {
@@ -122,7 +122,7 @@ pub inline fn Knob.strain(self, a: Demand, b: Demand) -> Int? {
     rounding_fits(self, b.at(tick), a.at(tick))
   }
 
-  gap
+  max(lead.high - apart, apart - lead.low)
 }
 
 // The slack is enough for two notes to meet in the middle, and half of it for one to stay put.
