@@ -106,7 +106,7 @@ fn Planner.offers(self, index: Size) -> List<Offer> {
   for channel, neighbors in @neighbors_by_channel(note) {
     invariant every offer in found { offer.stretch.is_essential == note.is_essential }
 
-    for key in keys {
+    for key in @distinct_keys(note, keys, neighbors) {
       invariant every offer in found { offer.stretch.is_essential == note.is_essential }
 
       newcomer = Neighbor { index, seat: Seat { channel, key } }

@@ -5,7 +5,8 @@
 // turn.
 part cutting, proofs/planner
 
-import ./curve { Tick, max_score_tick }
+import ./curve { Band, Tick, max_score_tick }
+import ./pitch { Key, highest_key }
 import ./score { Note, are_in_order_of_starts }
 import ./seating {
   fits, has_free_seat, has_no_room, has_room, is_free, is_in_tune, is_playable, seat_beside,
@@ -297,12 +298,34 @@ fn Planner.vacancies(self, note: Note) -> List<Vacancy> {
   keys = @synth.keys_for(note)
   var found = List<Vacancy>()
   for channel, neighbors in @neighbors_by_channel(note) {
-    choices = keys.filter_map(key => @vacancy(note, Seat { channel, key }, neighbors))
+    choices = @distinct_keys(note, keys, neighbors)
+      .filter_map(key => @vacancy(note, Seat { channel, key }, neighbors))
     if choices.min_by(choice => choice.blockers.size) is some(easiest) { found.push(easiest) }
   }
 
   found.sort_by_int(vacancy => vacancy.blockers.size)
   found
+}
+
+// Keys on which a note can share with none of its neighbors all come to the same, so this leaves
+// out all but the first of those. However wide the bend is, few keys are left.
+fn Planner.distinct_keys(self, note: Note, keys: [Key], neighbors: [Neighbor]) -> List<Key> {
+  proved require @are_beside(note, neighbors)
+  claim every key in result { keys.has(key) }
+  claim every key in keys {
+    result.has(key)
+      or (@is_apart(note, key, neighbors)
+        and any kept in result { @is_apart(note, kept, neighbors) })
+  }
+
+  var may_share = [false; highest_key + 1]
+  for neighbor in neighbors {
+    beside = @synth.keys_beside(note, @notes[neighbor.index], neighbor.seat)
+    for key in max(beside.low, 0)..=min(beside.high, highest_key) { may_share[key] = true }
+  }
+
+  first_apart = keys.first_where(key => not may_share[key])
+  keys.filter(key => may_share[key] or key == first_apart)
 }
 
 // Returns none if an essential note would have to move for an ordinary one.
@@ -360,6 +383,13 @@ fn Planner.best_seat(self, index: Size) -> Seat? {
       if seat.channel < channel { @is_matched(note, seat, best, best_cost.0) }
     }
 
+    // Any one neighbor rules out nearly every key.
+    possible = if neighbors.first() is some(first) {
+      @synth.keys_beside(note, @notes[first.index], first.seat)
+    } else {
+      Band { low: 0, high: highest_key }
+    }
+
     for done, key in keys {
       invariant best_cost.0 >= 0 and (best is not none or best_cost == (Int.max_value(), true))
       invariant if best is some(seat) {
@@ -372,6 +402,8 @@ fn Planner.best_seat(self, index: Size) -> Seat? {
           @is_matched(note, seat, best, best_cost.0)
         }
       }
+
+      if not possible.has(key) { continue }
 
       offered = Seat { channel, key }
       strain = @strain_among(note, offered, neighbors) else continue

@@ -1,5 +1,5 @@
 // The playback system, and which notes can share one of its channels.
-import ./curve { Tick, Value }
+import ./curve { Band, Tick, Value }
 import ./knob {
   Demand, Knob, Setting, near_notes_have_room, stay_within, suited_notes_are_reconciled,
 }
@@ -93,6 +93,26 @@ pub fn Synth.keys_for(self, note: Note) -> List<Key> {
   first_pitch = note.pitch.at(note.start)
   keys.sort_by_int(key => (first_pitch - key * semitone).abs())
   keys
+}
+
+// The keys on which a note is near enough to another's bend when the two first sound together. On
+// any other key they can't share, however they're cut.
+pub fn Synth.keys_beside(self, note: Note, other: Note, other_seat: Seat) -> Band {
+  require other.start < note.silent_at(), note.start < other_seat.until(other)
+  claim every seat: Seat {
+    if other.start < seat.until(note)
+        and (@can_share(note, seat, other, other_seat)
+          or @has_room_for(note, seat, other, other_seat)) {
+      result.has(seat.key)
+    }
+  }
+
+  tick = max(note.start, other.start)
+  aim = note.pitch.at(tick) - bend_demand(other, other_seat).at(tick)
+  Band {
+    low: (aim - 2 * @tolerance).ceil_div(semitone),
+    high: (aim + 2 * @tolerance).floor_div(semitone),
+  }
 }
 
 // The narrowest bend that reaches all of a note's slide, from the key nearest its middle.

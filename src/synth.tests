@@ -1,4 +1,5 @@
 import ./helpers { note_of, synth_of }
+import ./manuscript { ensemble }
 
 // Whether any pair of keys lets the two notes share a channel.
 fn can_share(
@@ -79,4 +80,22 @@ test "a silence can't cut one note and spare another" {
   expect not can_share("ring 0 10 C4", "ring 0 10 E4", cuts: (15, each(none, 14, 16)))
   expect can_share("ring 0 10 C4", "ring 0 10 E4", cuts: (15, 15))
   expect can_share("ring 0 10 C4", "pad 0 15 E4", cuts: (15, none))
+}
+
+test "two notes can share only on the keys that are beside each other" (seed: u32) {
+  written = ensemble(seed)
+  synth = written.synth()
+  notes = written.score().notes.first_items(12)
+  for note in notes {
+    for other in notes {
+      if other.start >= note.silent_at() or note.start >= other.silent_at() { continue }
+
+      other_seat = Seat { channel: 0, key: synth.keys_for(other).last() else continue }
+      beside = synth.keys_beside(note, other, other_seat)
+      for key in synth.keys_for(note) {
+        expect beside.has(key)
+          or synth.strain(note, Seat { channel: 0, key }, other, other_seat) is none
+      }
+    }
+  }
 }

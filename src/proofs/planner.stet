@@ -53,6 +53,24 @@ spec fn Planner.are_neighbors(self, note: Note, channel: Int, neighbors: [Neighb
     }
 }
 
+// Each is heard at some tick of this note.
+spec fn Planner.are_beside(self, note: Note, neighbors: [Neighbor]) -> Bool {
+  every neighbor in neighbors {
+    neighbor.index < @notes.size
+      and @notes[neighbor.index].start < note.silent_at()
+      and note.start < neighbor.seat.until(@notes[neighbor.index])
+  }
+}
+
+// On this key, the note can share with none of them.
+spec fn Planner.is_apart(self, note: Note, key: Key, neighbors: [Neighbor]) -> Bool {
+  every neighbor in neighbors {
+    seat = Seat { channel: neighbor.seat.channel, key }
+    neighbor.index < @notes.size
+      and not @synth.can_share(note, seat, @notes[neighbor.index], neighbor.seat)
+  }
+}
+
 // No ordinary note is seated while the essential ones are being served.
 spec fn Planner.is_turn_of(self, is_essential: Bool) -> Bool {
   not is_essential or every at in 0..@notes.size { @notes[at].is_essential or @seats[at] is none }
