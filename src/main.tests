@@ -586,6 +586,90 @@ test "a note takes a distant key to join a wide slide" with scenarios {
   expect_played("--bend-range 48 --channels 1", list, events, "Nothing was sacrificed.")
 }
 
+test "a part that's left to ring is cut by an essential chord" with scenarios {
+  list = """
+    voice piano tail 1000000
+    voice choir essential
+    note piano 0 120 36
+    note piano 120 120 43
+    note piano 240 120 50
+    note piano 360 120 57
+    note choir 480 1920 48 swell 0:60
+    note choir 480 1920 49 velocity 70 swell 0:61
+
+    """
+  events = """
+    0 1 bend 0
+    0 1 volume 127
+    0 1 on 36 80
+    120 1 off 36
+    120 1 on 43 80
+    240 1 off 43
+    240 1 on 50 80
+    360 1 off 50
+    360 1 on 57 80
+    480 1 off 57
+    480 1 silence
+    480 1 volume 60
+    480 2 bend 0
+    480 2 volume 61
+    480 1 on 48 80
+    480 2 on 49 70
+    2400 1 off 48
+    2400 2 off 49
+
+    """
+  expect_played(
+    "--keep 0 --channels 2",
+    list,
+    events,
+    "piano 36 (-:3) had its tail cut to 360 of 1000000 ticks",
+  )
+}
+
+test "a part that's left to ring isn't cut if another tail loses less" with scenarios {
+  list = """
+    voice harp tail 96000
+    voice viola
+    note harp 60 60 36
+    note harp 300 60 43
+    note harp 540 60 50
+    note harp 780 60 57
+    note viola 0 480 48 swell 0:40 239:40 240:100
+    note viola 480 480 48 swell 0:40 239:40 240:100
+
+    """
+  events = """
+    0 1 bend 0
+    0 1 volume 40
+    0 1 on 48 80
+    60 2 bend 0
+    60 2 volume 127
+    60 2 on 36 80
+    120 2 off 36
+    240 1 volume 100
+    300 2 on 43 80
+    360 2 off 43
+    480 1 off 48
+    480 1 silence
+    480 1 volume 40
+    480 1 on 48 80
+    540 2 on 50 80
+    600 2 off 50
+    720 1 volume 100
+    780 2 on 57 80
+    840 2 off 57
+    960 1 off 48
+
+    """
+  expect_played(
+    "--keep 0 --channels 2 --bend-range 48",
+    list,
+    events,
+    "viola 48 (-:7) had its tail cut to 0 of 240 ticks",
+  )
+}
+
 test "a keep that's longer than the tail is a mistake" with scenarios {
   with_tool(() => {
     write_file(
