@@ -35,6 +35,30 @@ write_crowd() {
   }' > score
 }
 
+# A harp plays that many notes, and each rings to the end. They're steady, leap at their last tick,
+# or drift by a tenth of a semitone in all. The other part swells in each note, comes in with
+# a chord at the end, or drifts the other way through the second half, ringing or dry.
+write_ringing() {
+  awk -v count="$1" -v harp="$2" -v other="$3" -v essential="$4" 'BEGIN {
+    print "voice harp", (essential == "harp" ? "essential" : ""), "tail", 24 * count
+    tail = other == "dry" ? 0 : 12 * count
+    print "voice other", (essential == "other" ? "essential" : ""), "tail", tail
+    for (at = 0; at < count; at++) {
+      drift = at / count / 10
+      key = 36 + at * 7 % 24
+      printf "note harp %d 2 %.5f", 12 * at, key + (harp == "drifting" ? drift : 0)
+      print (harp == "leaping" ? " slide 1:" key " 2:" key - 0.08 : "")
+      if (other == "swelling") print "note other", 12 * at + 4, 4, 72, "swell 3:127 4:60"
+      if ((other == "ringing" || other == "dry") && 2 * at >= count) {
+        printf "note other %d 4 %.5f\n", 12 * at + 4, 72.08 - drift
+      }
+    }
+    for (at = 0; at < 2 && other == "chord"; at++) {
+      print "note other", 12 * count, 48, 72 + at, "swell 0:" 60 + at
+    }
+  }' > score
+}
+
 # Sets `taken` to the hundredths of a second of CPU time that the score takes with these options.
 measure() {
   ("$PROGRAM" "$@" score > events 2> report; times > cpu_times)
@@ -56,7 +80,7 @@ for shape in slide swell both; do
       name="$shape, parting $parting, $essential essential"
       for keep in 0 240; do
         # The widest bend has 25 times the keys, and that hardly matters.
-        write_crowd 40 24 $shape $parting $essential
+        write_crowd 24 24 $shape $parting $essential
         measure --keep $keep
         expect_within 4 "$name" --keep $keep --bend-range 127
       done
@@ -66,6 +90,21 @@ for shape in slide swell both; do
       measure --keep 0 --bend-range 48
       write_crowd 8 384 $shape $parting $essential
       expect_within 32 "$name, more points" --keep 0 --bend-range 48
+    done
+  done
+done
+
+# Four times the notes, with tails four times as long, take about sixteen times as long, at most.
+for harp in steady leaping drifting; do
+  for other in swelling chord ringing dry; do
+    for essential in neither harp other; do
+      # A dry part is only in the way on one channel, and a fine bend tells more drifts apart.
+      options="--keep 0 --channels 2 --bend-range 48"
+      if [ $other = dry ]; then options="--keep 0 --channels 1"; fi
+      write_ringing 400 $harp $other $essential
+      measure $options
+      write_ringing 1600 $harp $other $essential
+      expect_within 24 "$harp harp, $other other, $essential essential" $options
     done
   done
 done
