@@ -279,25 +279,62 @@ fn Stretch.cut_of(self, note: Note, seat: Seat, silences: [Tick]) -> Tick? {
 }
 
 // Goes through the starts in order, and silences the channel only at those that call for it.
+//
+// Notes that are heard together now can share, so most starts need no look at all the tails. Only a
+// *stranger* has to be compared with each starter: the newcomer, or a tail that's past its old cut.
 fn Planner.silences_in(self, stretch: Stretch, tenants: [Neighbor]) -> List<Tick> {
   proved require are_notes(@notes, tenants)
 
-  var silences = List<Tick>(), sounding = List<Neighbor>()
+  var silences = List<Tick>(), started = List<Neighbor>(), strangers = List<Neighbor>()
+  var old_cut: Tick? = none    // The silence that stops those that have started, as things are.
+  var earliest = stretch.from  // They allow no silence before this.
   for starters in tenants.chunks_by(tenant => @notes[tenant.index].start) {
-    invariant are_notes(@notes, sounding)
+    invariant are_notes(@notes, started) and are_notes(@notes, strangers)
 
     prove not starters.is_empty() and are_notes(@notes, starters)
     tick = @notes[starters[0].index].start
-    sounding.retain(tenant => tick < @notes[tenant.index].silent_at())
-    if tick >= stretch.from and @calls_for_silence(stretch, tick, sounding, starters) {
-      silences.push(tick)
-      sounding.clear()
+    is_past_cut = old_cut is some(cut) and cut <= tick
+    if is_past_cut or (tick >= earliest and @may_clash(strangers, starters)) {
+      started.retain(tenant => tick < @notes[tenant.index].silent_at())
+      if @calls_for_silence(stretch, tick, started, starters) {
+        silences.push(tick)
+        started.clear()
+      }
+
+      strangers =
+        started.filter(tail => @is_new(tail) or tail.seat.until(@notes[tail.index]) <= tick)
+      old_cut = started.filter_map(tail => tail.seat.cut).first_where(cut => cut > tick)
     }
 
-    sounding.extend(starters)
+    for starter in starters {
+      started.push(starter)
+      if @is_new(starter) { strangers.push(starter) }
+      old_cut = starter.seat.cut else old_cut
+
+      note = @notes[starter.index]
+      kept = if stretch.may_change(note) { note.kept_until } else { starter.seat.until(note) }
+      earliest = max(earliest, kept)
+    }
   }
 
   silences
+}
+
+// Whether any starter might not share with a tail, if both were whole.
+fn Planner.may_clash(self, strangers: [Neighbor], starters: [Neighbor]) -> Bool {
+  proved require are_notes(@notes, strangers) and are_notes(@notes, starters)
+
+  starters.any(starter => {
+    @is_new(starter)
+      or starter.seat.cut == @notes[starter.index].end
+      or strangers.any(tail => @clash(tail, starter, cut: none))
+  })
+}
+
+fn Planner.is_new(self, tenant: Neighbor) -> Bool {
+  require tenant.index < @notes.size
+
+  @seats[tenant.index] is none
 }
 
 // A silence stays if it cuts a note that can't be changed. Otherwise all that sounds has to allow
@@ -321,7 +358,7 @@ fn Planner.calls_for_silence(
   if tick == stretch.spared and sounding.all(tail => tail.seat.cut != tick) { return false }
 
   is_sparing = stretch.is_sparing
-    and (sounding + starters).all(tenant => @seats[tenant.index] is not none)
+    and not (sounding.any(tail => @is_new(tail)) or starters.any(starter => @is_new(starter)))
     and sounding.any(tail => tick < tail.seat.until(@notes[tail.index]))
   sounding.any(tail => starters.any(starter => {
     @clash(tail, starter, cut: if is_sparing { starter.seat.cut } else { none })
