@@ -35,6 +35,7 @@ pub fn Ramp.at(self, tick: Tick) -> Value {
   claim 0 <= @scaled_height(tick) - result * @length() < @length()
 
   rise = @to.value - @from.value
+  if rise == 0 { return @from.value }  // Most ramps are level, and dividing is slow.
   @from.value + (rise * (tick - @from.tick)).floor_div(@to.tick - @from.tick)
 }
 

@@ -133,6 +133,7 @@ fn planner_with(synth: Synth, notes: [Note], seats: [Seat?]) -> Planner {
     has_cuttable_tail: true,
     seats: copy seats,
     tries_to_move: notes.map(_ => 0),
+    last_seated: [0; max_channels],
     timeline,
   }
 }

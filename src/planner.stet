@@ -11,7 +11,7 @@ import ./score { Note, are_in_order_of_starts }
 import ./seating {
   fits, has_free_seat, has_no_room, has_room, is_free, is_in_tune, is_playable, seat_beside,
 }
-import ./synth { Channel, Seat, Synth, sharing_is_mutual }
+import ./synth { Channel, Seat, Synth, max_channels, sharing_is_mutual }
 import ./timeline { Timeline }
 
 // Looking for a seat takes time by a note's length, so a drone can't look again for each short note
@@ -37,6 +37,7 @@ pub fn plan(synth: Synth, notes: [Note]) -> List<Seat?> {
     has_cuttable_tail: notes.any(note => note.kept_until < note.silent_at()),
     seats: notes.map(_ => none),
     tries_to_move: notes.map(_ => 0),
+    last_seated: [0; max_channels],
     timeline: Timeline(notes.map(note => note.start)),
   }
 
@@ -52,6 +53,7 @@ type Planner {
   has_cuttable_tail: Bool,  // If not, no time is spent on looking for cuts.
   seats: List<Seat?>,
   tries_to_move: List<Int>,
+  last_seated: [Size; max_channels],  // On each channel. It's only a hint, and may have left.
   timeline: Timeline,
 }
   claim @seats.size == @notes.size and @timeline.starts.size == @notes.size
@@ -183,8 +185,32 @@ fn Planner.try_seat(edit self, index: Size) -> Bool {
       and is_in_tune(@synth, @notes, old @seats, @notes[index], taken)
   }
 
+  if @is_shut_out(@notes[index]) { return false }
+
   seat = @best_seat(index) else return false
   @seat(index, seat)
+  true
+}
+
+// Whether the last note on each channel is enough to keep this one off it. Most searches in a
+// crowded passage end that way, and then needn't list all the tails of a part that's left to ring.
+fn Planner.is_shut_out(self, note: Note) -> Bool {
+  claim if result { not has_free_seat(@synth, @notes, @seats, note) }
+  claim if result and @is_turn_of(note.is_essential) { has_no_room(@synth, @notes, @seats, note) }
+
+  for channel in 0..@synth.channel_count {
+    last = @last_seated[channel]
+    some(some(taken)) = @seats.get(last) else return false
+    other = @notes[last]
+    is_beside = other.start < note.silent_at() and note.start < taken.until(other)
+    if taken.channel != channel or not is_beside { return false }
+
+    keys = @synth.keys_beside(note, other, taken)
+    for key in max(keys.low, 0)..=min(keys.high, highest_key) {
+      if @synth.strain(note, Seat { channel, key }, other, taken) is not none { return false }
+    }
+  }
+
   true
 }
 
@@ -500,6 +526,7 @@ fn Planner.seat(edit self, index: Size, seat: Seat) {
   }
 
   @seats[index] = seat
+  @last_seated[seat.channel] = index
   @timeline.add(index, seat.until(@notes[index]))
 }
 
