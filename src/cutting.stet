@@ -413,8 +413,15 @@ fn Planner.try_reseating(edit self, changes: [Neighbor]) -> Bool {
   spec before = @seats
   indexes = changes.map(change => change.index)
   old_seats = indexes.map(index => @seats[index])
-  @unseat_all(indexes)
-  for change in changes {
+  changing = Set.of(indexes)
+  var silences = changes.filter_map(change => (change.seat.channel, try change.seat.cut))
+  silences.dedup()
+  for (channel, tick) in silences { @silence(channel, tick, changing) }
+
+  // That leaves the notes that are new or ring on, which have to be compared with their neighbors.
+  left = changes.filter(change => @seats[change.index] != change.seat)
+  @unseat_all(left.map(change => change.index))
+  for change in left {
     if not @can_take(change.index, change.seat) {
       @put_back(indexes, old_seats, proof_only(before))
       return false
@@ -424,6 +431,24 @@ fn Planner.try_reseating(edit self, changes: [Neighbor]) -> Bool {
   }
 
   true
+}
+
+// Cuts all that a channel sounds at this tick, if they allow it and are all among those changing.
+// Notes that could share still can, so however many they are, none is compared with another.
+fn Planner.silence(edit self, channel: Channel, tick: Tick, changing: Set<Size>) {
+  claim every at in 0..@notes.size { changing.has(at) or @seats[at] == (old @seats)[at] }
+
+  tails = @timeline.sounding(tick, tick)
+    .map(index => Neighbor { index, seat: @seat_of(index) })
+    .filter(tail => tail.seat.channel == channel)
+  if not tails.all(tail => changing.has(tail.index) and @notes[tail.index].may_be_cut_at(tick)) {
+    return
+  }
+
+  for tail in tails {
+    @seats[tail.index] = Seat { ..tail.seat, cut: tick }
+    @timeline.add(tail.index, tick)
+  }
 }
 
 fn Planner.can_take(self, index: Size, seat: Seat) -> Bool {
