@@ -176,10 +176,11 @@ pub inline fn Curve.lead_over(self, other: Curve, until: Tick, allowed: Band) ->
     last = mine.at(stop - 1) - theirs.at(stop - 1)
     low = min(low, min(first, last))
     high = max(high, max(first, last))
-    if low <= allowed.low or high >= allowed.high { return none }
-
     proof follows_ramp(self, tick)
     proof follows_ramp(other, tick)
+    prove @ever_leads_by(other, low, until) and @ever_leads_by(other, high, until)
+    if low <= allowed.low or high >= allowed.high { return none }
+
     prove every between in tick..stop {
       low - 1 <= mine.at(between) - theirs.at(between) <= high + 1
     } by {

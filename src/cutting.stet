@@ -421,7 +421,12 @@ fn Planner.try_reseating(edit self, changes: [Neighbor]) -> Bool {
   // That leaves the notes that are new or ring on, which have to be compared with their neighbors.
   left = changes.filter(change => @seats[change.index] != change.seat)
   @unseat_all(left.map(change => change.index))
-  for change in left {
+  for done, change in left {
+    invariant every one in changes {
+      @seats[one.index] is not none
+        or any later in done..left.size { left[later].index == one.index }
+    }
+
     if not @can_take(change.index, change.seat) {
       @put_back(indexes, old_seats, proof_only(before))
       return false
@@ -445,10 +450,21 @@ fn Planner.silence(edit self, channel: Channel, tick: Tick, changing: Set<Size>)
     return
   }
 
-  for tail in tails {
+  spec before = @seats
+  for done, tail in tails {
+    invariant every at in 0..@notes.size {
+      if before[at] is some(seat) and any earlier in tails[..done] { earlier.index == at } {
+        @seats[at] == Seat { ..seat, cut: tick } and @timeline.until_of(at) == tick
+      } else {
+        @seats[at] == before[at] and @timeline.until_of(at) == (old @timeline).until_of(at)
+      }
+    }
+
     @seats[tail.index] = Seat { ..tail.seat, cut: tick }
     @timeline.add(tail.index, tick)
   }
+
+  proof silence_keeps_playable(@synth, @notes, before, @seats, channel, tick)
 }
 
 fn Planner.can_take(self, index: Size, seat: Seat) -> Bool {

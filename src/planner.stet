@@ -199,6 +199,10 @@ fn Planner.is_shut_out(self, note: Note) -> Bool {
   claim if result and @is_turn_of(note.is_essential) { has_no_room(@synth, @notes, @seats, note) }
 
   for channel in 0..@synth.channel_count {
+    invariant every seat: Seat {
+      if seat.channel < channel { @is_barred(note, seat) }
+    }
+
     last = @last_seated[channel]
     some(some(taken)) = @seats.get(last) else return false
     other = @notes[last]
@@ -206,9 +210,17 @@ fn Planner.is_shut_out(self, note: Note) -> Bool {
     if taken.channel != channel or not is_beside { return false }
 
     keys = @synth.keys_beside(note, other, taken)
-    for key in max(keys.low, 0)..=min(keys.high, highest_key) {
+    for key in max(keys.low, 0)..min(keys.high, highest_key) + 1 {
+      invariant every seat: Seat {
+        if seat.channel == channel and seat.cut is none and seat.key < key {
+          not @synth.has_room_for(note, seat, other, taken)
+        }
+      }
+
       if @synth.strain(note, Seat { channel, key }, other, taken) is not none { return false }
     }
+
+    prove seat_beside(@notes, @seats, note, channel, last) == taken
   }
 
   true
@@ -223,8 +235,9 @@ fn Planner.try_making_room(edit self, index: Size) -> Bool {
   claim if is_ordinary(@notes, index) { keeps_essentials(@notes, old @seats, @seats) }
 
   var unsettled = List<Vacancy>()
-  for vacancy in @vacancies(@notes[index]) {
-    invariant @seats == old @seats
+  vacancies = @vacancies(@notes[index])
+  for vacancy in vacancies {
+    invariant @seats == old @seats and every earlier in unsettled { vacancies.has(earlier) }
 
     match @try_vacancy(index, vacancy, is_sparing: false) {
       :made => return true
@@ -345,9 +358,18 @@ fn Planner.distinct_keys(self, note: Note, keys: [Key], neighbors: [Neighbor]) -
   }
 
   var may_share = [false; highest_key + 1]
-  for neighbor in neighbors {
+  for done, neighbor in neighbors {
+    invariant every key: Key { may_share[key] or @is_apart(note, key, neighbors[..done]) }
+
     beside = @synth.keys_beside(note, @notes[neighbor.index], neighbor.seat)
-    for key in max(beside.low, 0)..=min(beside.high, highest_key) { may_share[key] = true }
+    for key in max(beside.low, 0)..min(beside.high, highest_key) + 1 {
+      invariant every other: Key {
+        may_share[other]
+          or (@is_apart(note, other, neighbors[..done]) and not beside.low <= other < key)
+      }
+
+      may_share[key] = true
+    }
   }
 
   first_apart = keys.first_where(key => not may_share[key])

@@ -71,6 +71,12 @@ spec fn Planner.is_apart(self, note: Note, key: Key, neighbors: [Neighbor]) -> B
   }
 }
 
+// The seat isn't free, and has no room for the note in its turn.
+spec fn Planner.is_barred(self, note: Note, seat: Seat) -> Bool {
+  not is_free(@synth, @notes, @seats, note, seat)
+    and not (@is_turn_of(note.is_essential) and has_room(@synth, @notes, @seats, note, seat))
+}
+
 // No ordinary note is seated while the essential ones are being served.
 spec fn Planner.is_turn_of(self, is_essential: Bool) -> Bool {
   not is_essential or every at in 0..@notes.size { @notes[at].is_essential or @seats[at] is none }
@@ -107,5 +113,62 @@ spec fn keeps_seated(before: [Seat?], after: [Seat?]) -> Bool {
 spec fn are_rising(indexes: [Size]) -> Bool {
   every late in 0..indexes.size {
     every early in 0..late { indexes[early] < indexes[late] }
+  }
+}
+
+// The same seat, after a silence on this channel at this tick.
+spec fn silenced(note: Note, seat: Seat, channel: Channel, tick: Tick) -> Seat {
+  if seat.channel == channel and note.start < tick < seat.until(note) {
+    Seat { ..seat, cut: tick }
+  } else {
+    seat
+  }
+}
+
+proof fn silence_keeps_playable(
+  synth: Synth,
+  notes: [Note],
+  before: [Seat?],
+  after: [Seat?],
+  channel: Channel,
+  tick: Tick,
+) {
+  require is_playable(synth, notes, before), after.size == notes.size
+  require every at, note in notes {
+    if before[at] is some(seat) {
+      after[at] is some(cut) and cut == silenced(note, seat, channel, tick) and cut.spares(note)
+    } else {
+      after[at] is none
+    }
+  }
+
+  claim is_playable(synth, notes, after)
+
+  prove every index in 0..notes.size {
+    every at in 0..notes.size {
+      if after[index] is some(seat)
+          and at != index
+          and seat_beside(notes, after, notes[index], seat.channel, at) is some(taken) {
+        synth.can_share(notes[index], seat, notes[at], taken)
+      }
+    }
+  } by {
+    if before[index] is some(a_seat) and before[at] is some(b_seat) {
+      silence_keeps_sharing(synth, notes[index], a_seat, notes[at], b_seat, channel, tick)
+    }
+  }
+}
+
+proof fn silence_keeps_sharing(
+  synth: Synth,
+  a: Note,
+  a_seat: Seat,
+  b: Note,
+  b_seat: Seat,
+  channel: Channel,
+  tick: Tick,
+) {
+  claim if a_seat.channel == b_seat.channel and synth.can_share(a, a_seat, b, b_seat) {
+    synth.can_share(a, silenced(a, a_seat, channel, tick), b, silenced(b, b_seat, channel, tick))
   }
 }
