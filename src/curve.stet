@@ -178,7 +178,6 @@ pub inline fn Curve.lead_over(self, other: Curve, until: Tick, allowed: Band) ->
     high = max(high, max(first, last))
     proof follows_ramp(self, tick)
     proof follows_ramp(other, tick)
-    prove @ever_leads_by(other, low, until) and @ever_leads_by(other, high, until)
     if low <= allowed.low or high >= allowed.high { return none }
 
     prove every between in tick..stop {

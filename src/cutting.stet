@@ -47,11 +47,7 @@ fn Planner.try_cutting(edit self, index: Size) -> Bool {
     invariant @seats == old @seats
 
     for is_sparing in [false, true] {
-      invariant @seats == old @seats
-
       for offer in equals {
-        invariant @seats == old @seats
-
         if not (offer.is_plain or is_sparing) { continue }
         stretch = Stretch { ..offer.stretch, is_sparing }
         changes = @changes_in(stretch, Neighbor { index, seat: offer.seat })

@@ -199,10 +199,6 @@ fn Planner.is_shut_out(self, note: Note) -> Bool {
   claim if result and @is_turn_of(note.is_essential) { has_no_room(@synth, @notes, @seats, note) }
 
   for channel in 0..@synth.channel_count {
-    invariant every seat: Seat {
-      if seat.channel < channel { @is_barred(note, seat) }
-    }
-
     last = @last_seated[channel]
     some(some(taken)) = @seats.get(last) else return false
     other = @notes[last]
@@ -219,8 +215,6 @@ fn Planner.is_shut_out(self, note: Note) -> Bool {
 
       if @synth.strain(note, Seat { channel, key }, other, taken) is not none { return false }
     }
-
-    prove seat_beside(@notes, @seats, note, channel, last) == taken
   }
 
   true
@@ -362,14 +356,7 @@ fn Planner.distinct_keys(self, note: Note, keys: [Key], neighbors: [Neighbor]) -
     invariant every key: Key { may_share[key] or @is_apart(note, key, neighbors[..done]) }
 
     beside = @synth.keys_beside(note, @notes[neighbor.index], neighbor.seat)
-    for key in max(beside.low, 0)..min(beside.high, highest_key) + 1 {
-      invariant every other: Key {
-        may_share[other]
-          or (@is_apart(note, other, neighbors[..done]) and not beside.low <= other < key)
-      }
-
-      may_share[key] = true
-    }
+    for key in max(beside.low, 0)..min(beside.high, highest_key) + 1 { may_share[key] = true }
   }
 
   first_apart = keys.first_where(key => not may_share[key])

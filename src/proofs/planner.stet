@@ -71,12 +71,6 @@ spec fn Planner.is_apart(self, note: Note, key: Key, neighbors: [Neighbor]) -> B
   }
 }
 
-// The seat isn't free, and has no room for the note in its turn.
-spec fn Planner.is_barred(self, note: Note, seat: Seat) -> Bool {
-  not is_free(@synth, @notes, @seats, note, seat)
-    and not (@is_turn_of(note.is_essential) and has_room(@synth, @notes, @seats, note, seat))
-}
-
 // No ordinary note is seated while the essential ones are being served.
 spec fn Planner.is_turn_of(self, is_essential: Bool) -> Bool {
   not is_essential or every at in 0..@notes.size { @notes[at].is_essential or @seats[at] is none }
