@@ -1,7 +1,7 @@
 # Notes
 
 ## Open questions
-None.
+- Should a tie between cuts always go to the lowest channel? It doesn't where the lower one counts on another note's being cut just at its end, as "Other rules" says. Changing that would change the events of a few scores that lose nothing by it, and you asked that those stay as they are.
 
 ## Rules that must always hold
 1. Every note that's exported starts once and ends once, at the ticks that I wrote. No other note takes its key while it's held.
@@ -17,6 +17,9 @@ None.
 11. Every tail that was cut is reported, and no other is.
 12. With `--reset`, every channel that played a note ends with bend 0 and volume 127.
 13. `--reset` only adds lines. All the other events are the same as without it, in the same order.
+14. A note isn't dropped for lack of room if the cuts that are allowed would make room for it.
+15. Speed is never bought with a worse answer: no further note is dropped, detuned or cut to save time.
+16. With any bend range, and with `--keep` or without, time grows no faster than README.md says.
 
 From its silence on, a cut note no longer sounds, for every rule.
 
@@ -31,7 +34,7 @@ The owner has accepted the margins in rules 3, 5 and 6, as they're given here an
 - "No new cut" means that no tail loses another tick, even to a silence that's already there. So an ordinary note goes out of tune on another channel before it lets such a silence cut it. The owner has confirmed that order.
 - A note that's moved needs room for its whole tail. If that leaves a silence with no reason, the tails that it cut ring on, to their ends or to the next note that can't share with them. The move isn't made if that would stop a held note, or take more from any tail.
 - In rule 10, the note that starts and the tail are compared at their written lengths.
-- A note that's cut just at its end never takes the last step of its slide or swell. No tail is shortened, and no note is dropped, for the sake of that step. But a cut that counts on another note's being cut there is only made if it loses fewer ticks, even on a lower channel, and such a move only if there's no other.
+- A note that's cut just at its end never takes the last step of its slide or swell, so it can share with a tail that it couldn't share with whole. That's used whenever it saves a note, or keeps a tail from losing more ticks. But of cuts that lose equally, one that doesn't count on it in another note comes first, even on a higher channel, and so does a move that doesn't.
 - A new cut can leave a later silence with no reason too, and that's taken out in the same way. Ticks that a tail gets back aren't set against those that others lose.
 - A dropped note is tried again, with and without cuts, once the other essential or ordinary notes have been placed.
 - A slide's bend is sent again each time that it has moved a cent, or sooner if the tolerance needs it. Those steps aren't reported as sacrifices. Nor is an error of up to a step of the bend, even if sharing caused it. That's 0.02 cents by default, and 1.55 with the widest bend range. Any other detuning is, even in a tail.

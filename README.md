@@ -42,6 +42,8 @@ That viola note was lost to a cello tail that had half faded. Say how much of a 
 
 To allow that for the cello alone, write `voice cello tail 480 keep 240` in the list. Try `--keep 0` to see how much cutting can save, and then give a `keep` to the voices whose tails matter. If any tail may be cut whole and no voice is essential, nothing is dropped for lack of room while no more notes are held than there are channels.
 
+An essential voice that's left to ring holds its channels against the other voices, whatever `keep` says, since its tails are never cut for an ordinary note. A shorter tail frees them.
+
 ### Leaving the channels for the next piece
 
 The playback system keeps each channel's bend and volume, so a later piece that doesn't set them plays out of tune. `--reset` adds the lines that put them back, and changes nothing else. The trio gains these two:
@@ -85,6 +87,8 @@ A score has one resolution, and ticks are never rescaled, so files whose resolut
 - With no heading before it, such a file is at 480, as it is alone, whether it has notes, voices or only meters. If the score's resolution is already something else, that's a mistake. The message gives the file, its first line and both resolutions. Mend it with a `resolution` line at its top, or a heading before it.
 - A file with no lines is never refused, and sets nothing.
 
+A part that has a `resolution` line and no notes, as when a player sits out a movement, is a heading too. A later part with no such line then takes its resolution, with no warning, and may play at the wrong speed. A `resolution` line in every part is the safe way.
+
 Parts that were joined into one file before the command sees them, as by `cat flute.notes cello.notes | tmp/main`, can't be told apart. One with no `resolution` line then takes that of the part above it, with no warning, so give them as separate files.
 
 ## Events
@@ -106,7 +110,7 @@ All the essential voices are placed first, and then the others around them. Each
 1. A channel whose notes want the same bend and volume, or else a free one.
 2. The channel with the nearest bend, if everyone stays within the tolerance. Notes meet in the middle, except that an essential note never gives way to an ordinary one, which has to be within the tolerance of each essential note there.
 3. A channel whose notes can move to others. No note is asked to move more than 32 times, which keeps a long drone from slowing the search.
-4. A channel where cutting tails makes room, by a silence at the note's start, one that ends its own tail where an already placed note begins, or both. It takes the channel where the fewest further ticks of tail are lost, its own included, and the lowest of equals. An essential tail is never cut for an ordinary note.
+4. A channel where cutting tails makes room, by a silence at the note's start, one that ends its own tail where an already placed note begins, or both. It takes the channel where the fewest further ticks of tail are lost, its own included, and the lowest of equals, apart from one rare tie that NOTES.md gives. An essential tail is never cut for an ordinary note.
 
 The first three make no new cut. A silence comes only where a note starts that couldn't share the channel with one of the tails that it cuts.
 
@@ -150,8 +154,16 @@ It's also proved that no events are written once the reader has refused a file. 
 - That essential voices get the very channels, keys and cuts that they would alone, and that a slide's step is one cent.
 - That cuts save a note whenever they could, that it takes those which lose least, that each silence has a reason, even after moves, and that a channel for each held note is enough with `--keep 0`.
 - How much a crowded score sacrifices. One of 96,000 notes may drop and detune no more than it does today. Nothing shows that the planner's choice is the best one.
-- That long notes held under many short ones don't make it slow.
+- All that's said of speed below, and that the shortcuts in looking for cuts change no answer.
 
-Generated scores are played tick by tick on a separate model of the synthesizer, and compared with what was written and reported. They have up to sixteen channels, changing meters, pitches all over the keyboard and any bend range. Another model works out from the written notes whether a dropped one had room, whether a channel was free, and what each cut that's allowed would have lost.
+Generated scores are played tick by tick on a separate model of the synthesizer, and compared with what was written and reported. They have up to sixteen channels, changing meters, pitches all over the keyboard and any bend range, and in some the notes leap at their last tick. Another model works out from the written notes whether a dropped one had room, whether a channel was free, and what each cut that's allowed would have lost.
 
-A score of 100,000 notes takes about a second, or five with a bend range of 48. With `--keep 0`, a crowded one takes two to seven seconds, or about twenty with that bend range. Time grows with the number of notes times the number that sound at once, and memory with the number of events. Tails count at their written length there, even if they're cut, so tails of 50 bars in a crowded score with essential voices take half a minute.
+## Speed
+
+A score of 100,000 notes takes about a second, or two to four if it's crowded and has `--keep 0`. The bend range makes little difference. Memory grows with the number of notes, points and events.
+
+Time grows with the number of notes and points, times the number of notes that sound at once.
+- Each point of a slide or a swell counts like a note, though it costs less. A vibrato with a point every 10 ticks, for sixteen players and 100 bars, is 300,000 points and takes about a second.
+- Tails count at their written length, even if they're cut. So 100,000 notes with tails of 50 bars take up to half a minute. If every note rings to the end, twice the notes take four times as long, and 4,000 take about three seconds.
+
+Two unusual things multiply that. A tolerance of a semitone or more lets notes share on several keys, and each that the bend reaches is tried, so with a tolerance of an octave a range of 48 can take ten times as long. And where tails may be cut, the dropped notes are all tried again for as long as that saves any, so a passage in which each rescue makes room for just the note before takes a round for each.
