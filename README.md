@@ -134,7 +134,7 @@ What's sacrificed:
 - If a channel is free for all of a note and its tail when it's placed, no other note is moved for it, and it only joins notes that want the same bend, to within half a step of the bend. A note that's placed later may still detune it.
 - Each dropped note is passed to the report. So is each tail that was cut, with the ticks of it that were heard, and no other tail. The report is also given the bends that are really played, but that it finds and names each detuned note is only tested.
 
-A channel has *room* for a note if no silence there would stop it, and it could share with each note there, taken one at a time. Steady notes may share right up to the tolerance. NOTES.md gives the margin that slides and swells have to leave, and the one case in which taking notes one at a time is stricter than it need be.
+A channel has *room* for a note if no silence there would stop it, and it could share with each note there, taken one at a time. Steady notes may share right up to the tolerance. NOTES.md gives the margin that slides and swells have to leave. Taking the notes one at a time is stricter than it need be in one case. An essential C4 and an essential E4+8 set their channel 4 cents sharp, which would suit an ordinary G4+8, but that has no room there, since it's 8 cents from the C4.
 
 Essential voices:
 - An essential note is never dropped because an ordinary one is in its way, and placing the ordinary notes never moves, cuts or drops an essential one.

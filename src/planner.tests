@@ -28,7 +28,7 @@ test "essential notes don't close ranks for an ordinary one" {
   expect seating(2, ["lead 0 9 C4", "lead 0 9 E4+2", "pad 5 9 G4+50"]) == "0:60 1:64 -"
 }
 
-// The last note could have taken either channel, and left the other. The owner accepts this drop.
+// The last note could have taken either channel, and left the other.
 test "essential notes can shut another out though there's always a channel for each" {
   notes = ["lead 0 10 C4", "lead 5 15 D4+30", "pad 15 20 E4+60", "lead 30 10 C4"]
   expect seating(2, notes) == "0:60 1:62 - 0:60"
@@ -36,7 +36,7 @@ test "essential notes can shut another out though there's always a channel for e
     .has('-')
 }
 
-// The channel is 4 cents sharp, which would suit the third note. The owner accepts this drop.
+// The channel is 4 cents sharp, which would suit the third note.
 test "an ordinary note has to fit each essential one, even where they meet in the middle" {
   expect seating(1, ["lead 0 9 C4", "lead 0 9 E4+8", "pad 0 9 G4+8"]) == "0:60 0:64 -"
   expect seating(1, ["lead 0 9 C4", "lead 0 9 E4+8", "pad 0 9 G4+4"]) == "0:60 0:64 0:67"

@@ -54,7 +54,7 @@ pub fn perform(synth: Synth, notes: [Note], should_reset: Bool = false) -> Playb
   claim every channel, holds in result.bends { are_heard(result.events, channel, :bend, holds) }
   claim cover_each_note(result.bends, notes, result.seats)
 
-  // Rule 12. After the last event that there could be, no channel that played is left out of place.
+  // Rule 11. After the last event that there could be, no channel that played is left out of place.
   claim every seat in result.seats {
     if should_reset and seat is some(taken) {
       setting_at(result.events, taken.channel, :bend, 2 * max_score_tick) == 0
@@ -94,8 +94,8 @@ pub fn perform(synth: Synth, notes: [Note], should_reset: Bool = false) -> Playb
   playback
 }
 
-// Rule 13. The other events are the same and in the same order, and so is all that the report is
-// made from.
+// The rest of rule 11. The other events are the same and in the same order, and so is all that the
+// report is made from.
 pub proof fn reset_only_adds_events(synth: Synth, notes: [Note]) {
   require are_in_order_of_starts(notes)
 
