@@ -135,13 +135,17 @@ test "a mistake in a list gives its line, and no events" with scenarios {
   })
 }
 
-// Runs the command on one list, and compares the events after the first two lines, and the report.
-fn expect_converted(options: Str, name: Str, list: Str, events: Str, stderr: Str) {
-  with_tool(() => {
-    write_file(name, list)
-    expect run_command("{options} {name}")
-      == CommandResult { stdout: "resolution 480\nbend-range 2\n{events}", stderr }
-  })
+// Runs the command on a list at the default resolution. Returns the events that follow the first
+// two lines, and then a blank line and the report.
+fn converted(options: Str, list: Str, bend_range: Int = 2) -> Text {
+  var ran = CommandResult {}
+  with_tool(() => { ran = run_command(options, input: list) })
+  expect ran.exit_code == 0
+
+  events = ran.stdout.strip_prefix("resolution 480\nbend-range {bend_range}\n")
+    else panic("the events begin with other lines")
+  report = ran.stderr.strip_suffix("\n") else panic("the report's last line isn't ended")
+  "{events}\n{report}"
 }
 
 test "a tail is cut to save a note" with scenarios {
@@ -149,9 +153,8 @@ test "a tail is cut to save a note" with scenarios {
     voice harp tail 960 keep 120
     note harp 1320 480 C4
     note harp 1920 480 E4+50
-
     """
-  events = """
+  expect converted("-c 1", list) == """
     1320 1 bend 0
     1320 1 volume 127
     1320 1 on 60 80
@@ -161,14 +164,10 @@ test "a tail is cut to save a note" with scenarios {
     1920 1 on 64 80
     2400 1 off 64
 
-    """
-  summary = """
-    bar 2: harp C4 (harp.notes:2) had its tail cut to 120 of 960 ticks
+    bar 2: harp C4 (-:2) had its tail cut to 120 of 960 ticks
     Exported 2 of 2 notes.
     Tails were cut in bar 2.
-
     """
-  expect_converted("-c 1", "harp.notes", list, events, summary)
 }
 
 test "a held note and a voice's own keep are never cut" with scenarios {
@@ -179,9 +178,8 @@ test "a held note and a voice's own keep are never cut" with scenarios {
     note harp 599 480 E4+50
     note organ 1920 961 C3
     note harp 2880 480 E4+50
-
     """
-  events = """
+  expect converted("-c 1 --keep 0", list) == """
     0 1 bend 0
     0 1 volume 127
     0 1 on 60 80
@@ -189,15 +187,11 @@ test "a held note and a voice's own keep are never cut" with scenarios {
     1920 1 on 48 80
     2881 1 off 48
 
-    """
-  summary = """
-    bar 1: harp E4+50 (duo.notes:4) was dropped: no channel had room
-    bar 2: harp E4+50 (duo.notes:6) was dropped: no channel had room
+    bar 1: harp E4+50 (-:4) was dropped: no channel had room
+    bar 2: harp E4+50 (-:6) was dropped: no channel had room
     Exported 2 of 4 notes.
     Notes were dropped in bars 1-2.
-
     """
-  expect_converted("-c 1 --keep 0", "duo.notes", list, events, summary)
 }
 
 test "one silence cuts each tail on its channel" with scenarios {
@@ -206,9 +200,8 @@ test "one silence cuts each tail on its channel" with scenarios {
     note piano 0 480 C4
     note piano 480 480 D4
     note piano 960 480 E4 swell 0:60
-
     """
-  events = """
+  expect converted("-c 1 -k 0", list) == """
     0 1 bend 0
     0 1 volume 127
     0 1 on 60 80
@@ -220,15 +213,11 @@ test "one silence cuts each tail on its channel" with scenarios {
     960 1 on 64 80
     1440 1 off 64
 
-    """
-  summary = """
-    bar 1: piano C4 (piano.notes:2) had its tail cut to 480 of 960 ticks
-    bar 1: piano D4 (piano.notes:3) had its tail cut to 0 of 960 ticks
+    bar 1: piano C4 (-:2) had its tail cut to 480 of 960 ticks
+    bar 1: piano D4 (-:3) had its tail cut to 0 of 960 ticks
     Exported 3 of 3 notes.
     Tails were cut in bar 1.
-
     """
-  expect_converted("-c 1 -k 0", "piano.notes", list, events, summary)
 }
 
 test "a note takes the channel where the least tail is lost" with scenarios {
@@ -238,9 +227,8 @@ test "a note takes the channel where the least tail is lost" with scenarios {
     note harp 0 480 G4 velocity 70
     note harp 480 100 D4+50
     note harp 1240 480 A4+25
-
     """
-  events = """
+  expect converted("-c 2 -k 0", list) == """
     0 1 bend 0
     0 1 volume 127
     0 1 on 60 80
@@ -256,14 +244,10 @@ test "a note takes the channel where the least tail is lost" with scenarios {
     1240 2 on 69 80
     1720 2 off 69
 
-    """
-  summary = """
-    bar 1: harp D4+50 (harp.notes:4) had its tail cut to 660 of 960 ticks
+    bar 1: harp D4+50 (-:4) had its tail cut to 660 of 960 ticks
     Exported 4 of 4 notes.
     Tails were cut in bar 1.
-
     """
-  expect_converted("-c 2 -k 0", "harp.notes", list, events, summary)
 }
 
 test "an ordinary tail is cut for an essential note, but not the other way round" with scenarios {
@@ -273,9 +257,8 @@ test "an ordinary tail is cut for an essential note, but not the other way round
     note harp 0 480 C4+50
     note flute 720 480 E5
     note harp 1440 480 D4+50
-
     """
-  events = """
+  expect converted("-c 1 -k 0", list) == """
     0 1 bend 2048
     0 1 volume 127
     0 1 on 60 80
@@ -285,16 +268,12 @@ test "an ordinary tail is cut for an essential note, but not the other way round
     720 1 on 76 80
     1200 1 off 76
 
-    """
-  summary = """
-    bar 1: harp C4+50 (duo.notes:3) had its tail cut to 240 of 960 ticks
-    bar 1: harp D4+50 (duo.notes:5) was dropped: no channel had room
+    bar 1: harp C4+50 (-:3) had its tail cut to 240 of 960 ticks
+    bar 1: harp D4+50 (-:5) was dropped: no channel had room
     Exported 2 of 3 notes.
     Tails were cut in bar 1.
     Notes were dropped in bar 1.
-
     """
-  expect_converted("-c 1 -k 0", "duo.notes", list, events, summary)
 }
 
 test "an essential tail is cut for another, and no note is held through that" with scenarios {
@@ -304,9 +283,8 @@ test "an essential tail is cut for another, and no note is held through that" wi
     note flute 0 480 C5 swell 0:100
     note flute 480 480 D5 swell 0:60
     note cello 0 960 C3 swell 0:100 479:100 480:60
-
     """
-  events = """
+  expect converted("-c 1 -k 0", list) == """
     0 1 bend 0
     0 1 volume 100
     0 1 on 72 80
@@ -316,16 +294,12 @@ test "an essential tail is cut for another, and no note is held through that" wi
     480 1 on 74 80
     960 1 off 74
 
-    """
-  summary = """
-    bar 1: essential flute C5 (duo.notes:3) had its tail cut to 0 of 480 ticks
-    bar 1: cello C3 (duo.notes:5) was dropped: no channel had room
+    bar 1: essential flute C5 (-:3) had its tail cut to 0 of 480 ticks
+    bar 1: cello C3 (-:5) was dropped: no channel had room
     Exported 2 of 3 notes.
     Tails were cut in bar 1.
     Notes were dropped in bar 1.
-
     """
-  expect_converted("-c 1 -k 0", "duo.notes", list, events, summary)
 }
 
 test "a note may need a silence at its start and another in its tail" with scenarios {
@@ -335,9 +309,8 @@ test "a note may need a silence at its start and another in its tail" with scena
     note harp 0 480 C4+50
     note harp 960 480 D4+25
     note flute 1920 480 E5
-
     """
-  events = """
+  expect converted("-c 1", list) == """
     0 1 bend 2048
     0 1 volume 127
     0 1 on 60 80
@@ -351,24 +324,11 @@ test "a note may need a silence at its start and another in its tail" with scena
     1920 1 on 76 80
     2400 1 off 76
 
-    """
-  summary = """
-    bar 1: harp C4+50 (duo.notes:3) had its tail cut to 480 of 960 ticks
-    bar 2: harp D4+25 (duo.notes:4) had its tail cut to 480 of 960 ticks
+    bar 1: harp C4+50 (-:3) had its tail cut to 480 of 960 ticks
+    bar 2: harp D4+25 (-:4) had its tail cut to 480 of 960 ticks
     Exported 3 of 3 notes.
     Tails were cut in bars 1-2.
-
     """
-  expect_converted("-c 1", "duo.notes", list, events, summary)
-}
-
-// Compares the events after the first two lines, and looks for one thing in the report.
-fn expect_played(options: Str, list: Str, events: Str, reported: Str) {
-  with_tool(() => {
-    ran = run_command(options, input: list)
-    expect ran.exit_code == 0 and ran.stderr.contains(reported)
-    expect ran.stdout.lines()[2..] == events.lines()
-  })
 }
 
 test "a silence saves a note, and leaves a later slide and the tail beside it alone"
@@ -381,9 +341,8 @@ test "a silence saves a note, and leaves a later slide and the tail beside it al
     note harp 120 120 D4
     note harp 240 120 F4 slide 120:F4+10
     note flute 360 480 C5+50
-
     """
-  events = """
+  expect converted("--channels 1", list) == """
     0 1 bend 0
     0 1 volume 127
     0 1 on 67 80
@@ -423,8 +382,18 @@ test "a silence saves a note, and leaves a later slide and the tail beside it al
     360 1 on 72 80
     840 1 off 72
 
+    bar 1: harp G4 (-:3) is up to 4.96 cents sharp
+    bar 1: harp G4 (-:3) had its tail cut to 0 of 960 ticks
+    bar 1: harp C4 (-:4) is up to 5.00 cents flat
+    bar 1: harp C4 (-:4) had its tail cut to 0 of 960 ticks
+    bar 1: harp D4 (-:5) is up to 4.96 cents sharp
+    bar 1: harp D4 (-:5) had its tail cut to 120 of 960 ticks
+    bar 1: harp F4 (-:6) is up to 5.00 cents flat
+    bar 1: harp F4 (-:6) had its tail cut to 0 of 960 ticks
+    Exported 5 of 5 notes.
+    Tuning was sacrificed in bar 1.
+    Tails were cut in bar 1.
     """
-  expect_played("--channels 1", list, events, "Exported 5 of 5 notes.")
 }
 
 test "a silence saves a note, and leaves a later swell and the tail beside it alone"
@@ -437,9 +406,8 @@ test "a silence saves a note, and leaves a later swell and the tail beside it al
     note harp 120 120 D4 swell 0:100
     note harp 240 120 F4 swell 0:100 119:100 120:60
     note flute 360 480 C5+50
-
     """
-  events = """
+  expect converted("--channels 1", list) == """
     0 1 bend 0
     0 1 volume 100
     0 1 on 67 70
@@ -457,8 +425,13 @@ test "a silence saves a note, and leaves a later swell and the tail beside it al
     360 1 on 72 80
     840 1 off 72
 
+    bar 1: harp G4 (-:3) had its tail cut to 0 of 960 ticks
+    bar 1: harp C4 (-:4) had its tail cut to 0 of 960 ticks
+    bar 1: harp D4 (-:5) had its tail cut to 120 of 960 ticks
+    bar 1: harp F4 (-:6) had its tail cut to 0 of 960 ticks
+    Exported 5 of 5 notes.
+    Tails were cut in bar 1.
     """
-  expect_played("--channels 1", list, events, "harp D4 (-:5) had its tail cut to 120 of 960 ticks")
 }
 
 test "a silence saves a note beside a channel that's full" with scenarios {
@@ -472,9 +445,8 @@ test "a silence saves a note beside a channel that's full" with scenarios {
     note harp 120 120 D4
     note harp 240 120 F4 slide 119:F4 120:F4+50
     note flute 360 480 C5+25
-
     """
-  events = """
+  expect converted("--channels 2 --reset", list) == """
     0 1 bend 0
     0 1 volume 50
     0 2 bend 0
@@ -497,8 +469,13 @@ test "a silence saves a note beside a channel that's full" with scenarios {
     1920 1 off 36
     1920 1 volume 127
 
+    bar 1: harp G4 (-:5) had its tail cut to 0 of 960 ticks
+    bar 1: harp C4 (-:6) had its tail cut to 0 of 960 ticks
+    bar 1: harp D4 (-:7) had its tail cut to 120 of 960 ticks
+    bar 1: harp F4 (-:8) had its tail cut to 0 of 960 ticks
+    Exported 6 of 6 notes.
+    Tails were cut in bar 1.
     """
-  expect_played("--channels 2 --reset", list, events, "Exported 6 of 6 notes.")
 }
 
 test "a note is dropped if the silence that it needs would cut what's kept" with scenarios {
@@ -511,9 +488,8 @@ test "a note is dropped if the silence that it needs would cut what's kept" with
     note harp 120 120 D4
     note harp 240 120 F4 slide 119:F4 120:F4+50
     note flute 360 480 C5+25
-
     """
-  events = """
+  expect converted("--channels 1", list) == """
     0 1 bend 0
     0 1 volume 127
     0 1 on 67 70
@@ -527,8 +503,14 @@ test "a note is dropped if the silence that it needs would cut what's kept" with
     360 1 on 72 80
     840 1 off 72
 
+    bar 1: bell G4 (-:4) had its tail cut to 240 of 960 ticks
+    bar 1: harp C4 (-:5) was dropped: no channel had room
+    bar 1: harp D4 (-:6) had its tail cut to 120 of 960 ticks
+    bar 1: harp F4 (-:7) had its tail cut to 0 of 960 ticks
+    Exported 4 of 5 notes.
+    Tails were cut in bar 1.
+    Notes were dropped in bar 1.
     """
-  expect_played("--channels 1", list, events, "harp C4 (-:5) was dropped")
 }
 
 test "vibratos share only if they move together, however wide the bend" with scenarios {
@@ -541,9 +523,8 @@ test "vibratos share only if they move together, however wide the bend" with sce
     note horn 0 4 60 velocity 70 slide 1:59.25 2:60 3:60.75 4:60
     note viola 0 4 55 velocity 60 slide 1:55.75 2:55 3:54.25 4:55
     note flute 0 4 79 velocity 50 slide 1:79.75 2:79 3:79.75 4:79
-
     """
-  events = """
+  expect converted("--bend-range 48 --channels 2", list, bend_range: 48) == """
     0 1 bend 0
     0 1 volume 127
     0 2 bend 0
@@ -561,8 +542,10 @@ test "vibratos share only if they move together, however wide the bend" with sce
     4 2 off 60
     4 1 off 55
 
+    bar 1: flute 79 (-:8) was dropped: no channel had room
+    Exported 3 of 4 notes.
+    Notes were dropped in bar 1.
     """
-  expect_played("--bend-range 48 --channels 2", list, events, "flute 79 (-:8) was dropped")
 }
 
 test "a note takes a distant key to join a wide slide" with scenarios {
@@ -571,9 +554,8 @@ test "a note takes a distant key to join a wide slide" with scenarios {
     voice viola tail 0
     note cello 0 960 C3 slide 239:C3 240:C5
     note viola 480 480 E4 velocity 70
-
     """
-  events = """
+  expect converted("--bend-range 48 --channels 1", list, bend_range: 48) == """
     0 1 bend 0
     0 1 volume 127
     0 1 on 48 80
@@ -582,8 +564,9 @@ test "a note takes a distant key to join a wide slide" with scenarios {
     960 1 off 48
     960 1 off 40
 
+    Exported 2 of 2 notes.
+    Nothing was sacrificed.
     """
-  expect_played("--bend-range 48 --channels 1", list, events, "Nothing was sacrificed.")
 }
 
 test "a part that's left to ring is cut by an essential chord" with scenarios {
@@ -596,9 +579,8 @@ test "a part that's left to ring is cut by an essential chord" with scenarios {
     note piano 360 120 57
     note choir 480 1920 48 swell 0:60
     note choir 480 1920 49 velocity 70 swell 0:61
-
     """
-  events = """
+  expect converted("--keep 0 --channels 2", list) == """
     0 1 bend 0
     0 1 volume 127
     0 1 on 36 80
@@ -618,13 +600,13 @@ test "a part that's left to ring is cut by an essential chord" with scenarios {
     2400 1 off 48
     2400 2 off 49
 
+    bar 1: piano 36 (-:3) had its tail cut to 360 of 1000000 ticks
+    bar 1: piano 43 (-:4) had its tail cut to 240 of 1000000 ticks
+    bar 1: piano 50 (-:5) had its tail cut to 120 of 1000000 ticks
+    bar 1: piano 57 (-:6) had its tail cut to 0 of 1000000 ticks
+    Exported 6 of 6 notes.
+    Tails were cut in bar 1.
     """
-  expect_played(
-    "--keep 0 --channels 2",
-    list,
-    events,
-    "piano 36 (-:3) had its tail cut to 360 of 1000000 ticks",
-  )
 }
 
 test "a part that's left to ring isn't cut if another tail loses less" with scenarios {
@@ -637,9 +619,8 @@ test "a part that's left to ring isn't cut if another tail loses less" with scen
     note harp 780 60 57
     note viola 0 480 48 swell 0:40 239:40 240:100
     note viola 480 480 48 swell 0:40 239:40 240:100
-
     """
-  events = """
+  expect converted("--keep 0 --channels 2 --bend-range 48", list, bend_range: 48) == """
     0 1 bend 0
     0 1 volume 40
     0 1 on 48 80
@@ -661,13 +642,10 @@ test "a part that's left to ring isn't cut if another tail loses less" with scen
     840 2 off 57
     960 1 off 48
 
+    bar 1: viola 48 (-:7) had its tail cut to 0 of 240 ticks
+    Exported 6 of 6 notes.
+    Tails were cut in bar 1.
     """
-  expect_played(
-    "--keep 0 --channels 2 --bend-range 48",
-    list,
-    events,
-    "viola 48 (-:7) had its tail cut to 0 of 240 ticks",
-  )
 }
 
 test "a keep that's longer than the tail is a mistake" with scenarios {
@@ -687,18 +665,17 @@ test "a channel is put back when its last note is over" with scenarios {
   list = """
     voice flute tail 0
     note flute 0 480 E5+50
-
     """
-  events = """
+  expect converted("--reset", list) == """
     0 1 bend 2048
     0 1 volume 127
     0 1 on 76 80
     480 1 off 76
     480 1 bend 0
 
+    Exported 1 of 1 note.
+    Nothing was sacrificed.
     """
-  summary = "Exported 1 of 1 note.\nNothing was sacrificed.\n"
-  expect_converted("--reset", "piece", list, events, summary)
 }
 
 test "a channel is put back without waiting for the others" with scenarios {
@@ -710,9 +687,8 @@ test "a channel is put back without waiting for the others" with scenarios {
     note horn 0 480 E4-25 velocity 70 swell 0:60
     note viola 0 480 G3+50 velocity 60 swell 0:40
     note oboe 480 480 D5-25 swell 0:100
-
     """
-  events = """
+  expect converted("-r", list) == """
     0 1 bend 1024
     0 1 volume 90
     0 2 bend -1024
@@ -736,9 +712,9 @@ test "a channel is put back without waiting for the others" with scenarios {
     960 1 bend 0
     960 1 volume 127
 
+    Exported 4 of 4 notes.
+    Nothing was sacrificed.
     """
-  summary = "Exported 4 of 4 notes.\nNothing was sacrificed.\n"
-  expect_converted("-r", "piece", list, events, summary)
 }
 
 test "a knob that's already in place isn't put back" with scenarios {
@@ -747,9 +723,8 @@ test "a knob that's already in place isn't put back" with scenarios {
     voice cello tail 0
     note piano 0 480 C4
     note cello 0 960 C3 swell 0:70
-
     """
-  events = """
+  expect converted("--reset", list) == """
     0 1 bend 0
     0 1 volume 127
     0 2 bend 0
@@ -760,9 +735,9 @@ test "a knob that's already in place isn't put back" with scenarios {
     960 2 off 48
     960 2 volume 127
 
+    Exported 2 of 2 notes.
+    Nothing was sacrificed.
     """
-  summary = "Exported 2 of 2 notes.\nNothing was sacrificed.\n"
-  expect_converted("--reset", "piece", list, events, summary)
 }
 
 test "a channel isn't put back in a rest" with scenarios {
@@ -770,9 +745,8 @@ test "a channel isn't put back in a rest" with scenarios {
     voice flute tail 0
     note flute 0 480 E5+50 swell 0:90
     note flute 3840 480 D5+25 swell 0:90
-
     """
-  events = """
+  expect converted("--reset -c 1", list) == """
     0 1 bend 2048
     0 1 volume 90
     0 1 on 76 80
@@ -783,18 +757,17 @@ test "a channel isn't put back in a rest" with scenarios {
     4320 1 bend 0
     4320 1 volume 127
 
+    Exported 2 of 2 notes.
+    Nothing was sacrificed.
     """
-  summary = "Exported 2 of 2 notes.\nNothing was sacrificed.\n"
-  expect_converted("--reset -c 1", "piece", list, events, summary)
 }
 
 test "a knob is put back only if its slide or swell leaves it out of place" with scenarios {
   list = """
     voice violin tail 0
     note violin 0 480 A4 slide 239:A4 240:A4+25 swell 0:60 239:60 240:127
-
     """
-  events = """
+  expect converted("--reset", list) == """
     0 1 bend 0
     0 1 volume 60
     0 1 on 69 80
@@ -803,9 +776,9 @@ test "a knob is put back only if its slide or swell leaves it out of place" with
     480 1 off 69
     480 1 bend 0
 
+    Exported 1 of 1 note.
+    Nothing was sacrificed.
     """
-  summary = "Exported 1 of 1 note.\nNothing was sacrificed.\n"
-  expect_converted("--reset", "piece", list, events, summary)
 }
 
 test "a channel doesn't wait for a note that was dropped" with scenarios {
@@ -814,23 +787,18 @@ test "a channel doesn't wait for a note that was dropped" with scenarios {
     voice cello tail 0
     note flute 0 480 E5+50
     note cello 0 1920 C3
-
     """
-  events = """
+  expect converted("--reset --channels 1", list) == """
     0 1 bend 2048
     0 1 volume 127
     0 1 on 76 80
     480 1 off 76
     480 1 bend 0
 
-    """
-  summary = """
-    bar 1: cello C3 (piece:4) was dropped: no channel had room
+    bar 1: cello C3 (-:4) was dropped: no channel had room
     Exported 1 of 2 notes.
     Notes were dropped in bar 1.
-
     """
-  expect_converted("--reset --channels 1", "piece", list, events, summary)
 }
 
 test "a channel doesn't wait for a tail that was cut" with scenarios {
@@ -839,9 +807,8 @@ test "a channel doesn't wait for a tail that was cut" with scenarios {
     voice flute tail 0
     note harp 0 480 C4
     note flute 480 480 E5+50
-
     """
-  events = """
+  expect converted("--reset -c 1", list) == """
     0 1 bend 0
     0 1 volume 127
     0 1 on 60 80
@@ -852,14 +819,10 @@ test "a channel doesn't wait for a tail that was cut" with scenarios {
     960 1 off 76
     960 1 bend 0
 
-    """
-  summary = """
-    bar 1: harp C4 (piece:3) had its tail cut to 0 of 1920 ticks
+    bar 1: harp C4 (-:3) had its tail cut to 0 of 1920 ticks
     Exported 2 of 2 notes.
     Tails were cut in bar 1.
-
     """
-  expect_converted("--reset -c 1", "piece", list, events, summary)
 }
 
 test "a channel waits for the tail that fades last, which needn't be the last note's"
@@ -869,9 +832,8 @@ test "a channel waits for the tail that fades last, which needn't be the last no
     voice flute tail 0
     note harp 0 480 C4+50 swell 0:90
     note flute 480 480 E5+50 swell 0:90
-
     """
-  events = """
+  expect converted("--reset --keep 0", list) == """
     0 1 bend 2048
     0 1 volume 90
     0 1 on 60 80
@@ -881,14 +843,13 @@ test "a channel waits for the tail that fades last, which needn't be the last no
     1440 1 bend 0
     1440 1 volume 127
 
+    Exported 2 of 2 notes.
+    Nothing was sacrificed.
     """
-  summary = "Exported 2 of 2 notes.\nNothing was sacrificed.\n"
-  expect_converted("--reset --keep 0", "piece", list, events, summary)
 }
 
 test "a channel that played no note isn't put back" with scenarios {
-  summary = "Exported 0 of 0 notes.\nNothing was sacrificed.\n"
-  expect_converted("--reset", "piece", "voice flute\n", "", summary)
+  expect converted("--reset", "voice flute") == "\nExported 0 of 0 notes.\nNothing was sacrificed."
 }
 
 test "--reset is in the help, and takes no value" with scenarios {
