@@ -184,3 +184,87 @@ test "a note is dropped if the silence that it needs would cut what's kept" with
     Notes were dropped in bar 1.
     """
 }
+
+test "of equal cuts, one that counts on no dead stop comes first, even on a higher channel"
+    with scenarios {
+  list = """
+    voice harp tail 1200
+    voice bell essential tail 1200
+    voice oboe essential tail 0
+    note harp 0 240 C4
+    note bell 720 240 E4 swell 239:127 240:60
+    note oboe 960 240 G4+50
+    note oboe 960 240 A4+25 velocity 70
+    """
+  expect converted("-c 2 -k 0", list) == """
+    0 2 bend 0
+    0 2 volume 127
+    0 2 on 60 80
+    240 2 off 60
+    720 1 bend 0
+    720 1 volume 127
+    720 1 on 64 80
+    960 1 off 64
+    960 1 silence
+    960 2 silence
+    960 1 bend 1024
+    960 2 bend 2048
+    960 2 on 67 80
+    960 1 on 69 70
+    1200 2 off 67
+    1200 1 off 69
+
+    bar 1: harp C4 (-:4) had its tail cut to 720 of 1200 ticks
+    bar 1: essential bell E4 (-:5) had its tail cut to 0 of 1200 ticks
+    Exported 4 of 4 notes.
+    Tails were cut in bar 1.
+    """
+}
+
+test "a move counts on a dead stop if no other can be made" with scenarios {
+  list = """
+    voice organ tail 0
+    voice harp tail 1200
+    voice oboe essential tail 0
+    note organ 0 2400 A4+12
+    note harp 0 240 C4
+    note organ 0 480 D4+4
+    note harp 240 480 E4 swell 479:127 480:60
+    note organ 360 120 F4-7
+    note oboe 720 240 G4+50
+    """
+  expect converted("-c 2 -k 0", list) == """
+    0 1 bend 0
+    0 1 volume 127
+    0 2 bend 328
+    0 2 volume 127
+    0 2 on 69 80
+    0 1 on 60 80
+    0 2 on 62 80
+    240 1 off 60
+    240 1 on 64 80
+    360 1 bend -143
+    360 1 on 65 80
+    480 2 off 62
+    480 1 off 65
+    480 1 bend 0
+    480 2 bend 492
+    720 1 off 64
+    720 1 silence
+    720 1 bend 2048
+    720 1 on 67 80
+    960 1 off 67
+    2400 2 off 69
+
+    bar 1: organ A4+12 (-:4) is up to 3.99 cents flat
+    bar 1: harp C4 (-:5) is up to 3.49 cents flat
+    bar 1: harp C4 (-:5) had its tail cut to 480 of 1200 ticks
+    bar 1: organ D4+4 (-:6) is up to 4.01 cents sharp
+    bar 1: harp E4 (-:7) is up to 3.49 cents flat
+    bar 1: harp E4 (-:7) had its tail cut to 0 of 1200 ticks
+    bar 1: organ F4-7 (-:8) is up to 3.51 cents sharp
+    Exported 6 of 6 notes.
+    Tuning was sacrificed in bar 1.
+    Tails were cut in bar 1.
+    """
+}

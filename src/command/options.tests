@@ -32,3 +32,10 @@ test "a wrong option or a missing file exits with 2" with scenarios {
     expect run_command("--help").stdout.contains("usage")
   })
 }
+
+test "a wider bend needs a wider tolerance" with scenarios {
+  with_tool(() => {
+    ran = run_command("-b 48 -t 0.5", input: "voice flute\nnote flute 0 480 C5\n")
+    expect ran.exit_code == 2 and ran.stdout == "" and ran.stderr.contains("at least 0.59 cents")
+  })
+}

@@ -1,6 +1,6 @@
 // Writing the events and the report.
 import server/scenarios { run_command, start_command, write_file }
-import ../main { with_tool }
+import ../main { converted, with_tool }
 
 test "a sacrifice is reported, and isn't a failure" with scenarios {
   with_tool(() => {
@@ -28,4 +28,20 @@ test "a reader that goes away ends the tool with 141" with scenarios {
     process.close_output()
     expect process.wait_for_exit(1m) == 141
   })
+}
+
+test "a slide that's too wide is reported with its bars and the range that it needs"
+    with scenarios {
+  list = "# Solo\rvoice trombone tail 0\rnote trombone 0 480 C3\r"
+    + "note trombone 1920 2400 C3 slide 2400:G3\r"
+  expect converted("", list) == """
+    0 1 bend 0
+    0 1 volume 127
+    0 1 on 48 80
+    480 1 off 48
+
+    bars 2-3: trombone C3 (-:4) was dropped: its slide needs --bend-range 4
+    Exported 1 of 2 notes.
+    Notes were dropped in bars 2-3.
+    """
 }
