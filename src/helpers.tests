@@ -1,6 +1,7 @@
 // Scores and synthesizers for the tests.
 import ./manuscript { Manuscript, Mark, Meter, Written }
 import ./pitch { cent }
+import ./planner { plan }
 import ./reader { Keep, Reader }
 import ./score { Note, Score }
 import ./synth { ChannelCount, Synth }
@@ -26,6 +27,17 @@ pub fn note_of(line: Str) -> Note { score_of([line]).notes[0] }
 
 pub fn synth_of(channel_count: ChannelCount = 16, tolerance_cents: Int = 5) -> Synth {
   Synth { channel_count, bend_range: 2, tolerance: tolerance_cents * cent }
+}
+
+// Each note's CHANNEL:KEY, with channels counted from 0, and then /TICK if its tail is cut. A note
+// that's dropped is a dash.
+pub fn seating(channel_count: ChannelCount, notes: [Str], keep: Keep? = none) -> Text {
+  plan(synth_of(channel_count), score_of(notes, keep).notes)
+    .map(seat => {
+      taken = seat else return "-"
+      "{taken.channel}:{taken.key}{if taken.cut is some(tick) { "/{tick}" } else { "" }}"
+    })
+    .join(" ")
 }
 
 // Generated scores are short and crowded, and their tunings lie on both sides of a tolerance of 5.

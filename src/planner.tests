@@ -1,12 +1,4 @@
-import ./helpers { FewChannels, Sketch, score_of, sketched, synth_of }
-import ./synth { ChannelCount }
-
-// Each note's CHANNEL:KEY, with channels counted from 0, or a dash if it's dropped.
-fn seating(channel_count: ChannelCount, notes: [Str]) -> Text {
-  plan(synth_of(channel_count), score_of(notes).notes)
-    .map(seat => if seat is some(taken) { "{taken.channel}:{taken.key}" } else { "-" })
-    .join(" ")
-}
+import ./helpers { FewChannels, Sketch, seating, sketched, synth_of }
 
 test "notes that are in tune together share, even with channels to spare" {
   expect seating(16, ["pad 0 9 C4+50", "pad 0 9 E4", "pad 0 9 G4-50", "pad 0 9 E4"])

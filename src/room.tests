@@ -292,7 +292,9 @@ test "each silence in an ensemble has a reason, and no cuts would save another n
   expect_cuts_needed_and_enough(ringing_ensemble(seed))
 }
 
-test "the same holds where notes leap at their last tick" (seed: u32) {
+test "where notes leap at their last tick, each silence has a reason and no cuts would save another" (
+  seed: u32,
+) {
   expect_cuts_needed_and_enough(abrupt_ensemble(seed))
 }
 
