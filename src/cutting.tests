@@ -1,6 +1,6 @@
 import ./helpers { seating }
 import ./manuscript { Manuscript, Written, abrupt_ensemble, ringing_ensemble }
-import ./room { cheapest_cuts, seats_of }
+import ./room { cheapest_cuts, seats_of, ticks_lost_between }
 
 test "a note goes out of tune, or moves another, before it cuts a tail" {
   expect seating(1, ["ring 0 10 C4", "pad 12 5 E4+8"], keep: 0) == "0:60 0:64"
@@ -149,14 +149,7 @@ fn expect_cheapest_cuts(drawn: Manuscript) {
 
     (least, _) = cheapest_cuts(written, note, seats) else continue
     expect planner.try_cutting(index)
-
-    var lost = 0
-    for at, other in notes {
-      seat = planner.seats[at] else continue
-      lost += max((seats[at]?.cut else other.silent_at()) - seat.until(other), 0)
-    }
-
-    expect lost <= least
+    expect ticks_lost_between(written.notes, seats, planner.seats) <= least
   }
 }
 

@@ -15,8 +15,11 @@ pub fn seats_of(written: Manuscript) -> List<Seat?> {
   seats
 }
 
-fn reaches(written: Manuscript, note: Written, key: Int) -> Bool {
-  note.pitches.all(mark => (mark.value - 10_000 * key).abs() <= 10_000 * written.bend_range)
+// The keys from which the bend reaches all of a note's slide.
+fn keys_of(written: Manuscript, note: Written) -> List<Int> {
+  List.filled_by(128, key => key).filter(key => {
+    note.pitches.all(mark => (mark.value - 10_000 * key).abs() <= 10_000 * written.bend_range)
+  })
 }
 
 fn bend_at(note: Written, key: Int, tick: Int) -> F64 { note.cents_at(tick) - F64(100 * key) }
@@ -69,25 +72,27 @@ fn fit_together(
   true
 }
 
-// The seated notes that sound on a channel at some tick of this one, as they're heard, and their
-// keys.
-fn neighbors(
-  note: Written,
-  channel: Int,
-  notes: [Written],
-  seats: [Seat?],
-) -> List<(Written, Int)> {
-  var found = List<(Written, Int)>()
-  for index, other in notes {
-    seat = seats[index] else continue
-    if seat.channel == channel
-        and other.start < note.silent_at()
-        and note.start < (seat.cut else other.silent_at()) {
-      found.push((other.cut_at(seat.cut), seat.key))
+// A note on a channel, as it was written.
+data Tenant { note: Written, key: Int, cut: Int? }
+
+fn Tenant.heard(self) -> Written { @note.cut_at(@cut) }
+
+fn tenants_of(channel: Int, notes: [Written], seats: [Seat?]) -> List<Tenant> {
+  var found = List<Tenant>()
+  for index, seat in seats {
+    if seat is some(taken) and taken.channel == channel {
+      found.push(Tenant { note: notes[index], key: taken.key, cut: taken.cut })
     }
   }
 
   found
+}
+
+// Those that are heard at some tick of this note.
+fn tenants_beside(note: Written, channel: Int, notes: [Written], seats: [Seat?]) -> List<Tenant> {
+  tenants_of(channel, notes, seats).filter(tenant => {
+    tenant.note.start < note.silent_at() and note.start < tenant.heard().silent_at()
+  })
 }
 
 fn expect_no_room_for_the_dropped(written: Manuscript) {
@@ -95,14 +100,15 @@ fn expect_no_room_for_the_dropped(written: Manuscript) {
   for index, note in written.notes {
     if seats[index] is not none { continue }
 
-    keys = List.filled_by(128, key => key).filter(key => reaches(written, note, key))
+    keys = keys_of(written, note)
     for channel in 0..written.channel_count {
       // An ordinary note is no reason to drop an essential one.
-      others = neighbors(note, channel, written.notes, seats)
-        .filter(((other, _)) => other.is_essential or not note.is_essential)
+      others = tenants_beside(note, channel, written.notes, seats)
+        .filter(other => other.note.is_essential or not note.is_essential)
       for key in keys {
-        expect not others.all(((other, its_key)) => {
-          fit_together(written, note, key, other, its_key) and not other.stops(note)
+        expect not others.all(other => {
+          heard = other.heard()
+          fit_together(written, note, key, heard, other.key) and not heard.stops(note)
         })
       }
     }
@@ -122,34 +128,48 @@ test "no channel has room for a note that an ensemble dropped" (seed: u32) {
   expect_no_room_for_the_dropped(ringing_ensemble(seed))
 }
 
+// A score whose last note has just been added, and the seats without that note and with it.
+data Arrival { written: Manuscript, note: Written, before: List<Seat?>, after: List<Seat?> }
+
+// The seat that the new note took.
+fn Arrival.seat(self) -> Seat? { @after[@before.size] }
+
 // Adds the notes one by one, in the order that they're placed, so that the seats of each score are
 // the ones that its next note finds. A note that's dropped is left out of the later scores.
-fn expect_free_channels_used(written: Manuscript) {
-  var notes = List<Written>(), seats = List<Seat?>()
-  for note in written.notes.sorted_by(note => (not note.is_essential, note.start)) {
-    longer = Manuscript { ..written, notes: notes + [note] }
-    new_seats = seats_of(longer)
-    has_key = List.filled_by(128, key => key).any(key => reaches(written, note, key))
+fn arrivals(whole: Manuscript) -> List<Arrival> {
+  var found = List<Arrival>(), notes = List<Written>(), seats = List<Seat?>()
+  for note in whole.notes.sorted_by(note => (not note.is_essential, note.start)) {
+    written = Manuscript { ..whole, notes: notes + [note] }
+    arrival = Arrival { written, note, before: seats, after: seats_of(written) }
+    found.push(arrival)
+    if arrival.seat() is not none {
+      notes.push(note)
+      seats = arrival.after
+    }
+  }
+
+  found
+}
+
+fn expect_free_channels_used(whole: Manuscript) {
+  for arrival in arrivals(whole) {
+    Arrival { written, note, before, after } = arrival
     has_free_channel = List
       .filled_by(written.channel_count, channel => channel)
-      .any(channel => neighbors(note, channel, notes, seats).is_empty())
-    if has_key and has_free_channel {
-      expect new_seats[..seats.size] == seats
-      seat = new_seats[seats.size] else panic("a note was dropped though a channel was free")
-      for (other, its_key) in neighbors(note, seat.channel, notes, seats) {
-        for tick in max(note.start, other.start)..min(note.silent_at(), other.silent_at()) {
-          gap = (bend_at(note, seat.key, tick) - bend_at(other, its_key, tick)).abs()
-          expect gap <= written.step() / 2.0 + rounding
-        }
+      .any(channel => tenants_beside(note, channel, written.notes, before).is_empty())
+    if keys_of(written, note).is_empty() or not has_free_channel { continue }
+
+    expect after[..before.size] == before
+    seat = arrival.seat() else panic("a note was dropped though a channel was free")
+    for tenant in tenants_beside(note, seat.channel, written.notes, before) {
+      other = tenant.heard()
+      for tick in max(note.start, other.start)..min(note.silent_at(), other.silent_at()) {
+        gap = (bend_at(note, seat.key, tick) - bend_at(other, tenant.key, tick)).abs()
+        expect gap <= written.step() / 2.0 + rounding
       }
-
-      expect not is_last_note_reported(longer)
     }
 
-    if new_seats[seats.size] is not none {
-      notes.push(note)
-      seats = new_seats
-    }
+    expect not is_last_note_reported(written)
   }
 }
 
@@ -170,22 +190,6 @@ test "no note goes out of tune while a channel is free" (
 test "no note of an ensemble goes out of tune while a channel is free" (seed: u32) {
   written = ensemble(seed)
   expect_free_channels_used(Manuscript { ..written, notes: written.notes.first_items(50) })
-}
-
-// A note on a channel, as it was written.
-data Tenant { note: Written, key: Int, cut: Int? }
-
-fn Tenant.heard(self) -> Written { @note.cut_at(@cut) }
-
-fn tenants_of(channel: Int, notes: [Written], seats: [Seat?]) -> List<Tenant> {
-  var found = List<Tenant>()
-  for index, seat in seats {
-    if seat is some(taken) and taken.channel == channel {
-      found.push(Tenant { note: notes[index], key: taken.key, cut: taken.cut })
-    }
-  }
-
-  found
 }
 
 // A note starts at this tick that couldn't share with one of the tails that are cut there.
@@ -249,7 +253,7 @@ fn loss_by(written: Manuscript, newcomer: Tenant, tenants: [Tenant], added: [Int
 // each key, with and without a silence at its start, and with one at each start in its tail.
 pub fn cheapest_cuts(written: Manuscript, note: Written, seats: [Seat?]) -> (Int, Int)? {
   var found = List<(Int, Int)>()
-  keys = List.filled_by(128, key => key).filter(key => reaches(written, note, key))
+  keys = keys_of(written, note)
   for channel in 0..written.channel_count {
     tenants = tenants_of(channel, written.notes, seats)
       .filter(tenant => tenant.note.is_essential or not note.is_essential)
@@ -298,29 +302,26 @@ test "where notes leap at their last tick, each silence has a reason and no cuts
   expect_cuts_needed_and_enough(abrupt_ensemble(seed))
 }
 
-// Adds the notes one by one, as `expect_free_channels_used` does.
-test "a note cuts only if it has no room, and then as little as it can" (seed: u32) {
-  written = ringing_ensemble(seed)
-  var notes = List<Written>(), seats = List<Seat?>()
-  for note in written.notes.sorted_by(note => (not note.is_essential, note.start)) {
-    longer = Manuscript { ..written, notes: notes + [note] }
-    new_seats = seats_of(longer)
-    seat = new_seats[seats.size] else continue
-    var lost = 0
-    for index, other in longer.notes {
-      before = seats.get(index) else none
-      lost += max(
-        (before?.cut else other.silent_at()) - (new_seats[index]?.cut else other.silent_at()),
-        0,
-      )
-    }
+// The ticks of tail that are heard in the first seats and not in the second. A note that has no
+// seat counts as whole.
+pub fn ticks_lost_between(notes: [Written], before: [Seat?], after: [Seat?]) -> Int {
+  var lost = 0
+  for index, note in notes {
+    old_seat = before.get(index) else none
+    lost += max(note.cut_at(old_seat?.cut).tail - note.cut_at(after[index]?.cut).tail, 0)
+  }
 
-    if lost > 0 and cheapest_cuts(longer, note, seats) is some(cheapest) {
+  lost
+}
+
+test "a note cuts only if it has no room, and then as little as it can" (seed: u32) {
+  for arrival in arrivals(ringing_ensemble(seed)) {
+    Arrival { written, note, before, after } = arrival
+    seat = arrival.seat() else continue
+    lost = ticks_lost_between(written.notes, before, after)
+    if lost > 0 and cheapest_cuts(written, note, before) is some(cheapest) {
       expect (lost, Int(seat.channel)) <= cheapest
     }
-
-    notes.push(note)
-    seats = new_seats
   }
 }
 
@@ -328,7 +329,7 @@ test "if any tail may be cut whole, a channel for each held note is enough" (see
   written = ringing_ensemble(seed)
   var notes = List<Written>()
   for note in written.notes.sorted_by(note => note.start) {
-    has_key = List.filled_by(128, key => key).any(key => reaches(written, note, key))
+    has_key = not keys_of(written, note).is_empty()
     if has_key and notes.count(held => held.end() > note.start) < written.channel_count {
       notes.push(Written { ..note, is_essential: false, keep: 0 })
     }
