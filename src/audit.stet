@@ -96,11 +96,11 @@ fn has_right_cuts(notes: [Note], seats: [Seat?], events: [Event]) -> Bool {
 // The first of these ticks, which are in order, at which a silence would stop the note.
 fn first_silence_in(note: Note, ticks: [Tick]) -> Tick? {
   proved require ticks.is_sorted()
-  claim if result is some(first) { ticks.has(first) and note.start < first < note.silent_at() }
-  claim every tick in ticks { tick <= note.start or tick >= (result else note.silent_at()) }
+  claim if result is some(first) { ticks.has(first) and note.start < first < note.faded_at() }
+  claim every tick in ticks { tick <= note.start or tick >= (result else note.faded_at()) }
 
   next = try ticks.get(ticks.partition_point(tick => tick <= note.start))
-  if next < note.silent_at() { next } else { none }
+  if next < note.faded_at() { next } else { none }
 }
 
 // A start, an end, a key and a velocity.

@@ -50,7 +50,7 @@ fn Planner.try_cutting(edit self, index: Size) -> Bool {
       for offer in equals {
         if not (offer.is_plain or is_sparing) { continue }
         stretch = Stretch { ..offer.stretch, is_sparing }
-        changes = @changes_in(stretch, Neighbor { index, seat: offer.seat })
+        changes = @changes_in(stretch, Placement { index, seat: offer.seat })
         if @ticks_lost(changes) <= offer.lost and @try_reseating(changes) { return true }
       }
     }
@@ -79,7 +79,7 @@ fn Planner.stretch_left_by(self, vacancy: Vacancy, note: Note, is_sparing: Bool)
   var from = note.start, until = note.start
   for blocker in vacancy.blockers {
     from = min(from, @notes[blocker].start)
-    until = max(until, @notes[blocker].silent_at())
+    until = max(until, @notes[blocker].faded_at())
   }
 
   Stretch {
@@ -105,7 +105,7 @@ fn Planner.offers(self, index: Size) -> List<Offer> {
     for key in @distinct_keys(note, keys, neighbors) {
       invariant every offer in found { offer.stretch.is_essential == note.is_essential }
 
-      newcomer = Neighbor { index, seat: Seat { channel, key } }
+      newcomer = Placement { index, seat: Seat { channel, key } }
       until = @horizon(newcomer, neighbors)
       near = neighbors[..neighbors.partition_point(other => @notes[other.index].start < until)]
       if near.any(neighbor => @clash_when_kept(newcomer, neighbor)) { continue }
@@ -121,7 +121,7 @@ fn Planner.offers(self, index: Size) -> List<Offer> {
 
 // A note has to be cut by the start of any later one that it clashes with, so however long its tail
 // is, nothing from this tick on has a say in its offer.
-fn Planner.horizon(self, newcomer: Neighbor, neighbors: [Neighbor]) -> Tick {
+fn Planner.horizon(self, newcomer: Placement, neighbors: [Placement]) -> Tick {
   proved require newcomer.index < @notes.size and are_notes(@notes, neighbors)
 
   note = @notes[newcomer.index]
@@ -132,7 +132,7 @@ fn Planner.horizon(self, newcomer: Neighbor, neighbors: [Neighbor]) -> Tick {
     }
   }
 
-  note.silent_at()
+  note.faded_at()
 }
 
 // The first offer takes each silence that has a reason, until the newcomer is cut. That's one at
@@ -140,8 +140,8 @@ fn Planner.horizon(self, newcomer: Neighbor, neighbors: [Neighbor]) -> Tick {
 fn Planner.offers_in(
   self,
   stretch: Stretch,
-  newcomer: Neighbor,
-  tenants: [Neighbor],
+  newcomer: Placement,
+  tenants: [Placement],
 ) -> List<Offer> {
   proved require newcomer.index < @notes.size and are_notes(@notes, tenants)
   claim every offer in result { offer.stretch.is_essential == stretch.is_essential }
@@ -164,7 +164,7 @@ fn Planner.offers_in(
 }
 
 // It's cut at its end already, or may be for a note that starts there.
-fn Planner.may_stop_dead(self, tenant: Neighbor, tenants: [Neighbor]) -> Bool {
+fn Planner.may_stop_dead(self, tenant: Placement, tenants: [Placement]) -> Bool {
   proved require tenant.index < @notes.size and are_notes(@notes, tenants)
 
   note = @notes[tenant.index]
@@ -175,8 +175,8 @@ fn Planner.may_stop_dead(self, tenant: Neighbor, tenants: [Neighbor]) -> Bool {
 fn Planner.offer(
   self,
   stretch: Stretch,
-  newcomer: Neighbor,
-  tenants: [Neighbor],
+  newcomer: Placement,
+  tenants: [Placement],
   silences: [Tick],
 ) -> Offer? {
   proved require newcomer.index < @notes.size and are_notes(@notes, tenants)
@@ -186,12 +186,12 @@ fn Planner.offer(
   var others = @recut(tenants, stretch, silences)
   lost = @ticks_lost(others)
   own = others.remove(try others.find_where(other => other.index == newcomer.index))
-  if not own.seat.spares(note) { return none }
+  if not own.seat.has_valid_cut(note) { return none }
   Offer { seat: newcomer.seat, stretch, lost, strain: try @strain_among(note, own.seat, others) }
 }
 
 // Keeps them in order of their starts.
-fn joined(take neighbors: List<Neighbor>, newcomer: Neighbor) -> List<Neighbor> {
+fn joined(take neighbors: List<Placement>, newcomer: Placement) -> List<Placement> {
   claim result.has(newcomer)
   claim every one in result { one == newcomer or (old neighbors).has(one) }
 
@@ -201,7 +201,7 @@ fn joined(take neighbors: List<Neighbor>, newcomer: Neighbor) -> List<Neighbor> 
 
 // The seats that change when a stretch's silences are decided afresh. A tail whose cut changes may
 // have been the reason for a later silence, or may now need one, so the stretch grows to cover it.
-fn Planner.changes_in(self, first: Stretch, newcomer: Neighbor?) -> List<Neighbor> {
+fn Planner.changes_in(self, first: Stretch, newcomer: Placement?) -> List<Placement> {
   proved require if newcomer is some(added) { added.index < @notes.size }
   claim every change in result {
     change.index < @notes.size
@@ -224,7 +224,7 @@ fn Planner.changes_in(self, first: Stretch, newcomer: Neighbor?) -> List<Neighbo
     var until = stretch.until
     for change in changes {
       if @seats[change.index]?.cut is not none {
-        until = max(until, @notes[change.index].silent_at())
+        until = max(until, @notes[change.index].faded_at())
       }
     }
 
@@ -234,18 +234,23 @@ fn Planner.changes_in(self, first: Stretch, newcomer: Neighbor?) -> List<Neighbo
 }
 
 // The notes that are heard in a stretch, or are cut just as it begins, in order of their starts.
-fn Planner.tenants(self, stretch: Stretch) -> List<Neighbor> {
+fn Planner.tenants(self, stretch: Stretch) -> List<Placement> {
   claim every tenant in result {
     tenant.index < @notes.size and @seats[tenant.index] == tenant.seat
   }
 
   @timeline.sounding(max(stretch.from - 1, 0), stretch.until)
-    .map(index => Neighbor { index, seat: @seat_of(index) })
+    .map(index => Placement { index, seat: @seat_of(index) })
     .filter(tenant => tenant.seat.channel == stretch.channel)
 }
 
 // Gives each tenant of a stretch its cut. Whether they then all fit is left to the caller.
-fn Planner.recut(self, tenants: [Neighbor], stretch: Stretch, silences: [Tick]) -> List<Neighbor> {
+fn Planner.recut(
+  self,
+  tenants: [Placement],
+  stretch: Stretch,
+  silences: [Tick],
+) -> List<Placement> {
   proved require are_notes(@notes, tenants)
   claim result.size == tenants.size and every at, tenant in tenants {
     result[at].index == tenant.index
@@ -260,14 +265,14 @@ fn Planner.recut(self, tenants: [Neighbor], stretch: Stretch, silences: [Tick]) 
       tenant.seat.cut
     }
 
-    Neighbor { index: tenant.index, seat: Seat { ..tenant.seat, cut } }
+    Placement { index: tenant.index, seat: Seat { ..tenant.seat, cut } }
   })
 }
 
 // The first of the stretch's silences that stops a note, or else the cut that it has beyond them.
 fn Stretch.cut_of(self, note: Note, seat: Seat, silences: [Tick]) -> Tick? {
   if silences.get(silences.partition_point(tick => tick <= note.start)) is some(next)
-      and next < note.silent_at() {
+      and next < note.faded_at() {
     return next
   }
 
@@ -278,10 +283,10 @@ fn Stretch.cut_of(self, note: Note, seat: Seat, silences: [Tick]) -> Tick? {
 //
 // Notes that are heard together now can share, so most starts need no look at all the tails. Only a
 // *stranger* has to be compared with each starter: the newcomer, or a tail that's past its old cut.
-fn Planner.silences_in(self, stretch: Stretch, tenants: [Neighbor]) -> List<Tick> {
+fn Planner.silences_in(self, stretch: Stretch, tenants: [Placement]) -> List<Tick> {
   proved require are_notes(@notes, tenants)
 
-  var silences = List<Tick>(), started = List<Neighbor>(), strangers = List<Neighbor>()
+  var silences = List<Tick>(), started = List<Placement>(), strangers = List<Placement>()
   var old_cut: Tick? = none    // The silence that stops those that have started, as things are.
   var earliest = stretch.from  // They allow no silence before this.
   for starters in tenants.chunks_by(tenant => @notes[tenant.index].start) {
@@ -291,7 +296,7 @@ fn Planner.silences_in(self, stretch: Stretch, tenants: [Neighbor]) -> List<Tick
     tick = @notes[starters[0].index].start
     is_past_cut = old_cut is some(cut) and cut <= tick
     if is_past_cut or (tick >= earliest and @may_clash(strangers, starters)) {
-      started.retain(tenant => tick < @notes[tenant.index].silent_at())
+      started.retain(tenant => tick < @notes[tenant.index].faded_at())
       if @calls_for_silence(stretch, tick, started, starters) {
         silences.push(tick)
         started.clear()
@@ -317,7 +322,7 @@ fn Planner.silences_in(self, stretch: Stretch, tenants: [Neighbor]) -> List<Tick
 }
 
 // Whether any starter might not share with a tail, if both were whole.
-fn Planner.may_clash(self, strangers: [Neighbor], starters: [Neighbor]) -> Bool {
+fn Planner.may_clash(self, strangers: [Placement], starters: [Placement]) -> Bool {
   proved require are_notes(@notes, strangers) and are_notes(@notes, starters)
 
   starters.any(starter => {
@@ -327,7 +332,7 @@ fn Planner.may_clash(self, strangers: [Neighbor], starters: [Neighbor]) -> Bool 
   })
 }
 
-fn Planner.is_new(self, tenant: Neighbor) -> Bool {
+fn Planner.is_new(self, tenant: Placement) -> Bool {
   require tenant.index < @notes.size
 
   @seats[tenant.index] is none
@@ -341,8 +346,8 @@ fn Planner.calls_for_silence(
   self,
   stretch: Stretch,
   tick: Tick,
-  sounding: [Neighbor],
-  starters: [Neighbor],
+  sounding: [Placement],
+  starters: [Placement],
 ) -> Bool {
   proved require are_notes(@notes, sounding) and are_notes(@notes, starters)
 
@@ -363,7 +368,7 @@ fn Planner.calls_for_silence(
 
 // No silence could come between the two notes, or soon enough to let them share. This rules out
 // most seats in a crowded passage, for far less work than an offer.
-fn Planner.clash_when_kept(self, a: Neighbor, b: Neighbor) -> Bool {
+fn Planner.clash_when_kept(self, a: Placement, b: Placement) -> Bool {
   require a.index < @notes.size, b.index < @notes.size
 
   first = @notes[a.index]
@@ -374,7 +379,7 @@ fn Planner.clash_when_kept(self, a: Neighbor, b: Neighbor) -> Bool {
 }
 
 // The two notes couldn't share if both had this cut.
-fn Planner.clash(self, a: Neighbor, b: Neighbor, cut: Tick?) -> Bool {
+fn Planner.clash(self, a: Placement, b: Placement, cut: Tick?) -> Bool {
   require a.index < @notes.size, b.index < @notes.size
 
   a_seat = Seat { ..a.seat, cut }
@@ -384,18 +389,18 @@ fn Planner.clash(self, a: Neighbor, b: Neighbor, cut: Tick?) -> Bool {
 
 // The ticks of tail that are heard now, and wouldn't be in these seats. A note that has no seat yet
 // counts as whole.
-fn Planner.ticks_lost(self, changes: [Neighbor]) -> i128 {
+fn Planner.ticks_lost(self, changes: [Placement]) -> i128 {
   proved require are_notes(@notes, changes)
 
   changes.sum(change => {
     note = @notes[change.index]
-    until = if @seats[change.index] is some(seat) { seat.until(note) } else { note.silent_at() }
+    until = if @seats[change.index] is some(seat) { seat.until(note) } else { note.faded_at() }
     i128(max(until - change.seat.until(note), 0))
   })
 }
 
 // Gives some notes new seats. If any doesn't fit, nothing changes.
-fn Planner.try_reseating(edit self, changes: [Neighbor]) -> Bool {
+fn Planner.try_reseating(edit self, changes: [Placement]) -> Bool {
   proved require are_notes(@notes, changes)
   claim result or @seats == old @seats
   claim every at in 0..@notes.size {
@@ -424,7 +429,7 @@ fn Planner.try_reseating(edit self, changes: [Neighbor]) -> Bool {
     }
 
     if not @can_take(change.index, change.seat) {
-      @put_back(indexes, old_seats, proof_only(before))
+      @restore_seats(indexes, old_seats, proof_only(before))
       return false
     }
 
@@ -440,7 +445,7 @@ fn Planner.silence(edit self, channel: Channel, tick: Tick, changing: Set<Size>)
   claim every at in 0..@notes.size { changing.has(at) or @seats[at] == (old @seats)[at] }
 
   tails = @timeline.sounding(tick, tick)
-    .map(index => Neighbor { index, seat: @seat_of(index) })
+    .map(index => Placement { index, seat: @seat_of(index) })
     .filter(tail => tail.seat.channel == channel)
   if not tails.all(tail => changing.has(tail.index) and @notes[tail.index].may_be_cut_at(tick)) {
     return
@@ -468,7 +473,7 @@ fn Planner.can_take(self, index: Size, seat: Seat) -> Bool {
   claim if result { fits(@synth, @notes, @seats, index, seat) }
 
   note = @notes[index]
-  seat.spares(note)
+  seat.has_valid_cut(note)
     and @synth.keys_for(note).has(seat.key)
     and @neighbors_by_channel(note).get(seat.channel) is some(neighbors)
     and @strain_among(note, seat, neighbors) is not none

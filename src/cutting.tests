@@ -174,11 +174,11 @@ test "a channel's silences stay as they are while its notes do" (seed: u32) {
 }
 
 // Looks at all that sounds at every start.
-fn Planner.slow_silences_in(self, stretch: Stretch, tenants: [Neighbor]) -> List<Tick> {
-  var silences = List<Tick>(), sounding = List<Neighbor>()
+fn Planner.slow_silences_in(self, stretch: Stretch, tenants: [Placement]) -> List<Tick> {
+  var silences = List<Tick>(), sounding = List<Placement>()
   for starters in tenants.chunks_by(tenant => @notes[tenant.index].start) {
     tick = @notes[starters[0].index].start
-    sounding.retain(tenant => tick < @notes[tenant.index].silent_at())
+    sounding.retain(tenant => tick < @notes[tenant.index].faded_at())
     if tick >= stretch.from and @calls_for_silence(stretch, tick, sounding, starters) {
       silences.push(tick)
       sounding.clear()
@@ -205,7 +205,7 @@ test "the starts that the search for silences skips call for none" (seed: u32, i
       until = written.last_tick()
       stretch = Stretch { channel, from: note.start, until, is_essential: false, is_sparing }
       others = planner.tenants(stretch)
-      for tenants in [others, joined(others, Neighbor { index, seat: Seat { channel, key } })] {
+      for tenants in [others, joined(others, Placement { index, seat: Seat { channel, key } })] {
         expect planner.silences_in(stretch, tenants) == planner.slow_silences_in(stretch, tenants)
       }
     }

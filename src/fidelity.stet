@@ -131,7 +131,7 @@ pub spec fn silence_at(tick: Tick, channel: Channel) -> Event {
 // if it's cut, there's a silence then, in the part of its tail that needn't be kept.
 pub spec fn is_cut_as_seated(note: Note, seat: Seat, events: [Event]) -> Bool {
   (if seat.cut is some(tick) {
-    note.kept_until <= tick < note.silent_at() and events.has(silence_at(tick, seat.channel))
+    note.kept_until <= tick < note.faded_at() and events.has(silence_at(tick, seat.channel))
   })
     and every event in events {
       if event.action is :silence and event.channel == seat.channel {

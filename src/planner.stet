@@ -34,7 +34,7 @@ pub fn plan(synth: Synth, notes: [Note]) -> List<Seat?> {
   var planner = Planner {
     synth,
     notes,
-    has_cuttable_tail: notes.any(note => note.kept_until < note.silent_at()),
+    has_cuttable_tail: notes.any(note => note.kept_until < note.faded_at()),
     seats: notes.map(_ => none),
     tries_to_move: notes.map(_ => 0),
     last_seated: [0; max_channels],
@@ -66,8 +66,8 @@ type Planner {
         == if @seats[at] is some(seat) { seat.until(@notes[at]) } else { 0 }
   }
 
-// A seated note that sounds at the same time as another.
-data Neighbor { index: Size, seat: Seat }
+// A note and a seat, which is either the one that it has or one that it might be given.
+data Placement { index: Size, seat: Seat }
 
 // A seat, and the notes that would have to leave it.
 data Vacancy { seat: Seat, blockers: List<Size> }
@@ -202,7 +202,7 @@ fn Planner.is_shut_out(self, note: Note) -> Bool {
     last = @last_seated[channel]
     some(some(taken)) = @seats.get(last) else return false
     other = @notes[last]
-    is_beside = other.start < note.silent_at() and note.start < taken.until(other)
+    is_beside = other.start < note.faded_at() and note.start < taken.until(other)
     if taken.channel != channel or not is_beside { return false }
 
     keys = @synth.keys_beside(note, other, taken)
@@ -256,7 +256,7 @@ fn Planner.try_vacancy(edit self, index: Size, vacancy: Vacancy, is_sparing: Boo
   proved require not has_free_seat(@synth, @notes, @seats, @notes[index])
   proved require is_vacancy(@synth, @notes, @seats, @notes[index], vacancy)
   claim if result is :made { adds_only(old @seats, @seats, index) } else { @seats == old @seats }
-  claim if is_ordinary(@notes, index) and spares_essentials(@notes, vacancy) {
+  claim if is_ordinary(@notes, index) and moves_no_essential(@notes, vacancy) {
     keeps_essentials(@notes, old @seats, @seats)
   }
 
@@ -270,12 +270,12 @@ fn Planner.try_vacancy(edit self, index: Size, vacancy: Vacancy, is_sparing: Boo
   }
 
   @unseat(index)
-  @put_back(vacancy.blockers, old_seats, proof_only(before))
+  @restore_seats(vacancy.blockers, old_seats, proof_only(before))
   if have_moved { :unsettled } else { :stuck }
 }
 
 // Undoes a change of these notes' seats.
-fn Planner.put_back(
+fn Planner.restore_seats(
   edit self,
   indexes: [Size],
   old_seats: [Seat?],
@@ -325,7 +325,7 @@ fn Planner.try_seating_all(edit self, indexes: [Size], is_new_try: Bool) -> Bool
 fn Planner.vacancies(self, note: Note) -> List<Vacancy> {
   claim every vacancy in result { is_vacancy(@synth, @notes, @seats, note, vacancy) }
   claim if not note.is_essential {
-    every vacancy in result { spares_essentials(@notes, vacancy) }
+    every vacancy in result { moves_no_essential(@notes, vacancy) }
   }
 
   keys = @synth.keys_for(note)
@@ -342,7 +342,7 @@ fn Planner.vacancies(self, note: Note) -> List<Vacancy> {
 
 // Keys on which a note can share with none of its neighbors all come to the same, so this leaves
 // out all but the first of those. However wide the bend is, few keys are left.
-fn Planner.distinct_keys(self, note: Note, keys: [Key], neighbors: [Neighbor]) -> List<Key> {
+fn Planner.distinct_keys(self, note: Note, keys: [Key], neighbors: [Placement]) -> List<Key> {
   proved require @are_beside(note, neighbors)
   claim every key in result { keys.has(key) }
   claim every key in keys {
@@ -364,7 +364,7 @@ fn Planner.distinct_keys(self, note: Note, keys: [Key], neighbors: [Neighbor]) -
 }
 
 // Returns none if an essential note would have to move for an ordinary one.
-fn Planner.vacancy(self, note: Note, seat: Seat, neighbors: [Neighbor]) -> Vacancy? {
+fn Planner.vacancy(self, note: Note, seat: Seat, neighbors: [Placement]) -> Vacancy? {
   spec is_offered = seat.channel < @synth.channel_count
     and @synth.can_play(note, seat.key)
     and seat.cut is none
@@ -373,7 +373,7 @@ fn Planner.vacancy(self, note: Note, seat: Seat, neighbors: [Neighbor]) -> Vacan
     is_vacancy(@synth, @notes, @seats, note, vacancy)
   }
 
-  claim if result is some(vacancy) and not note.is_essential { spares_essentials(@notes, vacancy) }
+  claim if result is some(vacancy) and not note.is_essential { moves_no_essential(@notes, vacancy) }
 
   var blockers = List<Size>()
   for done, neighbor in neighbors {
@@ -455,7 +455,7 @@ fn Planner.best_seat(self, index: Size) -> Seat? {
 }
 
 // The worst strain between a note and a channel's notes, or none if it can't share with them all.
-fn Planner.strain_among(self, note: Note, seat: Seat, neighbors: [Neighbor]) -> Int? {
+fn Planner.strain_among(self, note: Note, seat: Seat, neighbors: [Placement]) -> Int? {
   proved require every neighbor in neighbors { neighbor.index < @notes.size }
   claim if result is not none and @synth.can_play(note, seat.key) {
     every neighbor in neighbors {
@@ -486,12 +486,12 @@ fn Planner.strain_among(self, note: Note, seat: Seat, neighbors: [Neighbor]) -> 
   worst
 }
 
-fn Planner.neighbors_by_channel(self, note: Note) -> List<List<Neighbor>> {
+fn Planner.neighbors_by_channel(self, note: Note) -> List<List<Placement>> {
   claim result.size == @synth.channel_count
   claim every channel, neighbors in result { @are_neighbors(note, channel, neighbors) }
 
-  var by_channel = List.filled(@synth.channel_count, List<Neighbor>())
-  sounding = @timeline.sounding(note.start, note.silent_at())
+  var by_channel = List.filled(@synth.channel_count, List<Placement>())
+  sounding = @timeline.sounding(note.start, note.faded_at())
   for done, index in sounding {
     invariant every channel, neighbors in by_channel {
       every neighbor in neighbors {
@@ -501,14 +501,14 @@ fn Planner.neighbors_by_channel(self, note: Note) -> List<List<Neighbor>> {
 
     invariant every earlier in sounding[..done] {
       @seats[earlier] is some(taken)
-        and by_channel[taken.channel].has(Neighbor { index: earlier, seat: taken })
+        and by_channel[taken.channel].has(Placement { index: earlier, seat: taken })
     }
 
     seat = @seat_of(index)
 
     // A crowded score would otherwise spend a tenth of its time on growing these lists.
     if by_channel[seat.channel].is_empty() { by_channel[seat.channel].reserve(8) }
-    by_channel[seat.channel].push(Neighbor { index, seat })
+    by_channel[seat.channel].push(Placement { index, seat })
   }
 
   by_channel

@@ -177,7 +177,7 @@ fn Reader.add_note(edit self, edit words: Words, source: Str) {
     swell.push(Point { tick: start, value: highest_level * level })
   }
 
-  silent_at = end + voice.tail
+  faded_at = end + voice.tail
   keep = voice.keep else @keep else voice.tail
 
   // allow(slow-guard): it goes once through the swell's points, which were just read.
@@ -188,8 +188,8 @@ fn Reader.add_note(edit self, edit words: Words, source: Str) {
     end,
     kept_until: end + min(keep, voice.tail),
     velocity,
-    pitch: Curve(start, silent_at, slide),
-    volume: Curve(start, silent_at, swell),
+    pitch: Curve(start, faded_at, slide),
+    volume: Curve(start, faded_at, swell),
     written_pitch,
     source,
   })

@@ -25,13 +25,13 @@ const every_feature = """
 
 test "a note has its voice's marks, and its curves run on through its tail" {
   [horn, pad] = read(every_feature).notes else panic("there are two notes")
-  expect (horn.start, horn.end, horn.silent_at(), horn.velocity) == (20, 120, 150, 99)
+  expect (horn.start, horn.end, horn.faded_at(), horn.velocity) == (20, 120, 150, 99)
   expect horn.is_essential and horn.source == "list:8"
   expect [20, 70, 95, 149].map(tick => (horn.pitch.at(tick) - 61 * semitone) / cent)
     == [10, 10, 55, 100]
   expect [20, 55, 149].map(tick => horn.volume.at(tick) / level) == [20, 70, 120]
 
-  expect (pad.silent_at(), pad.velocity, pad.volume.at(50)) == (110, 80, 127 * level)
+  expect (pad.faded_at(), pad.velocity, pad.volume.at(50)) == (110, 80, 127 * level)
   expect not pad.is_essential
 }
 

@@ -152,7 +152,7 @@ fn Sacrifice.line(self, note: Note) -> Text {
     :slide_too_wide(needs) => "was dropped: its slide needs --bend-range {needs}"
     :detuned(error) =>
       "is up to {cents_text(error.abs())} cents {if error > 0 { "sharp" } else { "flat" }}"
-    :cut(heard) => "had its tail cut to {heard} of {note.silent_at() - note.end} ticks"
+    :cut(heard) => "had its tail cut to {heard} of {note.faded_at() - note.end} ticks"
   }
 
   voice = if note.is_essential { "essential {note.voice}" } else { note.voice }

@@ -30,8 +30,8 @@ pub fn add_resets(edit events: List<Event>, notes: [Note], seats: [Seat?]) {
     invariant every event in events { event.channel < channel or not is_reset(event, notes, seats) }
 
     tick = ending else continue
-    put_back(edit events, channel, :bend, tick)
-    put_back(edit events, channel, :volume, tick)
+    add_reset(edit events, channel, :bend, tick)
+    add_reset(edit events, channel, :volume, tick)
   }
 }
 
@@ -79,7 +79,7 @@ fn endings(notes: [Note], seats: [Seat?]) -> List<Tick?> {
   latest
 }
 
-fn put_back(edit events: List<Event>, channel: Channel, control: Control, tick: Tick) {
+fn add_reset(edit events: List<Event>, channel: Channel, control: Control, tick: Tick) {
   proved require are_in_playing_order(events)
   proved require every event in events {
     event.tick < tick or setting_of(event, channel, control) is none

@@ -28,10 +28,11 @@ pub data Note {
     pitch.until() == volume.until(),
     every point in volume.points { point.value <= highest_level * level }
 
-pub fn Note.silent_at(self) -> Tick { @pitch.until() }
+// The tick at which its whole tail has faded. A silence may stop it sooner, as `Seat.until` says.
+pub fn Note.faded_at(self) -> Tick { @pitch.until() }
 
 // A silence at this tick would stop some of the tail, and nothing that has to be heard.
-pub fn Note.may_be_cut_at(self, tick: Tick) -> Bool { @kept_until <= tick < @silent_at() }
+pub fn Note.may_be_cut_at(self, tick: Tick) -> Bool { @kept_until <= tick < @faded_at() }
 
 pub fn are_in_order_of_starts(notes: [Note]) -> Bool {
   claim result == every late in 0..notes.size {

@@ -7,7 +7,7 @@ pub spec fn seat_beside(notes: [Note], seats: [Seat?], note: Note, channel: Int,
   if 0 <= at < min(notes.size, seats.size)
       and seats[at] is some(seat)
       and seat.channel == channel
-      and notes[at].start < note.silent_at()
+      and notes[at].start < note.faded_at()
       and note.start < seat.until(notes[at]) {
     seat
   } else {
@@ -20,7 +20,7 @@ pub spec fn fits(synth: Synth, notes: [Note], seats: [Seat?], index: Int, seat: 
   0 <= index < notes.size
     and seat.channel < synth.channel_count
     and synth.can_play(notes[index], seat.key)
-    and seat.spares(notes[index])
+    and seat.has_valid_cut(notes[index])
     and every at in 0..notes.size {
       if at != index and seat_beside(notes, seats, notes[index], seat.channel, at) is some(taken) {
         synth.can_share(notes[index], seat, notes[at], taken)

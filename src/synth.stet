@@ -33,11 +33,11 @@ pub data Seat { channel: Channel, key: Key, cut: Tick? = none }
 
 // The tick from which the note is no longer heard in this seat.
 pub fn Seat.until(self, note: Note) -> Tick {
-  if @cut is some(tick) and note.start < tick < note.silent_at() { tick } else { note.silent_at() }
+  if @cut is some(tick) and note.start < tick < note.faded_at() { tick } else { note.faded_at() }
 }
 
 // The note is heard for all that it has to be, and isn't said to be cut if it's heard whole.
-pub fn Seat.spares(self, note: Note) -> Bool {
+pub fn Seat.has_valid_cut(self, note: Note) -> Bool {
   if @cut is some(tick) { note.may_be_cut_at(tick) } else { true }
 }
 
@@ -65,7 +65,7 @@ pub fn volume_demand(note: Note, seat: Seat) -> Demand {
 // At every tick, the bend that the note needs on this key is within the bend's range.
 pub spec fn Synth.can_play(self, note: Note, key: Key) -> Bool {
   opaque
-  every tick in note.start..note.silent_at() { @bend().has_in_range(bend_for(note, key, tick)) }
+  every tick in note.start..note.faded_at() { @bend().has_in_range(bend_for(note, key, tick)) }
 }
 
 // Every pitch that the note is written to reach is within the bend's range of this key.
@@ -98,7 +98,7 @@ pub fn Synth.keys_for(self, note: Note) -> List<Key> {
 // The keys on which a note is near enough to another's bend when the two first sound together. On
 // any other key they can't share, however they're cut.
 pub fn Synth.keys_beside(self, note: Note, other: Note, other_seat: Seat) -> Band {
-  require other.start < note.silent_at(), note.start < other_seat.until(other)
+  require other.start < note.faded_at(), note.start < other_seat.until(other)
   claim every seat: Seat {
     if other.start < seat.until(note)
         and (@can_share(note, seat, other, other_seat)
@@ -259,7 +259,7 @@ pub fn Synth.strain(self, a: Note, a_seat: Seat, b: Note, b_seat: Seat) -> Int? 
 pub proof fn volume_is_in_range(note: Note, seat: Seat) {
   claim volume.can_reach(volume_demand(note, seat))
 
-  prove every tick in note.start..note.silent_at() {
+  prove every tick in note.start..note.faded_at() {
     note.volume.at(tick) <= highest_level * level
   } by {
     prove note.volume.extent().has(note.volume.at(tick))

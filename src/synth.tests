@@ -88,7 +88,7 @@ test "two notes can share only on the keys that are beside each other" (seed: u3
   notes = written.score().notes.first_items(12)
   for note in notes {
     for other in notes {
-      if other.start >= note.silent_at() or note.start >= other.silent_at() { continue }
+      if other.start >= note.faded_at() or note.start >= other.faded_at() { continue }
 
       other_seat = Seat { channel: 0, key: synth.keys_for(other).last() else continue }
       beside = synth.keys_beside(note, other, other_seat)

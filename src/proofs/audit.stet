@@ -71,5 +71,5 @@ spec fn are_silences_on(ticks: [Tick], events: [Event], channel: Channel) -> Boo
 proof fn first_silence_decides(note: Note, seat: Seat, ticks: [Tick], events: [Event]) {
   require are_silences_on(ticks, events, seat.channel)
   claim is_cut_as_seated(note, seat, events)
-    == (seat.cut == first_silence_in(note, ticks) and seat.spares(note))
+    == (seat.cut == first_silence_in(note, ticks) and seat.has_valid_cut(note))
 }

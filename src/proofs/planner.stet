@@ -12,7 +12,7 @@ spec fn is_ordinary(notes: [Note], index: Int) -> Bool {
   0 <= index < notes.size and not notes[index].is_essential
 }
 
-spec fn spares_essentials(notes: [Note], vacancy: Vacancy) -> Bool {
+spec fn moves_no_essential(notes: [Note], vacancy: Vacancy) -> Bool {
   every blocker in vacancy.blockers { is_ordinary(notes, blocker) }
 }
 
@@ -43,7 +43,7 @@ spec fn is_vacancy(
 }
 
 // Just the notes on this channel that sound at some tick of this one.
-spec fn Planner.are_neighbors(self, note: Note, channel: Int, neighbors: [Neighbor]) -> Bool {
+spec fn Planner.are_neighbors(self, note: Note, channel: Int, neighbors: [Placement]) -> Bool {
   (every neighbor in neighbors {
     seat_beside(@notes, @seats, note, channel, neighbor.index) == neighbor.seat
   })
@@ -54,16 +54,16 @@ spec fn Planner.are_neighbors(self, note: Note, channel: Int, neighbors: [Neighb
 }
 
 // Each is heard at some tick of this note.
-spec fn Planner.are_beside(self, note: Note, neighbors: [Neighbor]) -> Bool {
+spec fn Planner.are_beside(self, note: Note, neighbors: [Placement]) -> Bool {
   every neighbor in neighbors {
     neighbor.index < @notes.size
-      and @notes[neighbor.index].start < note.silent_at()
+      and @notes[neighbor.index].start < note.faded_at()
       and note.start < neighbor.seat.until(@notes[neighbor.index])
   }
 }
 
 // On this key, the note can share with none of them.
-spec fn Planner.is_apart(self, note: Note, key: Key, neighbors: [Neighbor]) -> Bool {
+spec fn Planner.is_apart(self, note: Note, key: Key, neighbors: [Placement]) -> Bool {
   every neighbor in neighbors {
     seat = Seat { channel: neighbor.seat.channel, key }
     neighbor.index < @notes.size
@@ -83,7 +83,7 @@ spec fn Planner.is_matched(self, note: Note, seat: Seat, best: Seat?, strain: In
     and (strain == 0 or not is_free(@synth, @notes, @seats, note, seat))
 }
 
-spec fn are_notes(notes: [Note], neighbors: [Neighbor]) -> Bool {
+spec fn are_notes(notes: [Note], neighbors: [Placement]) -> Bool {
   every neighbor in neighbors { neighbor.index < notes.size }
 }
 
@@ -130,7 +130,9 @@ proof fn silence_keeps_playable(
   require is_playable(synth, notes, before), after.size == notes.size
   require every at, note in notes {
     if before[at] is some(seat) {
-      after[at] is some(cut) and cut == silenced(note, seat, channel, tick) and cut.spares(note)
+      after[at] is some(cut)
+        and cut == silenced(note, seat, channel, tick)
+        and cut.has_valid_cut(note)
     } else {
       after[at] is none
     }
