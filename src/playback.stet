@@ -3,7 +3,7 @@ part proofs/playback
 
 import ./audit { is_faithful }
 import ./curve { Tick, Value, max_score_tick }
-import ./events { Control, Event, place_in_tick }
+import ./events { Control, Event }
 import ./fidelity {
   are_in_playing_order, is_true_to_score, is_written, keeps_keys_apart, keeps_pitch, keeps_volume,
   moves_key, setting_at, setting_of, strikes_each_once, start_of, end_of, turns_before_striking,
@@ -55,6 +55,8 @@ pub fn perform(synth: Synth, notes: [Note], should_reset: Bool = false) -> Playb
   claim cover_each_note(result.bends, notes, result.seats)
 
   // Rule 11. After the last event that there could be, no channel that played is left out of place.
+  // The next claim only speaks of a channel that `has_finished`. This adds that each one that
+  // played does come to rest, so a slip in that definition can't leave both true and a knob astray.
   claim every seat in result.seats {
     if should_reset and seat is some(taken) {
       setting_at(result.events, taken.channel, :bend, 2 * max_score_tick) == 0
@@ -146,7 +148,10 @@ fn play(synth: Synth, notes: [Note], take seats: List<Seat?>) -> Playback {
   proof silences_finish_them(synth, notes, seats, events, cuts, bends, volumes)
   events.append(cuts)
   spec unsorted = events
-  events.sort_by_int(event => 4 * event.tick + place_in_tick(event.action))
+
+  // The sort has to be stable, since ties are played as they were added: keys in the order of their
+  // notes, and a channel's bend before its volume.
+  events.sort_by_int(event => event.position())
   proof sorting_finishes_them(synth, notes, seats, unsorted, events, bends, volumes)
   Playback { seats, bends, events }
 }
@@ -215,7 +220,7 @@ fn key_events(notes: [Note], seats: [Seat?]) -> List<Event> {
   events
 }
 
-// One for each tick and channel at which a tail is cut, with the lowest channel first.
+// One for each tick and channel at which a tail is cut.
 fn silences(seats: [Seat?]) -> List<Event> {
   claim are_silences_for(result, seats)
 

@@ -2,7 +2,7 @@
 part proofs/resets
 
 import ./curve { Tick }
-import ./events { Control, Event, place_in_tick }
+import ./events { Control, Event }
 import ./fidelity {
   are_in_playing_order, has_finished, is_reset, setting_at, setting_of, without_resets,
 }
@@ -79,26 +79,26 @@ fn endings(notes: [Note], seats: [Seat?]) -> List<Tick?> {
   latest
 }
 
+fn reset_at(tick: Tick, channel: Channel, control: Control) -> Event {
+  Event { tick, channel, action: control.turn_to(resting_setting(control)) }
+}
+
+// Adds nothing if the knob is at rest already. It goes after any event that it ties with, so a
+// channel's bend has to be added before its volume.
 fn add_reset(edit events: List<Event>, channel: Channel, control: Control, tick: Tick) {
   proved require are_in_playing_order(events)
   proved require every event in events {
     event.tick < tick or setting_of(event, channel, control) is none
   }
 
-  spec turn = Event { tick, channel, action: control.turn_to(resting_setting(control)) }
   claim are_in_playing_order(events) and rests_from(old events, events, channel, control, tick)
-  claim adds_at_most(old events, events, turn)
+  claim adds_at_most(old events, events, reset_at(tick, channel, control))
 
-  reset = Event { tick, channel, action: control.turn_to(resting_setting(control)) }
+  reset = reset_at(tick, channel, control)
   last_turn = events.last_where(event => event.channel == channel and event.action.turns(control))
   if last_turn?.action == reset.action { return }
 
-  at = events.partition_point(event => position(event) <= position(reset))
+  at = events.partition_point(event => event.position() <= reset.position())
   proof comes_to_rest(events, at, reset, control)
   events.insert(at, reset)
-}
-
-// A tick's bends and volumes go by channel.
-fn position(event: Event) -> (Tick, u8, Channel) {
-  (event.tick, place_in_tick(event.action), event.channel)
 }
