@@ -398,83 +398,3 @@ fn Planner.ticks_lost(self, changes: [Placement]) -> i128 {
     i128(max(until - change.seat.until(note), 0))
   })
 }
-
-// Gives some notes new seats. If any doesn't fit, nothing changes.
-fn Planner.try_reseating(edit self, changes: [Placement]) -> Bool {
-  proved require are_notes(@notes, changes)
-  claim result or @seats == old @seats
-  claim every at in 0..@notes.size {
-    @seats[at] == (old @seats)[at] or any change in changes { change.index == at }
-  }
-
-  claim if result {
-    every change in changes { @seats[change.index] is not none }
-  }
-
-  spec before = @seats
-  indexes = changes.map(change => change.index)
-  old_seats = indexes.map(index => @seats[index])
-  changing = Set.of(indexes)
-  var silences = changes.filter_map(change => (change.seat.channel, try change.seat.cut))
-  silences.dedup()
-  for (channel, tick) in silences { @silence(channel, tick, changing) }
-
-  // That leaves the notes that are new or ring on, which have to be compared with their neighbors.
-  left = changes.filter(change => @seats[change.index] != change.seat)
-  @unseat_all(left.map(change => change.index))
-  for done, change in left {
-    invariant every one in changes {
-      @seats[one.index] is not none
-        or any later in done..left.size { left[later].index == one.index }
-    }
-
-    if not @can_take(change.index, change.seat) {
-      @restore_seats(indexes, old_seats, proof_only(before))
-      return false
-    }
-
-    @seat(change.index, change.seat)
-  }
-
-  true
-}
-
-// Cuts all that a channel sounds at this tick, if they allow it and are all among those changing.
-// Notes that could share still can, so however many they are, none is compared with another.
-fn Planner.silence(edit self, channel: Channel, tick: Tick, changing: Set<Size>) {
-  claim every at in 0..@notes.size { changing.has(at) or @seats[at] == (old @seats)[at] }
-
-  tails = @timeline.sounding(tick, tick)
-    .map(index => Placement { index, seat: @seat_of(index) })
-    .filter(tail => tail.seat.channel == channel)
-  if not tails.all(tail => changing.has(tail.index) and @notes[tail.index].may_be_cut_at(tick)) {
-    return
-  }
-
-  spec before = @seats
-  for done, tail in tails {
-    invariant every at in 0..@notes.size {
-      if before[at] is some(seat) and any earlier in tails[..done] { earlier.index == at } {
-        @seats[at] == Seat { ..seat, cut: tick } and @timeline.until_of(at) == tick
-      } else {
-        @seats[at] == before[at] and @timeline.until_of(at) == (old @timeline).until_of(at)
-      }
-    }
-
-    @seats[tail.index] = Seat { ..tail.seat, cut: tick }
-    @timeline.add(tail.index, tick)
-  }
-
-  proof silence_keeps_playable(@synth, @notes, before, @seats, channel, tick)
-}
-
-fn Planner.can_take(self, index: Size, seat: Seat) -> Bool {
-  require index < @notes.size
-  claim if result { fits(@synth, @notes, @seats, index, seat) }
-
-  note = @notes[index]
-  seat.has_valid_cut(note)
-    and @synth.keys_for(note).has(seat.key)
-    and @neighbors_by_channel(note).get(seat.channel) is some(neighbors)
-    and @strain_among(note, seat, neighbors) is not none
-}

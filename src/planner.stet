@@ -3,7 +3,7 @@
 // A note keeps its seat from its start until its tail has faded or been cut. Notes that can share a
 // knob two by two can all share it together, so a seat is only ever compared with each neighbor in
 // turn.
-part cutting, proofs/planner
+part cutting, planner/bookkeeping, proofs/planner
 
 import ./curve { Band, Tick, max_score_tick }
 import ./pitch { Key, highest_key }
@@ -274,33 +274,6 @@ fn Planner.try_vacancy(edit self, index: Size, vacancy: Vacancy, is_sparing: Boo
   if have_moved { :unsettled } else { :stuck }
 }
 
-// Undoes a change of these notes' seats.
-fn Planner.restore_seats(
-  edit self,
-  indexes: [Size],
-  old_seats: [Seat?],
-  before: ProofOnly<List<Seat?>>,
-) {
-  proved require is_playable(@synth, @notes, before) and old_seats.size == indexes.size
-  proved require every at, index in indexes {
-    index < @notes.size and old_seats[at] == before[index]
-  }
-
-  proved require every at in 0..@notes.size { indexes.has(at) or @seats[at] == before[at] }
-  claim @seats == before
-
-  // They all leave first, since one may be in the way of another's old seat.
-  @unseat_all(indexes)
-  for done, index in indexes {
-    invariant every at in 0..@notes.size {
-      @seats[at] == before[at]
-        or (@seats[at] is none and any later in done..indexes.size { indexes[later] == at })
-    }
-
-    if old_seats[done] is some(seat) { @seat(index, seat) }
-  }
-}
-
 // Stops at the first note that has no room, or has used up its tries.
 fn Planner.try_seating_all(edit self, indexes: [Size], is_new_try: Bool) -> Bool {
   proved require every index in indexes { index < @notes.size }
@@ -484,74 +457,4 @@ fn Planner.strain_among(self, note: Note, seat: Seat, neighbors: [Placement]) ->
   }
 
   worst
-}
-
-fn Planner.neighbors_by_channel(self, note: Note) -> List<List<Placement>> {
-  claim result.size == @synth.channel_count
-  claim every channel, neighbors in result { @are_neighbors(note, channel, neighbors) }
-
-  var by_channel = List.filled(@synth.channel_count, List<Placement>())
-  sounding = @timeline.sounding(note.start, note.faded_at())
-  for done, index in sounding {
-    invariant every channel, neighbors in by_channel {
-      every neighbor in neighbors {
-        seat_beside(@notes, @seats, note, channel, neighbor.index) == neighbor.seat
-      }
-    }
-
-    invariant every earlier in sounding[..done] {
-      @seats[earlier] is some(taken)
-        and by_channel[taken.channel].has(Placement { index: earlier, seat: taken })
-    }
-
-    seat = @seat_of(index)
-
-    // A crowded score would otherwise spend a tenth of its time on growing these lists.
-    if by_channel[seat.channel].is_empty() { by_channel[seat.channel].reserve(8) }
-    by_channel[seat.channel].push(Placement { index, seat })
-  }
-
-  by_channel
-}
-
-fn Planner.seat_of(self, index: Size) -> Seat {
-  proved require index < @seats.size and @seats[index] is not none
-
-  @seats[index] else panic("the timeline only holds seated notes")
-}
-
-fn Planner.seat(edit self, index: Size, seat: Seat) {
-  proved require fits(@synth, @notes, @seats, index, seat)
-  claim @seats == (old @seats).with_item_at(index, seat)
-
-  prove every at in 0..@notes.size {
-    if at != index and @seats[at] is some(taken) and taken.channel == seat.channel {
-      @synth.can_share(@notes[at], taken, @notes[index], seat)
-    }
-  } by {
-    if @seats[at] is some(taken) {
-      sharing_is_mutual(@synth, @notes[index], seat, @notes[at], taken)
-    }
-  }
-
-  @seats[index] = seat
-  @last_seated[seat.channel] = index
-  @timeline.add(index, seat.until(@notes[index]))
-}
-
-fn Planner.unseat(edit self, index: Size) {
-  require index < @notes.size
-  claim @seats == (old @seats).with_item_at(index, none)
-
-  @seats[index] = none
-  @timeline.remove(index)
-}
-
-fn Planner.unseat_all(edit self, indexes: [Size]) {
-  proved require every index in indexes { index < @notes.size }
-  claim every at in 0..@notes.size {
-    @seats[at] == if indexes.has(at) { none } else { (old @seats)[at] }
-  }
-
-  for index in indexes { @unseat(index) }
 }
