@@ -59,38 +59,6 @@ fn Planner.try_cutting(edit self, index: Size) -> Bool {
   false
 }
 
-// Takes out the silences that a move has left with no reason. Returns false, and changes nothing,
-// if the tails that would then ring on don't fit, or would cost another some ticks.
-fn Planner.try_settling(edit self, stretch: Stretch) -> Bool {
-  claim if result { keeps_seated(old @seats, @seats) } else { @seats == old @seats }
-  claim if not stretch.is_essential { keeps_essentials(@notes, old @seats, @seats) }
-
-  if not @has_cuttable_tail { return true }
-
-  changes = @changes_in(stretch, none)
-  @ticks_lost(changes) == 0 and @try_reseating(changes)
-}
-
-// A note that has left may have been the reason for a silence at its start, or for one in its tail.
-fn Planner.stretch_left_by(self, vacancy: Vacancy, note: Note, is_sparing: Bool) -> Stretch {
-  proved require every blocker in vacancy.blockers { blocker < @notes.size }
-  claim result.is_essential == note.is_essential
-
-  var from = note.start, until = note.start
-  for blocker in vacancy.blockers {
-    from = min(from, @notes[blocker].start)
-    until = max(until, @notes[blocker].faded_at())
-  }
-
-  Stretch {
-    channel: vacancy.seat.channel,
-    from,
-    until,
-    is_essential: note.is_essential,
-    is_sparing,
-  }
-}
-
 // The least loss comes first, then the lowest channel, the least strain and the nearest key.
 fn Planner.offers(self, index: Size) -> List<Offer> {
   require index < @notes.size
