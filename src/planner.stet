@@ -3,7 +3,12 @@
 // A note keeps its seat from its start until its tail has faded or been cut. Notes that can share a
 // knob two by two can all share it together, so a seat is only ever compared with each neighbor in
 // turn.
-part cutting, planner/search, planner/moves, planner/bookkeeping, proofs/planner
+//
+// This file has the order in which notes are served. Each tries search.stet, moves.stet and then
+// cuts.stet, which are in planner/. The last two ask silences.stet which tails would be cut, and
+// all three change the seats through bookkeeping.stet.
+part planner/search, planner/moves, planner/cuts, planner/silences, planner/bookkeeping
+part proofs/planner
 
 import ./curve { Band, Tick, max_score_tick }
 import ./pitch { Key, highest_key }

@@ -1,5 +1,23 @@
 import ./helpers { FewChannels, Sketch, seating, sketched, synth_of }
 
+// A planner whose notes have these seats. It needs them in order of their starts.
+fn planner_with(synth: Synth, notes: [Note], seats: [Seat?]) -> Planner {
+  var timeline = Timeline(notes.map(note => note.start))
+  for index, seat in seats {
+    if seat is some(taken) { timeline.add(index, taken.until(notes[index])) }
+  }
+
+  Planner {
+    synth,
+    notes,
+    has_cuttable_tail: true,
+    seats: copy seats,
+    tries_to_move: notes.map(_ => 0),
+    last_seated: [0; max_channels],
+    timeline,
+  }
+}
+
 test "notes that are in tune together share, even with channels to spare" {
   expect seating(16, ["pad 0 9 C4+50", "pad 0 9 E4", "pad 0 9 G4-50", "pad 0 9 E4"])
     == "0:60 1:64 0:66 2:64"

@@ -1,6 +1,6 @@
-import ./helpers { seating }
-import ./manuscript { Manuscript, Written, abrupt_ensemble, ringing_ensemble }
-import ./room { cheapest_cuts, seats_of, ticks_lost_between }
+import ../helpers { seating }
+import ../manuscript { Manuscript, Written, abrupt_ensemble }
+import ../room { cheapest_cuts, seats_of, ticks_lost_between }
 
 test "a note goes out of tune, or moves another, before it cuts a tail" {
   expect seating(1, ["ring 0 10 C4", "pad 12 5 E4+8"], keep: 0) == "0:60 0:64"
@@ -114,24 +114,6 @@ test "a tail that was cut for a note that moves away rings on until the next tha
     == "1:69/14 2:60/13 0:60 2:60 2:67 1:62 1:71"
 }
 
-// A planner whose notes have these seats. It needs them in order of their starts.
-fn planner_with(synth: Synth, notes: [Note], seats: [Seat?]) -> Planner {
-  var timeline = Timeline(notes.map(note => note.start))
-  for index, seat in seats {
-    if seat is some(taken) { timeline.add(index, taken.until(notes[index])) }
-  }
-
-  Planner {
-    synth,
-    notes,
-    has_cuttable_tail: true,
-    seats: copy seats,
-    tries_to_move: notes.map(_ => 0),
-    last_seated: [0; max_channels],
-    timeline,
-  }
-}
-
 // A dropped note is tried again among later notes and their silences. This puts each note in that
 // place in turn, by seating all the others first.
 fn expect_cheapest_cuts(drawn: Manuscript) {
@@ -160,56 +142,4 @@ test "whichever note comes last is saved if cuts allow, by those that lose least
     ..written,
     notes: written.notes.map(note => Written { ..note, is_essential: true }),
   })
-}
-
-test "a channel's silences stay as they are while its notes do" (seed: u32) {
-  written = abrupt_ensemble(seed)
-  notes = written.score().notes
-  seats = plan(written.synth(), notes)
-  var planner = planner_with(written.synth(), notes, seats)
-  for channel in 0..written.channel_count {
-    stretch = Stretch { channel, from: 0, until: written.last_tick(), is_essential: false }
-    expect planner.try_settling(stretch) and planner.seats == seats
-  }
-}
-
-// Looks at all that sounds at every start.
-fn Planner.slow_silences_in(self, stretch: Stretch, tenants: [Placement]) -> List<Tick> {
-  var silences = List<Tick>(), sounding = List<Placement>()
-  for starters in tenants.chunks_by(tenant => @notes[tenant.index].start) {
-    tick = @notes[starters[0].index].start
-    sounding.retain(tenant => tick < @notes[tenant.index].faded_at())
-    if tick >= stretch.from and @calls_for_silence(stretch, tick, sounding, starters) {
-      silences.push(tick)
-      sounding.clear()
-    }
-
-    sounding.extend(starters)
-  }
-
-  silences
-}
-
-// Each ordinary note leaves its channel, and is offered to each one.
-test "the starts that the search for silences skips call for none" (seed: u32, is_sparing: Bool) {
-  written = each(abrupt_ensemble(seed), ringing_ensemble(seed))
-  notes = written.score().notes
-  var planner = planner_with(written.synth(), notes, plan(written.synth(), notes))
-  for index, note in notes {
-    if note.is_essential { continue }
-
-    key = written.synth().keys_for(note).first() else continue
-    seat = planner.seats[index]
-    planner.unseat(index)
-    for channel in 0..written.channel_count {
-      until = written.last_tick()
-      stretch = Stretch { channel, from: note.start, until, is_essential: false, is_sparing }
-      others = planner.tenants(stretch)
-      for tenants in [others, joined(others, Placement { index, seat: Seat { channel, key } })] {
-        expect planner.silences_in(stretch, tenants) == planner.slow_silences_in(stretch, tenants)
-      }
-    }
-
-    if seat is some(taken) { planner.seat(index, taken) }
-  }
 }
