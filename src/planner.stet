@@ -10,13 +10,13 @@
 part planner/search, planner/moves, planner/cuts, planner/silences, planner/bookkeeping
 part proofs/planner
 
-import ./curve { Band, Tick, max_score_tick }
+import ./curve { Tick, max_score_tick }
 import ./pitch { Key, highest_key }
 import ./score { Note, are_in_order_of_starts }
 import ./seating {
   fits, has_free_seat, has_no_room, has_room, is_free, is_in_tune, is_playable, seat_beside,
 }
-import ./synth { Channel, Seat, Synth, max_channels, sharing_is_mutual }
+import ./synth { Channel, Seat, Synth, all_keys, max_channels, sharing_is_mutual }
 import ./timeline { Timeline }
 
 // Returns each note's seat, or none if it's dropped.

@@ -1,5 +1,5 @@
 // The playback system, and which notes can share one of its channels.
-import ./curve { Band, Tick, Value }
+import ./curve { Tick, Value }
 import ./knob {
   Demand, Knob, Setting, near_notes_have_room, stay_within, suited_notes_are_reconciled,
 }
@@ -95,9 +95,16 @@ pub fn Synth.keys_for(self, note: Note) -> List<Key> {
   keys
 }
 
+// Some neighboring keys of the keyboard. There are none unless `from` is below `until`.
+pub data KeyRange { from: Int, until: Int } where 0 <= from, until <= highest_key + 1
+
+pub const all_keys = KeyRange { from: 0, until: highest_key + 1 }
+
+pub fn KeyRange.has(self, key: Key) -> Bool { @from <= key < @until }
+
 // The keys on which a note is near enough to another's bend when the two first sound together. On
 // any other key they can't share, however they're cut.
-pub fn Synth.keys_beside(self, note: Note, other: Note, other_seat: Seat) -> Band {
+pub fn Synth.keys_beside(self, note: Note, other: Note, other_seat: Seat) -> KeyRange {
   require other.start < note.faded_at(), note.start < other_seat.until(other)
   claim every seat: Seat {
     if other.start < seat.until(note)
@@ -109,10 +116,9 @@ pub fn Synth.keys_beside(self, note: Note, other: Note, other_seat: Seat) -> Ban
 
   tick = max(note.start, other.start)
   aim = note.pitch.at(tick) - bend_demand(other, other_seat).at(tick)
-  Band {
-    low: (aim - 2 * @tolerance).ceil_div(semitone),
-    high: (aim + 2 * @tolerance).floor_div(semitone),
-  }
+  lowest = (aim - 2 * @tolerance).ceil_div(semitone)
+  highest = (aim + 2 * @tolerance).floor_div(semitone)
+  KeyRange { from: max(lowest, 0), until: min(highest, highest_key) + 1 }
 }
 
 // The narrowest bend that reaches all of a note's slide, from the key nearest its middle.

@@ -38,8 +38,8 @@ fn Planner.is_shut_out(self, note: Note) -> Bool {
     is_beside = other.start < note.faded_at() and note.start < taken.until(other)
     if taken.channel != channel or not is_beside { return false }
 
-    keys = @synth.keys_beside(note, other, taken)
-    for key in max(keys.low, 0)..min(keys.high, highest_key) + 1 {
+    beside = @synth.keys_beside(note, other, taken)
+    for key in beside.from..beside.until {
       invariant every seat: Seat {
         if seat.channel == channel and seat.cut is none and seat.key < key {
           not @synth.has_room_for(note, seat, other, taken)
@@ -76,10 +76,10 @@ fn Planner.best_seat(self, index: Size) -> Seat? {
     }
 
     // Any one neighbor rules out nearly every key.
-    possible = if neighbors.first() is some(first) {
+    beside = if neighbors.first() is some(first) {
       @synth.keys_beside(note, @notes[first.index], first.seat)
     } else {
-      Band { low: 0, high: highest_key }
+      all_keys
     }
 
     for done, key in keys {
@@ -95,7 +95,7 @@ fn Planner.best_seat(self, index: Size) -> Seat? {
         }
       }
 
-      if not possible.has(key) { continue }
+      if not beside.has(key) { continue }
 
       offered = Seat { channel, key }
       strain = @strain_among(note, offered, neighbors) else continue
@@ -159,7 +159,7 @@ fn Planner.distinct_keys(self, note: Note, keys: [Key], neighbors: [Placement]) 
     invariant every key: Key { may_share[key] or @is_apart(note, key, neighbors[..done]) }
 
     beside = @synth.keys_beside(note, @notes[neighbor.index], neighbor.seat)
-    for key in max(beside.low, 0)..min(beside.high, highest_key) + 1 { may_share[key] = true }
+    for key in beside.from..beside.until { may_share[key] = true }
   }
 
   first_apart = keys.first_where(key => not may_share[key])
