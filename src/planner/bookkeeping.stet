@@ -29,6 +29,16 @@ fn Planner.neighbors_by_channel(self, note: Note) -> List<List<Placement>> {
   by_channel
 }
 
+// The notes that a channel sounds in `from..until`, in order of their starts. If those are one
+// tick, it's the notes that a silence there would stop.
+fn Planner.heard_on(self, channel: Channel, from: Tick, until: Tick) -> List<Placement> {
+  claim @are_heard_on(channel, from, until, result)
+
+  @timeline.sounding(from, until)
+    .map(index => Placement { index, seat: @seat_of(index) })
+    .filter(heard => heard.seat.channel == channel)
+}
+
 fn Planner.seat_of(self, index: Size) -> Seat {
   proved require index < @seats.size and @seats[index] is not none
 
@@ -116,9 +126,15 @@ fn Planner.try_reseating(edit self, changes: [Placement]) -> Bool {
   changing = Set.of(indexes)
   var silences = changes.filter_map(change => (change.seat.channel, try change.seat.cut))
   silences.dedup()
-  for (channel, tick) in silences { @silence(channel, tick, changing) }
+  for (channel, tick) in silences {
+    tails = @heard_on(channel, tick, tick)
+    if tails.all(tail => changing.has(tail.index) and @notes[tail.index].may_be_cut_at(tick)) {
+      @silence(channel, tick, tails)
+    }
+  }
 
-  // That leaves the notes that are new or ring on, which have to be compared with their neighbors.
+  // That leaves the notes that are new or ring on, and any cut that couldn't be made for a whole
+  // channel. Those have to be compared with their neighbors.
   left = changes.filter(change => @seats[change.index] != change.seat)
   @unseat_all(left.map(change => change.index))
   for done, change in left {
@@ -138,16 +154,13 @@ fn Planner.try_reseating(edit self, changes: [Placement]) -> Bool {
   true
 }
 
-// Cuts all that a channel sounds at this tick, if they allow it and are all among those changing.
-// Notes that could share still can, so however many they are, none is compared with another.
-fn Planner.silence(edit self, channel: Channel, tick: Tick, changing: Set<Size>) {
-  claim every at in 0..@notes.size { changing.has(at) or @seats[at] == (old @seats)[at] }
-
-  tails = @timeline.sounding(tick, tick)
-    .map(index => Placement { index, seat: @seat_of(index) })
-    .filter(tail => tail.seat.channel == channel)
-  if not tails.all(tail => changing.has(tail.index) and @notes[tail.index].may_be_cut_at(tick)) {
-    return
+// Cuts the tails, which are all that the channel sounds at this tick. Notes that could share still
+// can, so however many they are, none is compared with another.
+fn Planner.silence(edit self, channel: Channel, tick: Tick, tails: [Placement]) {
+  proved require @are_heard_on(channel, tick, tick, tails)
+  proved require every tail in tails { @notes[tail.index].may_be_cut_at(tick) }
+  claim every at in 0..@notes.size {
+    @seats[at] == (old @seats)[at] or any tail in tails { tail.index == at }
   }
 
   spec before = @seats

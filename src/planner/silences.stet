@@ -61,9 +61,7 @@ fn Planner.tenants(self, stretch: Stretch) -> List<Placement> {
     tenant.index < @notes.size and @seats[tenant.index] == tenant.seat
   }
 
-  @timeline.sounding(max(stretch.from - 1, 0), stretch.until)
-    .map(index => Placement { index, seat: @seat_of(index) })
-    .filter(tenant => tenant.seat.channel == stretch.channel)
+  @heard_on(stretch.channel, max(stretch.from - 1, 0), stretch.until)
 }
 
 // Keeps them in order of their starts.

@@ -53,6 +53,31 @@ spec fn Planner.are_neighbors(self, note: Note, channel: Int, neighbors: [Placem
     }
 }
 
+// Just the notes on this channel that start before `until` and are still heard at `from`.
+spec fn Planner.are_heard_on(
+  self,
+  channel: Int,
+  from: Int,
+  until: Int,
+  heard: [Placement],
+) -> Bool {
+  (every one in heard {
+    one.index < @notes.size
+      and @seats[one.index] == one.seat
+      and one.seat.channel == channel
+      and @notes[one.index].start < until
+      and from < one.seat.until(@notes[one.index])
+  })
+    and every at, note in @notes {
+      if @seats[at] is some(seat)
+          and seat.channel == channel
+          and note.start < until
+          and from < seat.until(note) {
+        any one in heard { one.index == at }
+      }
+    }
+}
+
 // Each is heard at some tick of this note.
 spec fn Planner.are_beside(self, note: Note, neighbors: [Placement]) -> Bool {
   every neighbor in neighbors {
