@@ -1,9 +1,19 @@
 // Saves a note by cutting tails short. Each seat makes its offers, and the cheapest is taken.
 part of planner
 
-// A seat that cuts would make room in, and the further ticks of tail that they'd lose. It's plain
-// unless it spares a silence by counting on another note to stop dead.
-data Offer { seat: Seat, stretch: Stretch, lost: i128, strain: Int, is_plain: Bool = true }
+// A seat that cuts would make room in, and the most further ticks of tail that they may lose.
+data Offer { seat: Seat, stretch: Stretch, lost: i128, strain: Int }
+
+// The offer with the lowest rank wins. That's the one that loses least, then one that counts on no
+// other note to stop dead, then the lowest channel, and then the least strain.
+fn Offer.rank(self) -> (i128, Bool, Channel, Int) {
+  (@lost, @stretch.dead_stops.includes_others(), @seat.channel, @strain)
+}
+
+// The same seat for the same loss, which it may or may not be able to keep to.
+fn Offer.counting_on(self, dead_stops: DeadStops) -> Offer {
+  Offer { ..self, stretch: Stretch { ..@stretch, dead_stops } }
+}
 
 // Seats a note where the fewest ticks of tail are lost for it, without moving any other.
 fn Planner.try_cutting(edit self, index: Size) -> Bool {
@@ -21,25 +31,17 @@ fn Planner.try_cutting(edit self, index: Size) -> Bool {
 
   if not @has_cuttable_tail { return false }
 
-  // Another note is only counted on to stop dead if that loses less.
-  offers = @offers(index)
-  for equals in offers.chunks_by(offer => offer.lost) {
+  for offer in @offers(index) {
     invariant @seats == old @seats
 
-    for is_sparing in [false, true] {
-      for offer in equals {
-        if not (offer.is_plain or is_sparing) { continue }
-        stretch = Stretch { ..offer.stretch, is_sparing }
-        changes = @changes_in(stretch, Placement { index, seat: offer.seat })
-        if @ticks_lost(changes) <= offer.lost and @try_reseating(changes) { return true }
-      }
-    }
+    changes = @changes_in(offer.stretch, Placement { index, seat: offer.seat })
+    if @ticks_lost(changes) <= offer.lost and @try_reseating(changes) { return true }
   }
 
   false
 }
 
-// The least loss comes first, then the lowest channel, the least strain and the nearest key.
+// In order of rank, and of equals the nearest key first.
 fn Planner.offers(self, index: Size) -> List<Offer> {
   require index < @notes.size
   claim every offer in result { offer.stretch.is_essential == @notes[index].is_essential }
@@ -58,12 +60,19 @@ fn Planner.offers(self, index: Size) -> List<Offer> {
       near = neighbors[..neighbors.partition_point(other => @notes[other.index].start < until)]
       if near.any(neighbor => @clash_when_kept(newcomer, neighbor)) { continue }
 
-      stretch = Stretch { channel, from: note.start, until, is_essential: note.is_essential }
+      stretch = Stretch {
+        channel,
+        from: note.start,
+        until,
+        is_essential: note.is_essential,
+        dead_stops: :anyone(none),
+      }
+
       found.append(@offers_in(stretch, newcomer, joined(near, newcomer)))
     }
   }
 
-  found.sort_by(offer => (offer.lost, offer.seat.channel, offer.strain))
+  found.sort_by(offer => offer.rank())
   found
 }
 
@@ -85,6 +94,9 @@ fn Planner.horizon(self, newcomer: Placement, neighbors: [Placement]) -> Tick {
 
 // The first offer takes each silence that has a reason, until the newcomer is cut. That's one at
 // its start and one in its tail at most, and either may be needless if a note there can stop dead.
+//
+// Each loss is worked out with other notes counted on. Unless a silence is left out just for those,
+// the same loss is also offered without them.
 fn Planner.offers_in(
   self,
   stretch: Stretch,
@@ -96,28 +108,23 @@ fn Planner.offers_in(
 
   var found = List<Offer>()
   silences = @silences_in(stretch, tenants)
-  if @offer(stretch, newcomer, tenants, silences) is some(offer) { found.push(offer) }
+  if @offer(stretch, newcomer, tenants, silences) is some(offer) {
+    found.extend([offer, offer.counting_on(:nobody)])
+  }
+
   for tick in silences.first_items(2) {
     stoppers = tenants.filter(
       tenant => @notes[tenant.index].start == tick and @may_stop_dead(tenant, tenants)
     )
     if stoppers.is_empty() { continue }
 
-    sparing = Stretch { ..stretch, spared: tick }
-    offer = @offer(sparing, newcomer, tenants, @silences_in(sparing, tenants)) else continue
-    found.push(Offer { ..offer, is_plain: stoppers.has(newcomer) })
+    skipping = Stretch { ..stretch, dead_stops: :anyone(tick) }
+    offer = @offer(skipping, newcomer, tenants, @silences_in(skipping, tenants)) else continue
+    found.push(offer)
+    if stoppers.has(newcomer) { found.push(offer.counting_on(:newcomer(tick))) }
   }
 
   found
-}
-
-// It's cut at its end already, or may be for a note that starts there.
-fn Planner.may_stop_dead(self, tenant: Placement, tenants: [Placement]) -> Bool {
-  proved require tenant.index < @notes.size and are_notes(@notes, tenants)
-
-  note = @notes[tenant.index]
-  note.may_be_cut_at(note.end)
-    and (tenant.seat.cut == note.end or tenants.any(later => @notes[later.index].start == note.end))
 }
 
 fn Planner.offer(

@@ -25,25 +25,33 @@ fn Planner.try_making_room(edit self, index: Size) -> Bool {
   for vacancy in vacancies {
     invariant @seats == old @seats and every earlier in unsettled { vacancies.has(earlier) }
 
-    match @try_vacancy(index, vacancy, is_sparing: false) {
+    match @try_vacancy(index, vacancy, dead_stops: :nobody, is_new_try: true) {
       :made => return true
       :stuck => {}
       :unsettled => unsettled.push(vacancy)
     }
   }
 
-  // A note is only counted on to stop dead if no other move can be made.
+  // A note is only counted on to stop dead if no other move can be made. These notes have been
+  // charged for their tries already.
   for vacancy in unsettled {
     invariant @seats == old @seats
 
-    if @try_vacancy(index, vacancy, is_sparing: true) is :made { return true }
+    move = @try_vacancy(index, vacancy, dead_stops: :anyone(none), is_new_try: false)
+    if move is :made { return true }
   }
 
   false
 }
 
-// A sparing move is a second look at one that was unsettled, so it isn't another try for its notes.
-fn Planner.try_vacancy(edit self, index: Size, vacancy: Vacancy, is_sparing: Bool) -> Move {
+// Changes nothing but the count of tries, unless the move is made.
+fn Planner.try_vacancy(
+  edit self,
+  index: Size,
+  vacancy: Vacancy,
+  dead_stops: DeadStops,
+  is_new_try: Bool,
+) -> Move {
   proved require index < @notes.size and @seats[index] is none
   proved require not has_free_seat(@synth, @notes, @seats, @notes[index])
   proved require is_vacancy(@synth, @notes, @seats, @notes[index], vacancy)
@@ -56,8 +64,8 @@ fn Planner.try_vacancy(edit self, index: Size, vacancy: Vacancy, is_sparing: Boo
   old_seats = vacancy.blockers.map(blocker => @seats[blocker])
   @unseat_all(vacancy.blockers)
   @seat(index, vacancy.seat)
-  have_moved = @try_seating_all(vacancy.blockers, is_new_try: not is_sparing)
-  if have_moved and @try_settling(@stretch_left_by(vacancy, @notes[index], is_sparing)) {
+  have_moved = @try_seating_all(vacancy.blockers, is_new_try)
+  if have_moved and @try_settling(@stretch_left_by(vacancy, @notes[index], dead_stops)) {
     return :made
   }
 
@@ -99,7 +107,7 @@ fn Planner.try_settling(edit self, stretch: Stretch) -> Bool {
 }
 
 // A note that has left may have been the reason for a silence at its start, or for one in its tail.
-fn Planner.stretch_left_by(self, vacancy: Vacancy, note: Note, is_sparing: Bool) -> Stretch {
+fn Planner.stretch_left_by(self, vacancy: Vacancy, note: Note, dead_stops: DeadStops) -> Stretch {
   proved require every blocker in vacancy.blockers { blocker < @notes.size }
   claim result.is_essential == note.is_essential
 
@@ -114,7 +122,7 @@ fn Planner.stretch_left_by(self, vacancy: Vacancy, note: Note, is_sparing: Bool)
     from,
     until,
     is_essential: note.is_essential,
-    is_sparing,
+    dead_stops,
   }
 }
 

@@ -2,10 +2,6 @@
 //
 // The seats say which tails are cut, and a channel is silenced at just those ticks. Whenever its
 // notes change, its silences are decided afresh, so that none outlasts the reason for it.
-//
-// A reason for a silence isn't always a need for one. A note *stops dead* if it's cut just at its
-// end, and then the last step of its slide or swell is never heard. So it may share with a tail
-// that it couldn't share with whole.
 part of planner
 
 // The ticks of one channel whose silences are decided afresh. If that's for an ordinary note, the
@@ -15,8 +11,7 @@ data Stretch {
   from: Tick,
   until: Tick,
   is_essential: Bool,
-  spared: Tick? = none,     // No new silence is made at this tick.
-  is_sparing: Bool = true,  // Nor is one that's only for the last step of a note that stops dead.
+  dead_stops: DeadStops,
 }
 
 fn Stretch.may_change(self, note: Note) -> Bool { @is_essential or not note.is_essential }
@@ -180,9 +175,7 @@ fn Planner.is_new(self, tenant: Placement) -> Bool {
 }
 
 // A silence stays if it cuts a note that can't be changed. Otherwise all that sounds has to allow
-// it, and some note that starts has to be unable to share with one of those. They're compared
-// whole, except that no tail has to lose ticks to a step that isn't heard, unless that cuts the
-// newcomer.
+// it, and some note that starts has to be unable to share with one of those.
 fn Planner.calls_for_silence(
   self,
   stretch: Stretch,
@@ -197,13 +190,15 @@ fn Planner.calls_for_silence(
   }
 
   if not sounding.all(tail => @notes[tail.index].may_be_cut_at(tick)) { return false }
-  if tick == stretch.spared and sounding.all(tail => tail.seat.cut != tick) { return false }
 
-  is_sparing = stretch.is_sparing
-    and not (sounding.any(tail => @is_new(tail)) or starters.any(starter => @is_new(starter)))
-    and sounding.any(tail => tick < tail.seat.until(@notes[tail.index]))
+  // Starters that are counted on get no new silence, but one that's there is judged as usual.
+  if stretch.dead_stops.includes_starters(tick) and sounding.all(tail => tail.seat.cut != tick) {
+    return false
+  }
+
+  is_as_cut = @compares_as_cut(stretch.dead_stops, tick, sounding, starters)
   sounding.any(tail => starters.any(starter => {
-    @clash(tail, starter, cut: if is_sparing { starter.seat.cut } else { none })
+    @clash(tail, starter, cut: if is_as_cut { starter.seat.cut } else { none })
   }))
 }
 

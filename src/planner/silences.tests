@@ -6,7 +6,14 @@ test "a channel's silences stay as they are while its notes do" (seed: u32) {
   seats = plan(written.synth(), notes)
   var planner = planner_with(written.synth(), notes, seats)
   for channel in 0..written.channel_count {
-    stretch = Stretch { channel, from: 0, until: written.last_tick(), is_essential: false }
+    stretch = Stretch {
+      channel,
+      from: 0,
+      until: written.last_tick(),
+      is_essential: false,
+      dead_stops: :anyone(none),
+    }
+
     expect planner.try_settling(stretch) and planner.seats == seats
   }
 }
@@ -29,7 +36,11 @@ fn Planner.slow_silences_in(self, stretch: Stretch, tenants: [Placement]) -> Lis
 }
 
 // Each ordinary note leaves its channel, and is offered to each one.
-test "the starts that the search for silences skips call for none" (seed: u32, is_sparing: Bool) {
+test "the starts that the search for silences skips call for none" (
+  seed: u32,
+  counts_on_others: Bool,
+) {
+  dead_stops: DeadStops = if counts_on_others { :anyone(none) } else { :nobody }
   written = each(abrupt_ensemble(seed), ringing_ensemble(seed))
   notes = written.score().notes
   var planner = planner_with(written.synth(), notes, plan(written.synth(), notes))
@@ -41,7 +52,7 @@ test "the starts that the search for silences skips call for none" (seed: u32, i
     planner.unseat(index)
     for channel in 0..written.channel_count {
       until = written.last_tick()
-      stretch = Stretch { channel, from: note.start, until, is_essential: false, is_sparing }
+      stretch = Stretch { channel, from: note.start, until, is_essential: false, dead_stops }
       others = planner.tenants(stretch)
       for tenants in [others, joined(others, Placement { index, seat: Seat { channel, key } })] {
         expect planner.silences_in(stretch, tenants) == planner.slow_silences_in(stretch, tenants)
