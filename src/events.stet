@@ -3,7 +3,7 @@ import ./curve { Tick }
 import ./knob { Setting }
 import ./pitch { Key }
 import ./score { Velocity }
-import ./synth { Channel, max_channels }
+import ./synth { Channel }
 
 pub type Action = off(Key) | silence | bend(Setting) | volume(Setting) | on(Key, Velocity)
 
@@ -36,12 +36,9 @@ pub table place_in_tick(action: Action) -> u8 {
 
 const places_per_tick = 4
 
-// Events are played in order of this number. That's by tick, and then by place in the tick, where
-// silences and turns go by channel. Keys don't, so all of a tick's `on`s tie, as do its `off`s.
-pub fn Event.position(self) -> Int {
-  channel = if @action is :on(_, _) | :off(_) { 0 } else { @channel }
-  (@tick * places_per_tick + place_in_tick(@action)) * max_channels + channel
-}
+// Events are played in order of this number. Of those that tie, keys go in the order of their
+// notes, and the rest go by channel, with a bend before a volume.
+pub fn Event.position(self) -> Int { @tick * places_per_tick + place_in_tick(@action) }
 
 pub fn Event.line(self) -> Text {
   action = match @action {

@@ -149,8 +149,8 @@ fn play(synth: Synth, notes: [Note], take seats: List<Seat?>) -> Playback {
   events.append(cuts)
   spec unsorted = events
 
-  // The sort has to be stable, since ties are played as they were added: keys in the order of their
-  // notes, and a channel's bend before its volume.
+  // Events that tie were added in the order to play them, so the sort has to be stable. Putting the
+  // channel in its key would make it slower.
   events.sort_by_int(event => event.position())
   proof sorting_finishes_them(synth, notes, seats, unsorted, events, bends, volumes)
   Playback { seats, bends, events }
@@ -220,7 +220,7 @@ fn key_events(notes: [Note], seats: [Seat?]) -> List<Event> {
   events
 }
 
-// One for each tick and channel at which a tail is cut.
+// One for each tick and channel at which a tail is cut, with the lowest channel first.
 fn silences(seats: [Seat?]) -> List<Event> {
   claim are_silences_for(result, seats)
 

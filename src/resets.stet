@@ -83,8 +83,8 @@ fn reset_at(tick: Tick, channel: Channel, control: Control) -> Event {
   Event { tick, channel, action: control.turn_to(resting_setting(control)) }
 }
 
-// Adds nothing if the knob is at rest already. It goes after any event that it ties with, so a
-// channel's bend has to be added before its volume.
+// Adds nothing if the knob is at rest already. Within its tick, it goes after the turns of its own
+// channel and of lower ones, so a bend has to be added before a volume.
 fn add_reset(edit events: List<Event>, channel: Channel, control: Control, tick: Tick) {
   proved require are_in_playing_order(events)
   proved require every event in events {
@@ -98,7 +98,9 @@ fn add_reset(edit events: List<Event>, channel: Channel, control: Control, tick:
   last_turn = events.last_where(event => event.channel == channel and event.action.turns(control))
   if last_turn?.action == reset.action { return }
 
-  at = events.partition_point(event => event.position() <= reset.position())
+  at = events.partition_point(
+    event => (event.position(), event.channel) <= (reset.position(), channel)
+  )
   proof comes_to_rest(events, at, reset, control)
   events.insert(at, reset)
 }
