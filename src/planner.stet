@@ -7,8 +7,8 @@
 // This file has the order in which notes are served. Each tries search.stet, moves.stet and then
 // cuts.stet, which are in planner/. The last two ask silences.stet which tails would be cut, and
 // all three change the seats through bookkeeping.stet.
-part planner/search, planner/moves, planner/cuts
-part planner/silences, planner/dead_stops, planner/bookkeeping, proofs/planner
+part planner/search, planner/moves, planner/cuts, planner/bookkeeping
+part planner/silences, planner/dead_stops, planner/watch, proofs/planner
 
 import ./curve { Tick, max_score_tick }
 import ./pitch { Key, highest_key }

@@ -116,62 +116,32 @@ fn Planner.ticks_lost(self, changes: [Placement]) -> i128 {
 }
 
 // Goes through the starts in order, and silences the channel only at those that call for it.
-//
-// Notes that are heard together now can share, so most starts need no look at all the tails. Only a
-// *stranger* has to be compared with each starter: the newcomer, or a tail that's past its old cut.
 fn Planner.silences_in(self, stretch: Stretch, tenants: [Placement]) -> List<Tick> {
   proved require are_notes(@notes, tenants)
 
-  var silences = List<Tick>(), started = List<Placement>(), strangers = List<Placement>()
-  var old_cut: Tick? = none    // The silence that stops those that have started, as things are.
-  var earliest = stretch.from  // They allow no silence before this.
+  var silences = List<Tick>(), started = List<Placement>(), watch = Watch(stretch)
   for starters in tenants.chunks_by(tenant => @notes[tenant.index].start) {
-    invariant are_notes(@notes, started) and are_notes(@notes, strangers)
+    invariant are_notes(@notes, started) and are_notes(@notes, watch.strangers)
 
     prove not starters.is_empty() and are_notes(@notes, starters)
     tick = @notes[starters[0].index].start
-    is_past_cut = old_cut is some(cut) and cut <= tick
-    if is_past_cut or (tick >= earliest and @may_clash(strangers, starters)) {
+    if watch.needs_look(self, tick, starters) {
       started.retain(tenant => tick < @notes[tenant.index].faded_at())
       if @calls_for_silence(stretch, tick, started, starters) {
         silences.push(tick)
         started.clear()
       }
 
-      strangers =
-        started.filter(tail => @is_new(tail) or tail.seat.until(@notes[tail.index]) <= tick)
-      old_cut = started.filter_map(tail => tail.seat.cut).first_where(cut => cut > tick)
+      watch.renew(self, tick, started)
     }
 
     for starter in starters {
       started.push(starter)
-      if @is_new(starter) { strangers.push(starter) }
-      old_cut = starter.seat.cut else old_cut
-
-      note = @notes[starter.index]
-      kept = if stretch.may_change(note) { note.kept_until } else { starter.seat.until(note) }
-      earliest = max(earliest, kept)
+      watch.add(self, stretch, starter)
     }
   }
 
   silences
-}
-
-// Whether any starter might not share with a tail, if both were whole.
-fn Planner.may_clash(self, strangers: [Placement], starters: [Placement]) -> Bool {
-  proved require are_notes(@notes, strangers) and are_notes(@notes, starters)
-
-  starters.any(starter => {
-    @is_new(starter)
-      or starter.seat.cut == @notes[starter.index].end
-      or strangers.any(tail => @clash(tail, starter, cut: none))
-  })
-}
-
-fn Planner.is_new(self, tenant: Placement) -> Bool {
-  require tenant.index < @notes.size
-
-  @seats[tenant.index] is none
 }
 
 // A silence stays if it cuts a note that can't be changed. Otherwise all that sounds has to allow
@@ -209,4 +179,10 @@ fn Planner.clash(self, a: Placement, b: Placement, cut: Tick?) -> Bool {
   a_seat = Seat { ..a.seat, cut }
   b_seat = Seat { ..b.seat, cut }
   @synth.strain(@notes[a.index], a_seat, @notes[b.index], b_seat) is none
+}
+
+fn Planner.is_new(self, tenant: Placement) -> Bool {
+  require tenant.index < @notes.size
+
+  @seats[tenant.index] is none
 }
