@@ -120,6 +120,7 @@ fn Planner.silences_in(self, stretch: Stretch, tenants: [Placement]) -> List<Tic
   proved require are_notes(@notes, tenants)
 
   var silences = List<Tick>(), started = List<Placement>(), watch = Watch(stretch)
+  started.reserve(tenants.size)
   for starters in tenants.chunks_by(tenant => @notes[tenant.index].start) {
     invariant are_notes(@notes, started) and are_notes(@notes, watch.strangers)
 

@@ -31,14 +31,14 @@ fn Watch.renew(edit self, planner: Planner, tick: Tick, tails: [Placement]) {
     planner.is_new(tail) or tail.seat.until(planner.notes[tail.index]) <= tick
   })
 
-  @old_cut = tails.filter_map(tail => tail.seat.cut).first_where(cut => cut > tick)
+  @old_cut = tails.first_where(tail => tail.seat.cut is some(cut) and cut > tick)?.seat.cut
 }
 
 fn Watch.add(edit self, planner: Planner, stretch: Stretch, starter: Placement) {
   proved require starter.index < planner.notes.size
 
   if planner.is_new(starter) { @strangers.push(starter) }
-  @old_cut = starter.seat.cut else @old_cut
+  if starter.seat.cut is some(cut) { @old_cut = cut }
 
   note = planner.notes[starter.index]
   kept = if stretch.may_change(note) { note.kept_until } else { starter.seat.until(note) }
