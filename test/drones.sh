@@ -1,14 +1,10 @@
 #!/bin/sh
 # Runs the built program, $PROGRAM, on scores in which long notes are held under many short ones.
 set -eu
+. "$(dirname "$0")/helpers.sh"
 
 # No score takes more than 3 s. If time grew with the square of its length, it'd take minutes.
-expect_quick() {
-  name=$1
-  shift
-  (ulimit -t 20; exec "$PROGRAM" "$@" score > events 2> report) ||
-    { echo "$name: failed, or took more than 20 s of CPU time"; exit 1; }
-}
+limit=20
 
 # Sixteen drones with their own vibratos take all the channels, under a melody of 2,000 notes.
 awk 'BEGIN {
@@ -20,8 +16,8 @@ awk 'BEGIN {
   }
   for (at = 0; at < 2000; at++) print "note melody", 120 * at, 120, 40.5 + at % 12
 }' > score
-expect_quick "vibratos"
-expect_quick "vibratos with a wide bend" --bend-range 48
+expect_quick $limit "vibratos"
+expect_quick $limit "vibratos with a wide bend" --bend-range 48
 
 # Sixteen drones are written out point by point, as a program might, but never move.
 awk 'BEGIN {
@@ -33,7 +29,7 @@ awk 'BEGIN {
   }
   for (at = 0; at < 100000; at++) print "note melody", 120 * at, 120, 40 + at % 12
 }' > score
-expect_quick "level slides"
+expect_quick $limit "level slides"
 
 # Writes a score in which that many drones, each at its own level, are held under 100,000 notes. Few
 # of those can join one. A drone is steady, or has 500 points in its slide or its swell.
@@ -64,7 +60,7 @@ for drones in 2 16; do
   for shape in steady sliding swelling; do
     for essential in neither melody both; do
       write_score $drones $shape $essential
-      expect_quick "$drones $shape drones, with $essential essential" --channels $drones
+      expect_quick $limit "$drones $shape drones, with $essential essential" --channels $drones
     done
   done
 done

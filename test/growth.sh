@@ -2,16 +2,13 @@
 # Checks that the time taken by the built program, $PROGRAM, grows as README.md says. Each drawn
 # score is run twice, with one thing made much larger, so the machine's own speed doesn't matter.
 set -eu
+. "$(dirname "$0")/helpers.sh"
 
 # Twenty players never rest for that many bars, and the first few are essential. Each note has that
 # many points in its slide, its swell or both, which only part from the others' near its end if
 # `parting` is late.
 write_crowd() {
-  awk -v bars="$1" -v points="$2" -v shape="$3" -v parting="$4" -v essential="$5" '
-  function draw(count) {
-    seed = seed * 16807 % 2147483647
-    return seed % count
-  }
+  awk -v bars="$1" -v points="$2" -v shape="$3" -v parting="$4" -v essential="$5" "$random"'
   function wobble(at) { return parting == "late" && at < points - 1 ? 0 : draw(41) - 20 }
   BEGIN {
     seed = 1 + essential
@@ -38,7 +35,7 @@ write_crowd() {
 # A harp plays that many notes, and each rings to the end. They're steady, leap at their last tick,
 # or drift by a tenth of a semitone in all. The other part swells in each note, comes in with
 # a chord at the end, or drifts the other way through the second half, ringing or dry.
-write_ringing() {
+write_endless_harp() {
   awk -v count="$1" -v harp="$2" -v other="$3" -v essential="$4" 'BEGIN {
     print "voice harp", (essential == "harp" ? "essential" : ""), "tail", 24 * count
     tail = other == "dry" ? 0 : 12 * count
@@ -61,17 +58,15 @@ write_ringing() {
 
 # Sets `taken` to the hundredths of a second of CPU time that the score takes with these options.
 measure() {
-  ("$PROGRAM" "$@" score > events 2> report; times > cpu_times)
+  (convert "$@"; times > cpu_times)
   taken=$(awk -F '[ms ]' 'NR == 2 { print int(100 * (60 * ($1 + $4) + $2 + $5)) }' cpu_times)
 }
 
 # The score has to take at most that many times as long as was measured, and a second or two more.
 expect_within() {
-  limit=$(($1 * taken / 100 + 2))
-  name=$2
+  limit=$(($1 * taken / 100 + 2)) larger="$2, where the smaller took ${taken}0 ms"
   shift 2
-  (ulimit -t $limit; exec "$PROGRAM" "$@" score > events 2> report) ||
-    { echo "$name, $*: failed, or took over $limit s where the smaller took ${taken}0 ms"; exit 1; }
+  expect_quick $limit "$larger" "$@"
 }
 
 for shape in slide swell both; do
@@ -101,9 +96,9 @@ for harp in steady leaping drifting; do
       # A dry part is only in the way on one channel, and a fine bend tells more drifts apart.
       options="--keep 0 --channels 2 --bend-range 48"
       if [ $other = dry ]; then options="--keep 0 --channels 1"; fi
-      write_ringing 400 $harp $other $essential
+      write_endless_harp 400 $harp $other $essential
       measure $options
-      write_ringing 1600 $harp $other $essential
+      write_endless_harp 1600 $harp $other $essential
       expect_within 24 "$harp harp, $other other, $essential essential" $options
     done
   done

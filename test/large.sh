@@ -1,24 +1,20 @@
 #!/bin/sh
 # Runs the built program, $PROGRAM, on a long and crowded score, and on the largest numbers.
 set -eu
+. "$(dirname "$0")/helpers.sh"
 
 # 24 voices of 4,000 notes, in ten tunings, with some slides and swells. Three are essential.
-# Each awk has its own rand(), and the counts below need the same score everywhere.
-awk 'function draw() {
-  seed = seed * 16807 % 2147483647
-  return seed / 2147483647
-}
-BEGIN {
+awk "$random"'BEGIN {
   seed = 1
   split("0 0 0 2 4 -14 -12 50 -31 16", cents, " ")
   for (voice = 0; voice < 24; voice++) {
     print "voice v" voice (voice % 8 == 0 ? " essential" : "")
     tick = 0
     for (note = 0; note < 4000; note++) {
-      ticks = 120 * (1 + int(draw() * 8))
-      pitch = 36 + int(draw() * 54) + cents[1 + int(draw() * 10)] / 100
-      slide = draw() < 0.1 ? " slide " ticks ":" (pitch + 1) : ""
-      swell = draw() < 0.1 ? " swell 0:40 " ticks ":127" : ""
+      ticks = 120 * (1 + int(fraction() * 8))
+      pitch = 36 + int(fraction() * 54) + cents[1 + int(fraction() * 10)] / 100
+      slide = fraction() < 0.1 ? " slide " ticks ":" (pitch + 1) : ""
+      swell = fraction() < 0.1 ? " swell 0:40 " ticks ":127" : ""
       print "note v" voice, tick, ticks, pitch slide swell
       tick += ticks
     }
@@ -73,12 +69,8 @@ grep -qx 'Nothing was sacrificed.' report
 echo '8589934590 1 bend 0' | cat events - | diff - reset_events
 
 # Writes 96,000 notes in 31-EDO, with long tails, for that many players who never rest.
-write_ringing() {
-  awk -v players="$1" -v essential="$2" 'function draw(count) {
-    seed = seed * 16807 % 2147483647
-    return seed % count
-  }
-  BEGIN {
+write_busy_players() {
+  awk -v players="$1" -v essential="$2" "$random"'BEGIN {
     seed = 1
     for (voice = 0; voice < players; voice++) {
       print "voice v" voice, (voice < essential ? "essential" : ""), "tail 1920"
@@ -90,21 +82,16 @@ write_ringing() {
         tick += ticks
       }
     }
-  }' > ringing
-}
-
-# Each takes under 10 s. If time grew with the square of its length, it'd take minutes.
-cut_quickly() {
-  (ulimit -t 60; exec "$PROGRAM" --keep 0 ringing > events 2> report) ||
-    { echo "--keep 0: failed, or took more than 60 s of CPU time"; exit 1; }
-  grep -q '^Tails were cut in ' report || { echo "no tail was cut"; exit 1; }
+  }' > score
 }
 
 # No more notes are held than there are channels, so cutting tails saves them all.
-write_ringing 16 0
-cut_quickly
-expect_at_most 0 'was dropped'
+write_busy_players 16 0
+expect_quick 60 "16 busy players" --keep 0
+expect_reported 'Tails were cut in .*'
+[ "$(count_reported 'was dropped')" = 0 ] || fail "16 busy players lost a note"
 
 # Here many are still dropped, and tried again.
-write_ringing 32 4
-cut_quickly
+write_busy_players 32 4
+expect_quick 60 "32 busy players" --keep 0
+expect_reported 'Tails were cut in .*'

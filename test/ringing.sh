@@ -1,19 +1,12 @@
 #!/bin/sh
 # Runs the built program, $PROGRAM, with --keep 0 on scores in which one part is left to ring.
+# Each time limit is about five times what the run takes, or more.
 set -eu
-
-# Each limit is about five times what the run takes, or more.
-expect_quick() {
-  seconds=$1 summary=$2
-  shift 2
-  (ulimit -t "$seconds"; exec "$PROGRAM" --keep 0 "$@" score > events 2> report) ||
-    { echo "$summary: failed, or took more than $seconds s of CPU time"; exit 1; }
-  grep -qx "$summary" report || { echo "expected '$summary' in: $(tail -n 4 report)"; exit 1; }
-}
+. "$(dirname "$0")/helpers.sh"
 
 expect_cuts() {
-  count=$(grep -c ": $1 .* had its tail cut" report || true)
-  [ "$count" = "$2" ] || { echo "$count tails of the $1 were cut, and not $2"; exit 1; }
+  count=$(count_reported ": $1 .* had its tail cut")
+  [ "$count" = "$2" ] || fail "$count tails of the $1 were cut, and not $2"
 }
 
 # A harp's sixteenths ring for 50 bars, under fifteen players who each have their own swell.
@@ -29,11 +22,13 @@ write_harp() {
 }
 
 write_harp 100
-expect_quick 20 'Exported 7,600 of 7,600 notes.' --bend-range 48
+expect_quick 20 "100 bars of harp" --keep 0 --bend-range 48
+expect_reported 'Exported 7,600 of 7,600 notes.'
 expect_cuts harp 0
 
 write_harp 1316
-expect_quick 120 'Exported 100,016 of 100,016 notes.'
+expect_quick 120 "1,316 bars of harp" --keep 0
+expect_reported 'Exported 100,016 of 100,016 notes.'
 expect_cuts harp 0
 
 # A piano rings until an essential chord takes every channel.
@@ -43,6 +38,7 @@ awk 'BEGIN {
   for (at = 0; at < 16; at++) print "note choir", 480000, 1920, 48 + at, "swell 0:" 60 + at
 }' > score
 for range in 2 48; do
-  expect_quick 20 'Exported 4,016 of 4,016 notes.' --bend-range $range
+  expect_quick 20 piano --keep 0 --bend-range $range
+  expect_reported 'Exported 4,016 of 4,016 notes.'
   expect_cuts piano 4000
 done

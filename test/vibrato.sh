@@ -1,15 +1,7 @@
 #!/bin/sh
 # Runs the built program, $PROGRAM, on written-out vibratos with a wide bend range.
 set -eu
-
-# No run takes more than 2 s. Comparing every point again for each key would take minutes.
-expect_quick() {
-  summary=$1
-  shift
-  (ulimit -t 10; exec "$PROGRAM" --bend-range 48 "$@" score > events 2> report) ||
-    { echo "$summary: failed, or took more than 10 s of CPU time"; exit 1; }
-  grep -qx "$summary" report || { echo "expected '$summary' in: $(tail -n 4 report)"; exit 1; }
-}
+. "$(dirname "$0")/helpers.sh"
 
 # Sixteen players have half notes for 100 bars, each with their own vibrato of 20 cents.
 awk 'BEGIN {
@@ -23,5 +15,9 @@ awk 'BEGIN {
     print ""
   }
 }' > score
-expect_quick 'Exported 1,600 of 3,200 notes.'
-expect_quick 'Exported 3,200 of 3,200 notes.' --keep 0
+
+# No run takes more than 2 s. Comparing every point again for each key would take minutes.
+expect_quick 10 "sixteen players" --bend-range 48
+expect_reported 'Exported 1,600 of 3,200 notes.'
+expect_quick 10 "sixteen players" --bend-range 48 --keep 0
+expect_reported 'Exported 3,200 of 3,200 notes.'
