@@ -6,19 +6,6 @@ set -eu
 # No score takes more than 3 s. If time grew with the square of its length, it'd take minutes.
 limit=20
 
-# Sixteen drones with their own vibratos take all the channels, under a melody of 2,000 notes.
-awk 'BEGIN {
-  print "voice drone\nvoice melody"
-  for (key = 60; key < 76; key++) {
-    printf "note drone 0 240000 %d slide", key
-    for (at = 1; at <= 2000; at++) printf " %d:%.2f", 120 * at, key + (at * key % 41 - 20) / 100
-    print ""
-  }
-  for (at = 0; at < 2000; at++) print "note melody", 120 * at, 120, 40.5 + at % 12
-}' > score
-expect_quick $limit "vibratos"
-expect_quick $limit "vibratos with a wide bend" --bend-range 48
-
 # Sixteen drones are written out point by point, as a program might, but never move.
 awk 'BEGIN {
   print "voice drone\nvoice melody"

@@ -36,3 +36,23 @@ function next_seed() { return seed = seed * 16807 % 2147483647 }
 function draw(count) { return next_seed() % count }
 function fraction() { return next_seed() / 2147483647 }
 '
+
+# 24 voices of 4,000 notes, in ten tunings, with some slides and swells. Three are essential.
+write_orchestra() {
+  awk "$random"'BEGIN {
+    seed = 1
+    split("0 0 0 2 4 -14 -12 50 -31 16", cents, " ")
+    for (voice = 0; voice < 24; voice++) {
+      print "voice v" voice (voice % 8 == 0 ? " essential" : "")
+      tick = 0
+      for (note = 0; note < 4000; note++) {
+        ticks = 120 * (1 + int(fraction() * 8))
+        pitch = 36 + int(fraction() * 54) + cents[1 + int(fraction() * 10)] / 100
+        slide = fraction() < 0.1 ? " slide " ticks ":" (pitch + 1) : ""
+        swell = fraction() < 0.1 ? " swell 0:40 " ticks ":127" : ""
+        print "note v" voice, tick, ticks, pitch slide swell
+        tick += ticks
+      }
+    }
+  }' > score
+}

@@ -1,5 +1,5 @@
 #!/bin/sh
-# Runs the built program, $PROGRAM, with --keep 0 on scores in which one part is left to ring.
+# Runs the built program, $PROGRAM, with --keep 0 on scores whose tails ring for a long time.
 # Each time limit is about five times what the run takes, or more.
 set -eu
 . "$(dirname "$0")/helpers.sh"
@@ -42,3 +42,31 @@ for range in 2 48; do
   expect_reported 'Exported 4,016 of 4,016 notes.'
   expect_cuts piano 4000
 done
+
+# Writes 96,000 notes in 31-EDO, with long tails, for that many players who never rest.
+write_busy_players() {
+  awk -v players="$1" -v essential="$2" "$random"'BEGIN {
+    seed = 1
+    for (voice = 0; voice < players; voice++) {
+      print "voice v" voice, (voice < essential ? "essential" : ""), "tail 1920"
+      tick = 0
+      for (note = 0; note < 96000 / players; note++) {
+        ticks = 120 * (1 + draw(8))
+        printf "note v%d %d %d %.4f swell 0:%d\n", voice, tick, ticks, 36 + draw(140) * 12 / 31,
+          127 - 20 * draw(3)
+        tick += ticks
+      }
+    }
+  }' > score
+}
+
+# No more notes are held than there are channels, so cutting tails saves them all.
+write_busy_players 16 0
+expect_quick 60 "16 busy players" --keep 0
+expect_reported 'Tails were cut in .*'
+[ "$(count_reported 'was dropped')" = 0 ] || fail "16 busy players lost a note"
+
+# Here many are still dropped, and tried again.
+write_busy_players 32 4
+expect_quick 60 "32 busy players" --keep 0
+expect_reported 'Tails were cut in .*'

@@ -1,5 +1,6 @@
 #!/bin/sh
-# Runs the built program, $PROGRAM, on written-out vibratos with a wide bend range.
+# Runs the built program, $PROGRAM, on written-out vibratos. No run takes more than 3 s, but
+# comparing every point again for each key or each note would take minutes.
 set -eu
 . "$(dirname "$0")/helpers.sh"
 
@@ -15,9 +16,20 @@ awk 'BEGIN {
     print ""
   }
 }' > score
-
-# No run takes more than 2 s. Comparing every point again for each key would take minutes.
 expect_quick 10 "sixteen players" --bend-range 48
 expect_reported 'Exported 1,600 of 3,200 notes.'
 expect_quick 10 "sixteen players" --bend-range 48 --keep 0
 expect_reported 'Exported 3,200 of 3,200 notes.'
+
+# Sixteen drones with their own vibratos take all the channels, under a melody of 2,000 notes.
+awk 'BEGIN {
+  print "voice drone\nvoice melody"
+  for (key = 60; key < 76; key++) {
+    printf "note drone 0 240000 %d slide", key
+    for (at = 1; at <= 2000; at++) printf " %d:%.2f", 120 * at, key + (at * key % 41 - 20) / 100
+    print ""
+  }
+  for (at = 0; at < 2000; at++) print "note melody", 120 * at, 120, 40.5 + at % 12
+}' > score
+expect_quick 20 "sixteen drones"
+expect_quick 20 "sixteen drones" --bend-range 48
