@@ -2,7 +2,27 @@
 import server/scenarios { run_command, write_file }
 import ../main { with_tool }
 
+const readme: [u8] = embed "../../README.md"
+const chord: [u8] = embed "../../examples/chord.notes"
 const trio: [u8] = embed "../../examples/trio.notes"
+
+// README.md has just these lines, as a block of their own.
+fn is_shown(text: Str) -> Bool {
+  indented = text.lines().map(line => if line.is_empty() { "" } else { "    {line}" })
+  readme.contains("\n\n{indented.join("\n")}\n\n")
+}
+
+test "the README's first score gives the events and the report that it shows" with scenarios {
+  list = chord.utf8_lossy()
+  arguments = "--channels 2 examples/chord.notes"
+  expect is_shown(list) and is_shown("stet build\ntmp/main {arguments} > chord.events")
+  with_tool(() => {
+    write_file("examples/chord.notes", list)
+    ran = run_command(arguments)
+    expect ran.exit_code == 0 and is_shown(ran.stdout) and is_shown(ran.stderr)
+    expect run_command("examples/chord.notes").stderr.ends_with("Nothing was sacrificed.\n")
+  })
+}
 
 test "the README's trio fits in sixteen channels, and has to compromise in two" with scenarios {
   with_tool(() => {
